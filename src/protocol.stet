@@ -1,0 +1,38 @@
+// What the boards say to each other. Numbers, views and positions all count from 0.
+
+pub const board_count = 3
+
+pub type BoardId = Int where 0 <= it < board_count
+pub type Number = Size  // A value of a board's trusted counter.
+pub type View = Size    // A period with one leader.
+pub type Position = Size
+
+pub type Output = fan | pump | valve | heater
+pub type Percent = Int where 0 <= it <= 100
+
+// `request` tells apart two requests of the operator's for the same level of the same output.
+pub data Setting { request: Size, output: Output, level: Percent }
+
+pub data Ballot { position: Position, setting: Setting }
+
+pub type Act =
+  // The leader's own vote. After view 0, it cites the claim by which the sender became leader.
+  | propose(Ballot, mandate: Number?)
+  // A follower's vote, which cites the leader's proposal.
+  | vote(Ballot, proposal: Number)
+  // The sender gives up on all earlier views, and joins this one.
+  | join
+  // A leadership claim, which cites the message by which another board joined the view.
+  | lead(backer: BoardId, backing: Number)
+
+pub data Statement { sender: BoardId, number: Number, view: View, act: Act }
+
+// With a `join` or a `lead`, the account has to list all of the sender's earlier statements.
+// Anyone can build a Message, so it means nothing until the counters vouch for it.
+pub data Message { statement: Statement, account: List<Statement> = [] }
+
+// A message that has yet to be stamped.
+pub data Draft { view: View, act: Act, account: List<Statement> = [] }
+
+// The boards take turns to lead.
+pub fn leader_of(view: View) -> BoardId { view % board_count }
