@@ -1,0 +1,21 @@
+// Shorthand for writing messages out by hand.
+import ./protocol { Act, Ballot, BoardId, Message, Number, Position, Setting, Statement, View }
+
+pub const a: BoardId = 0
+pub const b: BoardId = 1
+pub const c: BoardId = 2
+
+pub const fan = Setting { request: 0, output: :fan, level: 40 }
+pub const pump = Setting { request: 1, output: :pump, level: 77 }
+
+pub fn say(sender: BoardId, number: Number, view: View, act: Act) -> Message {
+  Message { statement: Statement { sender, number, view, act } }
+}
+
+pub fn proposal(position: Position, setting: Setting, mandate: Number? = none) -> Act {
+  :propose(Ballot { position, setting }, mandate)
+}
+
+pub fn vote(position: Position, setting: Setting, cited: Number) -> Act {
+  :vote(Ballot { position, setting }, cited)
+}
