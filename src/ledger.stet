@@ -4,7 +4,7 @@
 // and each one only after whatever it cites. A rejected statement leaves a gap that can never be
 // filled, so nothing that its sender stamps afterward is accepted either.
 import ./protocol {
-  Ballot, BoardId, Message, Number, Position, Setting, Statement, board_count, leader_of,
+  Ballot, BoardId, Message, Number, Position, Setting, Statement, View, board_count, leader_of,
 }
 
 // For each sender, its statements from number 0 on.
@@ -27,7 +27,10 @@ pub type Offense =
   | goes_back(Statement)     // It had moved past this step, in that statement.
   | wrong_role
   | false_citation
-  | replays(Position)  // The setting is already committed there.
+  | hides(List<Statement>)  // Its account leaves these out.
+  | garbles_account         // Its account has them all, but out of order or with others.
+  | overrides(Statement)    // As a new leader, it had to keep the setting of that vote.
+  | replays(Position)       // The setting is already committed there.
 
 pub fn Ledger.hear_request(edit self, setting: Setting) { @asked.push(setting) }
 
@@ -43,6 +46,22 @@ pub fn Ledger.process(edit self, message: Message) -> Verdict {
 
   claim every other: BoardId { other == sender or @logs[other] == (old @logs)[other] }
   claim if result is not :accept { identical(self, old self) }
+
+  // A claim or a join that hides a numbered message is rejected when its turn comes, and what it
+  // hid is named.
+  claim every hidden in (old @logs)[sender] {
+    if message.statement.act is :lead(_, _) | :join
+        and message.statement.number == next
+        and not message.account.has(hidden) {
+      result is :reject(:hides(named)) and named.has(hidden)
+    }
+  }
+
+  claim if result is :reject(:hides(named)) {
+    not named.is_empty() and every hidden in named {
+      @logs[sender].has(hidden) and not message.account.has(hidden)
+    }
+  }
 
   // A commit is never taken back.
   claim (old @committed).is_prefix_of(@committed)
@@ -65,15 +84,21 @@ fn Ledger.judge(self, message: Message) -> Verdict {
   history = @logs[statement.sender]
   if statement.number < history.size { return :already_accepted }
   if statement.number > history.size { return :wait(:message(statement.sender, history.size)) }
+  if statement.act is :lead(_, _) | :join and message.account != history {
+    hidden = history.filter(earlier => not message.account.has(earlier))
+    return :reject(if hidden.is_empty() { :garbles_account } else { :hides(hidden) })
+  }
+
   if history.last() is some(last) {
     if step_of(statement) == step_of(last) { return :reject(:repeats_step(last)) }
     if step_of(statement) < step_of(last) { return :reject(:goes_back(last)) }
   }
 
   match statement.act {
-    :propose(ballot, _) => @judge_proposal(statement, ballot)
+    :propose(ballot, mandate) => @judge_proposal(statement, ballot, mandate)
     :vote(ballot, proposal) => @judge_vote(statement, ballot, proposal)
-    :join | :lead(_, _) => :reject(:wrong_role)
+    :join => :accept
+    :lead(backer, backing) => @judge_claim(statement, backer, backing)
   }
 }
 
@@ -90,9 +115,15 @@ fn step_of(statement: Statement) -> (Int, Int) {
   (statement.view, stage)
 }
 
-fn Ledger.judge_proposal(self, statement: Statement, ballot: Ballot) -> Verdict {
+fn Ledger.judge_proposal(self, statement: Statement, ballot: Ballot, mandate: Number?) -> Verdict {
   if statement.sender != leader_of(statement.view) { return :reject(:wrong_role) }
-  if statement.view > 0 { return :reject(:false_citation) }
+  if statement.view > 0 {
+    number = mandate else return :reject(:false_citation)
+    accounts = accounts_behind(@logs, statement.view, number) else return :reject(:false_citation)
+    if latest_vote(accounts, ballot.position) is some(vote) and vote.ballot() != ballot {
+      return :reject(:overrides(vote))
+    }
+  }
 
   // Both may be on their way, so neither is evidence of a lie.
   if ballot.position > @committed.size { return :wait(:commit(@committed.size)) }
@@ -112,4 +143,31 @@ fn Ledger.judge_vote(self, statement: Statement, ballot: Ballot, proposal: Numbe
   is_match =
     cited.view == statement.view and cited.act is :propose(proposed, _) and proposed == ballot
   if is_match { :accept } else { :reject(:false_citation) }
+}
+
+fn Ledger.judge_claim(self, statement: Statement, backer: BoardId, backing: Number) -> Verdict {
+  leader = leader_of(statement.view)
+  if statement.sender != leader or backer == leader { return :reject(:wrong_role) }
+  cited = @logs[backer].get(backing) else return :wait(:message(backer, backing))
+  if cited.view == statement.view and cited.act is :join {
+    :accept
+  } else {
+    :reject(:false_citation)
+  }
+}
+
+// Returns all that a view's leader and its backer had said when they came to that view, or none if
+// `mandate` isn't the number of the leader's claim.
+pub fn accounts_behind(logs: Logs, view: View, mandate: Number) -> List<Statement>? {
+  history = logs[leader_of(view)]
+  cited = try history.get(mandate)
+  :lead(backer, backing) = cited.act else return none
+  if cited.view != view { return none }
+  history[..mandate] + logs[backer][..backing]
+}
+
+// Returns the vote that a new leader is bound by at this position. Any two boards include one that
+// took part in each commit, so if a setting was committed there, the latest vote is for it.
+pub fn latest_vote(accounts: [Statement], position: Position) -> Statement? {
+  accounts.filter(statement => statement.ballot()?.position == position).max_by(vote => vote.view)
 }

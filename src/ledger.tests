@@ -1,4 +1,4 @@
-import ./samples { a, b, c, fan, proposal, pump, say, vote }
+import ./samples { a, b, c, fan, proposal, pump, say, vote, with_account }
 
 // A ledger that has heard both requests, and accepted these messages.
 fn ledger_after(messages: [Message]) -> Ledger {
@@ -58,4 +58,65 @@ test "a vote has to match the proposal in view, position and setting" {
 test "a committed setting can't be proposed at a later position" {
   expect ledger_after([fan_proposed(), fan_voted()]).judge(say(a, 1, 0, proposal(1, fan)))
     == :reject(:replays(0))
+}
+
+fn c_joined() -> Message { say(c, 0, 1, :join) }
+fn b_claim() -> Message { say(b, 1, 1, :lead(c, 0)) }
+
+test "a claim needs its sender's whole history, and nothing else" {
+  ledger = ledger_after([fan_proposed(), fan_voted(), c_joined()])
+  hides_vote = Verdict.reject(:hides([fan_voted().statement]))
+  altered = say(b, 0, 0, vote(0, pump, 0))
+  expect ledger.judge(with_account(b_claim(), [fan_voted()])) == :accept
+  expect ledger.judge(b_claim()) == hides_vote
+  expect ledger.judge(with_account(b_claim(), [altered])) == hides_vote
+  expect ledger.judge(with_account(b_claim(), [fan_voted(), altered])) == :reject(:garbles_account)
+}
+
+test "a backer can't hide a message either" {
+  expect ledger_after([fan_proposed(), fan_voted()]).judge(say(b, 1, 2, :join))
+    == :reject(:hides([fan_voted().statement]))
+}
+
+test "a claim needs the view's leader, and another board that joined that view" {
+  expect ledger_after([]).judge(say(b, 0, 1, :lead(c, 0))) == :wait(:message(c, 0))
+  ledger = ledger_after([fan_proposed(), c_joined()])
+  expect ledger.judge(say(b, 0, 1, :lead(c, 0))) == :accept
+  expect ledger.judge(say(b, 0, 4, :lead(c, 0))) == :reject(:false_citation)
+  expect ledger.judge(say(b, 0, 1, :lead(a, 0))) == :reject(:false_citation)
+  expect ledger.judge(say(b, 0, 1, :lead(b, 0))) == :reject(:wrong_role)
+  expect ledger.judge(say(b, 0, 3, :lead(c, 0))) == :reject(:wrong_role)
+}
+
+test "a board can't vote in a view that it has left" {
+  expect ledger_after([fan_proposed(), c_joined()]).judge(say(c, 1, 0, vote(0, fan, 0)))
+    == :reject(:goes_back(c_joined().statement))
+}
+
+test "a new leader has to cite its claim, and keep what it voted for" {
+  ledger =
+    ledger_after([fan_proposed(), fan_voted(), c_joined(), with_account(b_claim(), [fan_voted()])])
+  expect ledger.judge(say(b, 2, 1, proposal(0, fan, 1))) == :accept
+  expect ledger.judge(say(b, 2, 1, proposal(1, pump, 1))) == :accept
+  expect ledger.judge(say(b, 2, 1, proposal(0, pump, 1)))
+    == :reject(:overrides(fan_voted().statement))
+  expect ledger.judge(say(b, 2, 4, proposal(1, pump, 1))) == :reject(:false_citation)
+  expect ledger.judge(say(b, 2, 1, proposal(0, pump, each(none, 0, 2)))) == :reject(:false_citation)
+}
+
+test "a new leader is bound by the later of its own vote and its backer's" {
+  // A's proposal never got a second vote, so B was free to propose another setting in view 1.
+  claimed = say(b, 0, 1, :lead(c, 0))
+  proposed = say(b, 1, 1, proposal(0, pump, 0))
+  ledger = ledger_after([
+    fan_proposed(),
+    c_joined(),
+    claimed,
+    proposed,
+    with_account(say(b, 2, 3, :join), [claimed, proposed]),
+    with_account(say(a, 1, 3, :lead(b, 2)), [fan_proposed()]),
+  ])
+
+  expect ledger.judge(say(a, 2, 3, proposal(0, pump, 1))) == :accept
+  expect ledger.judge(say(a, 2, 3, proposal(0, fan, 1))) == :reject(:overrides(proposed.statement))
 }

@@ -27,6 +27,14 @@ pub type Act =
 
 pub data Statement { sender: BoardId, number: Number, view: View, act: Act }
 
+// What the statement votes for, if it's a proposal or a vote.
+pub fn Statement.ballot(self) -> Ballot? {
+  match @act {
+    :propose(ballot, _) | :vote(ballot, _) => ballot
+    :join | :lead(_, _) => none
+  }
+}
+
 // With a `join` or a `lead`, the account has to list all of the sender's earlier statements.
 // Anyone can build a Message, so it means nothing until the counters vouch for it.
 pub data Message { statement: Statement, account: List<Statement> = [] }

@@ -19,3 +19,7 @@ pub fn proposal(position: Position, setting: Setting, mandate: Number? = none) -
 pub fn vote(position: Position, setting: Setting, cited: Number) -> Act {
   :vote(Ballot { position, setting }, cited)
 }
+
+pub fn with_account(message: Message, account: [Message]) -> Message {
+  Message { statement: message.statement, account: account.map(earlier => earlier.statement) }
+}
