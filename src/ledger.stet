@@ -3,18 +3,20 @@
 // A ledger takes nothing on trust. It accepts a sender's statements in the order of their numbers,
 // and each one only after whatever it cites. A rejected statement leaves a gap that can never be
 // filled, so nothing that its sender stamps afterward is accepted either.
+import ./agreement
 import ./protocol {
-  Ballot, BoardId, Message, Number, Position, Setting, Statement, View, board_count, leader_of,
+  Ballot, BoardId, Logs, Message, Number, Position, Setting, Statement, View, leader_of,
 }
-
-// For each sender, its statements from number 0 on.
-pub type Logs = [List<Statement>; board_count]
 
 pub type Ledger {
   pub readonly asked: List<Setting> = [],  // What this board has heard from the operator.
   pub readonly logs: Logs = [[], [], []],
   pub readonly committed: List<Setting> = [],
 }
+  claim agreement.is_lawful(@logs)
+  claim every position, setting in @committed {
+    agreement.is_decided(@logs, Ballot { position, setting })
+  }
 
 pub type Verdict = accept | already_accepted | wait(Missing) | reject(Offense)
 
@@ -70,6 +72,7 @@ pub fn Ledger.process(edit self, message: Message) -> Verdict {
   if verdict is not :accept { return verdict }
   statement = message.statement
   @logs[statement.sender].push(statement)
+  proof agreement.stays_lawful(old @logs, @logs, statement)
 
   // A vote is accepted only after the leader's matching proposal, so it's the second of two.
   if statement.act is :vote(ballot, _) and ballot.position == @committed.size {
@@ -80,6 +83,11 @@ pub fn Ledger.process(edit self, message: Message) -> Verdict {
 }
 
 fn Ledger.judge(self, message: Message) -> Verdict {
+  claim if result is :accept { agreement.is_supported(@logs, message.statement) }
+  claim if result is :accept and @logs[message.statement.sender].last() is some(last) {
+    agreement.precedes(last, message.statement)
+  }
+
   statement = message.statement
   history = @logs[statement.sender]
   if statement.number < history.size { return :already_accepted }
@@ -116,6 +124,10 @@ fn step_of(statement: Statement) -> (Int, Int) {
 }
 
 fn Ledger.judge_proposal(self, statement: Statement, ballot: Ballot, mandate: Number?) -> Verdict {
+  claim if result is :accept and statement.view > 0 {
+    mandate is some(number) and agreement.has_mandate(@logs, statement.view, number, ballot)
+  }
+
   if statement.sender != leader_of(statement.view) { return :reject(:wrong_role) }
   if statement.view > 0 {
     number = mandate else return :reject(:false_citation)
@@ -169,5 +181,29 @@ pub fn accounts_behind(logs: Logs, view: View, mandate: Number) -> List<Statemen
 // Returns the vote that a new leader is bound by at this position. Any two boards include one that
 // took part in each commit, so if a setting was committed there, the latest vote is for it.
 pub fn latest_vote(accounts: [Statement], position: Position) -> Statement? {
+  claim if result is some(latest) {
+    accounts.has(latest) and latest.ballot()?.position == position
+  }
+
+  claim every vote in accounts {
+    if vote.ballot()?.position == position { result is some(latest) and latest.view >= vote.view }
+  }
+
   accounts.filter(statement => statement.ballot()?.position == position).max_by(vote => vote.view)
+}
+
+// Two ledgers never commit different settings at one position, unless a counter gave one number to
+// two messages.
+pub proof fn ledgers_agree(ours: Ledger, theirs: Ledger, position: Position) {
+  require agreement.are_consistent(ours.logs, theirs.logs)
+  require position < ours.committed.size and position < theirs.committed.size
+
+  claim ours.committed[position] == theirs.committed[position]
+
+  agreement.decisions_agree(
+    ours.logs,
+    theirs.logs,
+    Ballot { position, setting: ours.committed[position] },
+    Ballot { position, setting: theirs.committed[position] },
+  )
 }

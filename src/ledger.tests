@@ -120,3 +120,9 @@ test "a new leader is bound by the later of its own vote and its backer's" {
   expect ledger.judge(say(a, 2, 3, proposal(0, pump, 1))) == :accept
   expect ledger.judge(say(a, 2, 3, proposal(0, fan, 1))) == :reject(:overrides(proposed.statement))
 }
+
+test "without an honest counter, one liar would split the other two" {
+  ours = ledger_after([fan_proposed(), fan_voted()])
+  theirs = ledger_after([say(a, 0, 0, proposal(0, pump)), say(c, 0, 0, vote(0, pump, 0))])
+  expect ours.committed == [fan] and theirs.committed == [pump]
+}

@@ -35,6 +35,9 @@ pub fn Statement.ballot(self) -> Ballot? {
   }
 }
 
+// For each sender, its statements from number 0 on.
+pub type Logs = [List<Statement>; board_count]
+
 // With a `join` or a `lead`, the account has to list all of the sender's earlier statements.
 // Anyone can build a Message, so it means nothing until the counters vouch for it.
 pub data Message { statement: Statement, account: List<Statement> = [] }
