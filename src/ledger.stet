@@ -18,6 +18,21 @@ pub type Ledger {
     agreement.is_decided(@logs, Ballot { position, setting })
   }
 
+  // Only settings that the operator asked for are committed, each at most once.
+  claim every setting in @committed { @asked.has(setting) }
+  claim every position, setting in @committed { not @committed[..position].has(setting) }
+  claim every board: BoardId {
+    every statement in @logs[board] {
+      if statement.act is :propose(ballot, _) { may_commit(@asked, @committed, ballot) }
+    }
+  }
+
+spec fn may_commit(asked: [Setting], committed: [Setting], ballot: Ballot) -> Bool {
+  asked.has(ballot.setting)
+    and ballot.position <= committed.size
+    and not committed[..ballot.position].has(ballot.setting)
+}
+
 pub type Verdict = accept | already_accepted | wait(Missing) | reject(Offense)
 
 // What a message waits for.
@@ -67,6 +82,11 @@ pub fn Ledger.process(edit self, message: Message) -> Verdict {
 
   // A commit is never taken back.
   claim (old @committed).is_prefix_of(@committed)
+
+  // Two votes are enough: once a follower's is accepted, its position is committed.
+  claim if result is :accept and message.statement.act is :vote(ballot, _) {
+    ballot.position < @committed.size
+  }
 
   verdict = @judge(message)
   if verdict is not :accept { return verdict }
@@ -206,4 +226,20 @@ pub proof fn ledgers_agree(ours: Ledger, theirs: Ledger, position: Position) {
     Ballot { position, setting: ours.committed[position] },
     Ballot { position, setting: theirs.committed[position] },
   )
+}
+
+// Behind each commit are votes for it by two different boards in one view.
+pub proof fn commit_has_two_votes(ledger: Ledger, position: Position) {
+  require position < ledger.committed.size
+
+  spec ballot = Ballot { position, setting: ledger.committed[position] }
+  claim any follower: BoardId {
+    any second in ledger.logs[follower] {
+      second.ballot() == ballot
+        and follower != leader_of(second.view)
+        and any first in ledger.logs[leader_of(second.view)] {
+          first.ballot() == ballot and first.view == second.view
+        }
+    }
+  }
 }
