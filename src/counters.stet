@@ -11,6 +11,8 @@ pub type Counters { pub readonly stamped: [List<Message>; board_count] = [[], []
     }
   }
 
+pub fn Counters.new() -> Counters { Counters {} }
+
 // Gives a draft the sender's next number.
 pub fn Counters.stamp(edit self, sender: BoardId, take draft: Draft) -> Message {
   claim result.statement.sender == sender

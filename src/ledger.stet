@@ -49,6 +49,8 @@ pub type Offense =
   | overrides(Statement)    // As a new leader, it had to keep the setting of that vote.
   | replays(Position)       // The setting is already committed there.
 
+pub fn Ledger.new() -> Ledger { Ledger {} }
+
 pub fn Ledger.hear_request(edit self, setting: Setting) { @asked.push(setting) }
 
 // Accepts the message if the rules allow it, and otherwise changes nothing.
@@ -102,7 +104,8 @@ pub fn Ledger.process(edit self, message: Message) -> Verdict {
   :accept
 }
 
-fn Ledger.judge(self, message: Message) -> Verdict {
+// Says what `process` would do with the message.
+pub fn Ledger.judge(self, message: Message) -> Verdict {
   claim if result is :accept { agreement.is_supported(@logs, message.statement) }
   claim if result is :accept and @logs[message.statement.sender].last() is some(last) {
     agreement.precedes(last, message.statement)

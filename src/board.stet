@@ -1,0 +1,110 @@
+// How a board listens: it checks each message's stamp, and holds the message until the ledger can
+// accept or reject it.
+import ./counters { Counters }
+import ./ledger { Ledger, Missing, Offense }
+import ./protocol { BoardId, Message, Number, Setting, Statement, board_count }
+
+pub type Board {
+  pub readonly id: BoardId,
+  pub readonly ledger: Ledger = Ledger.new(),
+  pub readonly received: [Map<Number, Message>; board_count] = [Map(), Map(), Map()],
+  pub readonly is_exposed: [Bool; board_count] = [false; board_count],
+  pub readonly pending: List<Setting> = [],  // Asked for but not committed, oldest first.
+}
+  claim every sender: BoardId {
+    every number, message in @received[sender] {
+      message.statement.sender == sender and message.statement.number == number
+    }
+  }
+
+  // All that the ledger has accepted came in a message with that number.
+  claim every sender: BoardId {
+    every number, statement in @ledger.logs[sender] {
+      @received[sender].get(number) is some(message) and message.statement == statement
+    }
+  }
+
+pub type Event =
+  | drops_forgery(Statement)
+  | holds(Statement, Missing)
+  | accepts(Statement)
+  | commits(second_vote: Statement)
+  | rejects(Statement, Offense)
+
+pub fn Board.new(id: BoardId) -> Board { Board { id } }
+
+pub spec fn Board.has_only_stamped(self, counters: Counters) -> Bool {
+  every sender: BoardId {
+    every _, message in @received[sender] { counters.vouch_for(message) }
+  }
+}
+
+// The operator asks for each setting once.
+pub fn Board.hear_request(edit self, setting: Setting, edit events: List<Event>) {
+  claim identical(@received, old @received)
+  claim (old @ledger.committed).is_prefix_of(@ledger.committed)
+
+  @ledger.hear_request(setting)
+  @pending.push(setting)
+  @catch_up(edit events)
+}
+
+// Returns whether the message is genuine and new, in which case an honest board passes it on.
+pub fn Board.receive(
+  edit self,
+  message: Message,
+  counters: Counters,
+  edit events: List<Event>,
+) -> Bool {
+  claim if (old self).has_only_stamped(counters) { @has_only_stamped(counters) }
+  claim (old @ledger.committed).is_prefix_of(@ledger.committed)
+
+  statement = message.statement
+  if not counters.vouch_for(message) {
+    events.push(:drops_forgery(statement))
+    return false
+  }
+
+  sender = statement.sender
+  if @is_exposed[sender] or @received[sender].has(statement.number) { return false }
+  @received[sender][statement.number] = message
+  @catch_up(edit events)
+  if not @is_exposed[sender] and @ledger.judge(message) is :wait(missing) {
+    events.push(:holds(statement, missing))
+  }
+
+  true
+}
+
+// Accepting one sender's message can release another's, so this goes on until all three are stuck.
+fn Board.catch_up(edit self, edit events: List<Event>) {
+  claim identical(@received, old @received)
+  claim (old @ledger.committed).is_prefix_of(@ledger.committed)
+
+  while @accept_next(0, edit events)
+    or @accept_next(1, edit events)
+    or @accept_next(2, edit events) {}
+}
+
+fn Board.accept_next(edit self, sender: BoardId, edit events: List<Event>) -> Bool {
+  claim identical(@received, old @received)
+  claim (old @ledger.committed).is_prefix_of(@ledger.committed)
+
+  if @is_exposed[sender] { return false }
+  message = @received[sender].get(@ledger.logs[sender].size) else return false
+  position = @ledger.committed.size
+  verdict = @ledger.process(message)
+  if verdict is :reject(offense) {
+    @is_exposed[sender] = true
+    events.push(:rejects(message.statement, offense))
+  }
+
+  if verdict is not :accept { return false }
+  events.push(:accepts(message.statement))
+  if @ledger.committed.get(position) is some(setting) {
+    @pending.retain(other => other != setting)
+    events.push(:commits(message.statement))
+  }
+
+  true
+}

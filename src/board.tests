@@ -1,0 +1,75 @@
+import random
+import ./protocol { Draft }
+import ./samples { a, b, c, fan, proposal, pump, say, vote }
+
+// Board C, once it has heard both requests.
+fn listener() -> Board {
+  var board = Board.new(c), events = List<Event>()
+  for setting in [fan, pump] { board.hear_request(setting, edit events) }
+  board
+}
+
+fn Board.events_for(edit self, message: Message, counters: Counters) -> List<Event> {
+  var events = List<Event>()
+  _ = @receive(message, counters, edit events)
+  events
+}
+
+test "a message is held until the gap before it is filled" {
+  var counters = Counters.new(), board = listener()
+  first = counters.stamp(a, Draft { view: 0, act: proposal(0, fan) })
+  second = counters.stamp(a, Draft { view: 1, act: :join, account: [first.statement] })
+  expect board.events_for(second, counters) == [:holds(second.statement, :message(a, 0))]
+  expect board.events_for(first, counters)
+    == [:accepts(first.statement), :accepts(second.statement)]
+}
+
+test "the same settings are committed in any order of arrival, with any repeats" (seed: u32) {
+  var counters = Counters.new(), board = listener(), rng = random.new(seed)
+  var messages: List<Message> = [
+    counters.stamp(a, Draft { view: 0, act: proposal(0, pump) }),
+    counters.stamp(b, Draft { view: 0, act: vote(0, pump, 0) }),
+    counters.stamp(a, Draft { view: 0, act: proposal(1, fan) }),
+    counters.stamp(b, Draft { view: 0, act: vote(1, fan, 1) }),
+  ]
+
+  messages += messages
+  rng.shuffle(edit messages)
+  var events = List<Event>(), new_count = 0
+  for message in messages {
+    if board.receive(message, counters, edit events) { new_count += 1 }
+  }
+
+  expect board.ledger.committed == [pump, fan] and board.pending == []
+  expect new_count == 4 and events.count(event => event is :commits(_)) == 2
+}
+
+test "a proposal is held until the operator's request arrives" {
+  var counters = Counters.new(), board = Board.new(c), events = List<Event>()
+  message = counters.stamp(a, Draft { view: 0, act: proposal(0, fan) })
+  expect board.events_for(message, counters) == [:holds(message.statement, :request(fan))]
+  board.hear_request(fan, edit events)
+  expect events == [:accepts(message.statement)]
+}
+
+test "a forgery neither displaces the real message nor incriminates its supposed sender" {
+  var counters = Counters.new(), board = listener()
+  real = counters.stamp(a, Draft { view: 0, act: proposal(0, fan) })
+  forged = say(a, 0, 0, vote(0, pump, 0))
+  expect board.events_for(forged, counters) == [:drops_forgery(forged.statement)]
+  expect board.events_for(real, counters) == [:accepts(real.statement)]
+}
+
+test "a liar is exposed once, and not heard again" {
+  var counters = Counters.new(), board = listener()
+  first = counters.stamp(b, Draft { view: 1, act: :join })
+  lie = counters.stamp(b, Draft { view: 1, act: :lead(c, 0) })
+  later =
+    counters.stamp(b, Draft { view: 2, act: :join, account: [first.statement, lie.statement] })
+  _ = board.events_for(lie, counters)
+  expect board.events_for(first, counters)
+    == [:accepts(first.statement), :rejects(lie.statement, :hides([first.statement]))]
+
+  expect board.events_for(each(lie, later), counters) == []
+  expect board.is_exposed == [false, true, false]
+}
