@@ -7,6 +7,8 @@ pub type Number = Size  // A value of a board's trusted counter.
 pub type View = Size    // A period with one leader.
 pub type Position = Size
 
+pub const all_boards: [BoardId; board_count] = [0, 1, 2]
+
 pub type Output = fan | pump | valve | heater
 pub type Percent = Int where 0 <= it <= 100
 

@@ -1,0 +1,101 @@
+// What an honest board says, and when. Agreement doesn't rely on any of this, but progress does.
+import ./board { Board }
+import ./ledger
+import ./protocol { Ballot, BoardId, Draft, Number, View, all_boards, leader_of }
+
+pub type Tick = Size
+
+// How long a board gives a leader to get the next setting committed.
+pub const patience = 20
+
+// Returns the board's next message, if it has one. The board has to receive that message itself
+// before it's asked again.
+pub fn next_draft(board: Board, is_overdue: Bool) -> Draft? {
+  view = view_of(board, board.id)
+  shared = shared_view(board)
+  if view < shared { return join(board, shared) }
+
+  // A board that left by itself waits for another to follow, or they might never meet in one view.
+  if view > shared or board.pending.is_empty() { return none }
+
+  leader = leader_of(view)
+  if is_overdue or board.is_exposed[leader] { return join(board, view + 1) }
+  if leader == board.id { lead(board, view) } else { follow(board, view) }
+}
+
+// The latest view that `board` has seen `sender` in.
+pub fn view_of(board: Board, sender: BoardId) -> View {
+  board.ledger.logs[sender].last()?.view else 0
+}
+
+// The latest view that two boards have reached. One liar can't raise it by itself.
+fn shared_view(board: Board) -> View { all_boards.map(id => view_of(board, id)).sorted()[1] }
+
+pub fn join(board: Board, view: View) -> Draft {
+  Draft { view, act: :join, account: board.ledger.logs[board.id] }
+}
+
+fn follow(board: Board, view: View) -> Draft? {
+  latest = try board.ledger.logs[leader_of(view)].last()
+  :propose(ballot, _) = latest.act else return none
+
+  // The board's own vote will commit the position, so it can't vote there twice.
+  if latest.view != view or ballot.position != board.ledger.committed.size { return none }
+  Draft { view, act: :vote(ballot, latest.number) }
+}
+
+fn lead(board: Board, view: View) -> Draft? {
+  latest = board.ledger.logs[board.id].last() else return propose(board, view, none)
+  match latest.act {
+    :join => all_boards.filter_map(backer => claim_leadership(board, view, backer)).first()
+    :lead(_, _) => propose(board, view, latest.number)
+    :propose(ballot, mandate) => if ballot.position < board.ledger.committed.size {
+      propose(board, view, mandate)
+    } else {
+      none
+    }
+    :vote(_, _) => panic("a ledger never accepts a leader's vote in its own view")
+  }
+}
+
+// Returns none unless the backer is another board, which has joined the view.
+pub fn claim_leadership(board: Board, view: View, backer: BoardId) -> Draft? {
+  if backer == board.id { return none }
+  logs = board.ledger.logs
+  backing = try logs[backer].find_last_where(said => said.view == view and said.act is :join)
+  Draft { view, act: :lead(backer, backing), account: logs[board.id] }
+}
+
+// Proposes for the first open position: what's inherited there, or else the oldest request.
+fn propose(board: Board, view: View, mandate: Number?) -> Draft {
+  position = board.ledger.committed.size
+  var ballot = Ballot { position, setting: board.pending[0] }
+  if mandate is some(number) {
+    accounts = ledger.accounts_behind(board.ledger.logs, view, number)
+      else panic("the mandate is this board's own claim")
+    ballot = ledger.latest_vote(accounts, position)?.ballot() else ballot
+  }
+
+  Draft { view, act: :propose(ballot, mandate) }
+}
+
+// Times the leader, from the board's last commit or change of view.
+pub type Timer { started: Tick = 0, view: View = 0, commits: Size = 0, failed_views: Size = 0 }
+
+pub fn Timer.new() -> Timer { Timer {} }
+
+// Each view without a commit makes the next wait longer, so a slow network gets enough time in the
+// end.
+pub fn Timer.is_overdue(edit self, board: Board, now: Tick) -> Bool {
+  view = view_of(board, board.id)
+  commits = board.ledger.committed.size
+  if commits != @commits {
+    self = Timer { started: now, view, commits }
+  } else if view != @view {
+    self = Timer { started: now, view, commits, failed_views: @failed_views + 1 }
+  }
+
+  is_awaiting_leader = view <= shared_view(board) and not board.pending.is_empty()
+  if not is_awaiting_leader { @started = now }
+  now - @started >= patience * (@failed_views + 1)
+}
