@@ -1,9 +1,7 @@
 // What an honest board says, and when. Agreement doesn't rely on any of this, but progress does.
 import ./board { Board }
 import ./ledger
-import ./protocol { Ballot, BoardId, Draft, Number, View, all_boards, leader_of }
-
-pub type Tick = Size
+import ./protocol { Ballot, BoardId, Draft, Number, Tick, View, all_boards, leader_of }
 
 // How long a board gives a leader to get the next setting committed.
 pub const patience = 20

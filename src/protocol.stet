@@ -6,6 +6,7 @@ pub type BoardId = Int where 0 <= it < board_count
 pub type Number = Size  // A value of a board's trusted counter.
 pub type View = Size    // A period with one leader.
 pub type Position = Size
+pub type Tick = Size  // Simulated time.
 
 pub const all_boards: [BoardId; board_count] = [0, 1, 2]
 
@@ -49,3 +50,10 @@ pub data Draft { view: View, act: Act, account: List<Statement> = [] }
 
 // The boards take turns to lead.
 pub fn leader_of(view: View) -> BoardId { view % board_count }
+
+// The board that's neither of these two different ones.
+pub fn third_board(one: BoardId, other: BoardId) -> BoardId {
+  require one != other
+
+  3 - one - other
+}

@@ -1,0 +1,102 @@
+// Runs the three boards over the network, tick by tick, and records what happens.
+import random
+import ./board { Event }
+import ./cluster { Cluster }
+import ./honest { Timer }
+import ./network { Conditions, Network, Packet }
+import ./protocol {
+  BoardId, Draft, Message, Output, Setting, Tick, all_boards, board_count, third_board,
+}
+
+// A run that goes this long without a commit has shown a bug, and would otherwise never end.
+const stall_ticks = 100_000
+
+pub data Plan { seed: u64, setting_count: Size, conditions: Conditions = Conditions {} }
+
+pub type Happening = sends(Message, to: List<BoardId>) | notices(Event)
+pub data Entry { tick: Tick, board: BoardId, happening: Happening }
+
+pub data Outcome { asked: List<Setting>, cluster: Cluster, trace: List<Entry> }
+
+type Simulation {
+  cluster: Cluster = Cluster.new(),
+  network: Network,
+  timers: [Timer; board_count] = [Timer.new(), Timer.new(), Timer.new()],
+  now: Tick = 0,
+  last_commit: Tick = 0,
+  trace: List<Entry> = [],
+}
+
+pub fn run(plan: Plan) -> Outcome {
+  asked = List.filled_by(plan.setting_count, request => sample_setting(request))
+  var simulation = Simulation { network: Network.new(plan.conditions, random.stream(plan.seed, 0)) }
+  for setting in asked {
+    for id in all_boards { simulation.network.send_request(0, id, setting) }
+  }
+
+  while not simulation.is_over() { simulation.tick() }
+  Outcome { asked, cluster: take simulation.cluster, trace: take simulation.trace }
+}
+
+// The levels are arbitrary, but no two of the first 404 requests look alike.
+fn sample_setting(request: Size) -> Setting {
+  Setting {
+    request,
+    output: Output.all[request % Output.all.size],
+    level: (40 + 37 * request) % 101,
+  }
+}
+
+fn Simulation.is_over(self) -> Bool {
+  is_finished = @network.is_idle() and all_boards.all(id => @cluster.boards[id].pending.is_empty())
+  is_finished or @now - @last_commit > stall_ticks
+}
+
+fn Simulation.tick(edit self) {
+  @now += 1
+  for packet in @network.take_arrivals(@now) { @deliver(packet) }
+  for id in all_boards { @speak_honestly(id) }
+}
+
+fn Simulation.deliver(edit self, packet: Packet) {
+  to = packet.to
+  var events = List<Event>()
+  match packet.payload {
+    :request(setting) => @cluster.ask(to, setting, edit events)
+    :message(message) => {
+      is_new = @cluster.deliver(to, message, edit events)
+
+      // Passing everything on means that whatever one honest board sees, the other will too.
+      sender = message.statement.sender
+      if is_new and sender != to { @network.send(@now, to, third_board(to, sender), message) }
+    }
+  }
+
+  for event in events {
+    if event is :commits(_) { @last_commit = @now }
+    @record(to, :notices(event))
+  }
+}
+
+fn Simulation.speak_honestly(edit self, id: BoardId) {
+  while @honest_draft(id) is some(draft) {
+    @send(id, draft, all_boards.filter(other => other != id))
+    if not @cluster.is_consistent(id) { panic("an honest board broke the rules") }
+  }
+}
+
+fn Simulation.honest_draft(edit self, id: BoardId) -> Draft? {
+  is_overdue = @timers[id].is_overdue(@cluster.boards[id], @now)
+  honest.next_draft(@cluster.boards[id], is_overdue)
+}
+
+fn Simulation.send(edit self, sender: BoardId, draft: Draft, audience: List<BoardId>) {
+  message = @cluster.stamp(sender, draft)
+  @record(sender, :sends(message, audience))
+  for to in audience { @network.send(@now, sender, to, message) }
+  @deliver(Packet { to: sender, payload: :message(message) })
+}
+
+fn Simulation.record(edit self, board: BoardId, take happening: Happening) {
+  @trace.push(Entry { tick: @now, board, happening })
+}

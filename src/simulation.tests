@@ -1,0 +1,63 @@
+import ./network { Outage }
+import ./protocol { Statement }
+
+type Few = Int where 0 <= it <= 12
+type Slowness = Int where 1 <= it <= 60
+data Cut { beside: BoardId, from: u8, length: u8 }
+
+fn conditions_of(max_delay: Slowness, cuts: [Cut]) -> Conditions {
+  outages = cuts.map(cut => Outage {
+    one: cut.beside,
+    other: (cut.beside + 1) % 3,
+    from: cut.from,
+    until: Int(cut.from) + cut.length,
+  })
+
+  Conditions { max_delay, outages }
+}
+
+// Checks the rules in NOTES.md against what these boards were seen to do.
+fn expect_rules_kept(outcome: Outcome, honest_boards: [BoardId]) {
+  agreed = outcome.cluster.boards[honest_boards[0]].ledger.committed
+  expect agreed.sorted_by(setting => setting.request) == outcome.asked
+  for id in honest_boards {
+    expect outcome.cluster.boards[id].ledger.committed == agreed
+    var next_numbers = [0, 0, 0], commits = List<Setting>(), votes = List<Statement>()
+    for entry in outcome.trace {
+      :notices(event) = entry.happening else continue
+      if entry.board != id { continue }
+      match event {
+        :accepts(statement) => {
+          expect statement.number == next_numbers[statement.sender]
+          next_numbers[statement.sender] += 1
+          votes.push(statement)
+        }
+        :commits(second) => {
+          matching =
+            votes.filter(vote => vote.view == second.view and vote.ballot() == second.ballot())
+          expect Set.of(matching.map(vote => vote.sender)).size == 2
+          commits.push(second.ballot()?.setting else panic("only a vote commits"))
+        }
+        :rejects(statement, _) => expect not honest_boards.has(statement.sender)
+        :holds(_, _) | :drops_forgery(_) => {}
+      }
+    }
+
+    expect commits == agreed
+  }
+}
+
+test "three honest boards commit everything, however bad the network" (
+  seed: u64,
+  setting_count: Few,
+  max_delay: Slowness,
+  cuts: List<Cut>,
+) {
+  outcome = run(Plan { seed, setting_count, conditions: conditions_of(max_delay, cuts) })
+  expect_rules_kept(outcome, all_boards)
+}
+
+test "on a sound network, the first leader is never replaced" (seed: u64, setting_count: Few) {
+  outcome = run(Plan { seed, setting_count })
+  for board in outcome.cluster.boards { expect honest.view_of(board, board.id) == 0 }
+}
