@@ -1,0 +1,86 @@
+// Tells the story of a run, and says whether the honest boards ended up agreeing.
+import ./protocol { BoardId, Message, Setting, all_boards, board_count }
+import ./simulation { Entry, Outcome }
+import ./wording
+
+pub type Finding = agreed | split | stalled
+
+// This doesn't rely on the proof. It compares what the boards really committed.
+pub fn finding_for(asked: [Setting], commits: [List<Setting>]) -> Finding {
+  longest = commits.max_by(committed => committed.size) else panic("some board is honest")
+  if commits.any(committed => committed != longest[..committed.size]) { return :split }
+  if commits.any(committed => committed.size < asked.size) { :stalled } else { :agreed }
+}
+
+pub data Report { text: Text, finding: Finding }
+
+pub fn of(outcome: Outcome, is_verbose: Bool) -> Report {
+  var lines: List<Text> = ["tick"]
+  for entry in outcome.trace {
+    if is_verbose or is_notable(entry) { lines.push(entry_line(entry)) }
+  }
+
+  honest_boards = all_boards
+  commits = honest_boards.map(id => copy outcome.cluster.boards[id].ledger.committed)
+  lines.push("")
+  lines.append(commit_table(honest_boards, commits))
+  lines.push("")
+
+  finding = finding_for(outcome.asked, commits)
+  who = wording.names(honest_boards)
+  lines.push(match finding {
+    :agreed => "{who} agree on {outcome.asked.size.with_noun("setting", "settings")}."
+    :split => "FAILED: {who} committed different settings at one position."
+    :stalled => "FAILED: {who} didn't commit every setting."
+  })
+
+  Report { text: lines.join("\n") + "\n", finding }
+}
+
+fn is_notable(entry: Entry) -> Bool {
+  match entry.happening {
+    :sends(message, _) => message.statement.act is :join | :lead(_, _)
+    :notices(:commits(_) | :rejects(_, _) | :drops_forgery(_)) => true
+    :notices(:holds(_, _) | :accepts(_)) => false
+  }
+}
+
+fn entry_line(entry: Entry) -> Text {
+  story = match entry.happening {
+    :sends(message, audience) => sending(message, audience)
+    :notices(event) => wording.of_event(event)
+  }
+
+  "{"{entry.tick}".pad_start(4)}  {wording.name(entry.board)} {story}"
+}
+
+fn sending(message: Message, audience: [BoardId]) -> Text {
+  var story = "sends {wording.of_statement(message.statement)}"
+  if audience.is_empty() {
+    story += " to nobody"
+  } else if audience.size < board_count - 1 {
+    story += " to {wording.names(audience)} only"
+  }
+
+  if message.statement.act is :join | :lead(_, _) {
+    account = if message.account.is_empty() { "nothing" } else { wording.labels(message.account) }
+    story += ", accounting for {account}"
+  }
+
+  story
+}
+
+fn commit_table(boards: [BoardId], commits: [List<Setting>]) -> List<Text> {
+  var rows: List<Text> = [table_row("position", boards.map(id => copy wording.name(id)))]
+  for position in 0..(commits.map(committed => committed.size).max() else 0) {
+    cells = commits.map(committed => committed.get(position).map(wording.of_setting) else "-")
+    rows.push(table_row("{position}", cells))
+  }
+
+  rows
+}
+
+fn table_row(heading: Str, cells: [Text]) -> Text {
+  row = heading.pad_end(10) + cells.map(cell => cell.pad_end(12)).join("")
+  row.trim_end()
+}
