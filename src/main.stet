@@ -1,26 +1,34 @@
 import cli
 import io
-import ./report
-import ./simulation { Plan }
+import ./plays { Play }
+import ./report { Report }
+import ./simulation
+import ./staging
 
-// Simulates three boards that agree on output settings.
+// Simulates three boards that agree on output settings, while one of them lies.
 data Options {
+  play: Play?,         // the lie to play, or else each one in turn
   settings: Size = 3,  // how many settings the operator asks for
   seed: u64 = 1,       // chooses the network's delays
   verbose: Bool,       // print every message
 }
 
 Options is cli.Cli {
-  settings as "-n --settings N", seed as "-s --seed N", verbose as "-v --verbose"
+  play as "PLAY", settings as "-n --settings N", seed as "-s --seed N", verbose as "-v --verbose"
+}
+
+fn perform(play: Play, options: Options) -> Report {
+  plan = staging.plan_for(play, options.settings, options.seed)
+  report.of(play, simulation.run(plan), options.verbose)
 }
 
 fn main() -> u8 {
   options = cli.read<Options>("boards") catch e { return cli.report(e) }
-  outcome = simulation.run(Plan { seed: options.seed, setting_count: options.settings })
-  told = report.of(outcome, options.verbose)
-  io.with_stdout(add => add(told.text)) catch e {
+  chosen = Play.all.filter(play => options.play is none or options.play == play)
+  reports = chosen.map(play => perform(play, options))
+  io.with_stdout(add => add(reports.map(told => told.text).join("\n"))) catch e {
     return io.report(3, "boards: output was lost: {e}")
   }
 
-  if told.finding is :agreed { 0 } else { 1 }
+  if reports.all(told => told.finding is :agreed) { 0 } else { 1 }
 }

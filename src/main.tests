@@ -5,14 +5,14 @@ fn with_tool(scene: fn()) { scenarios.run(main, autostart: false, scene) }
 
 test "a run prints its commits and a verdict" with scenarios {
   with_tool(() => {
-    run = run_command("-n 1")
+    run = run_command("honest -n 1")
     expect run.exit_code == 0 and run.stderr == ""
     expect run.stdout.count("commits fan=40 at position 0, on votes A#0 and ") == 3
     expect run.stdout.ends_with(
       "0         fan=40      fan=40      fan=40\n\nA, B and C agree on 1 setting.\n"
     )
     expect not run.stdout.contains("accepts")
-    expect run_command("-n 1 -v").stdout.contains("B accepts A#0")
+    expect run_command("honest -n 1 -v").stdout.contains("B accepts A#0")
   })
 }
 
@@ -26,7 +26,7 @@ test "a seed repeats a run, and another seed changes it" with scenarios {
 
 test "a wrong option exits with 2" with scenarios {
   with_tool(() => {
-    for arguments in ["-n -1", "-n many", "--seed -1", "--loud"] {
+    for arguments in ["-n -1", "-n many", "--seed -1", "--loud", "fib"] {
       run = run_command(arguments)
       expect run.exit_code == 2 and run.stdout == ""
     }

@@ -51,6 +51,8 @@ pub data Draft { view: View, act: Act, account: List<Statement> = [] }
 // The boards take turns to lead.
 pub fn leader_of(view: View) -> BoardId { view % board_count }
 
+pub fn others_than(id: BoardId) -> List<BoardId> { all_boards.filter(other => other != id) }
+
 // The board that's neither of these two different ones.
 pub fn third_board(one: BoardId, other: BoardId) -> BoardId {
   require one != other

@@ -1,5 +1,6 @@
 // Tells the story of a run, and says whether the honest boards ended up agreeing.
-import ./protocol { BoardId, Message, Setting, all_boards, board_count }
+import ./plays { Play }
+import ./protocol { BoardId, Message, Setting, board_count }
 import ./simulation { Entry, Outcome }
 import ./wording
 
@@ -14,17 +15,26 @@ pub fn finding_for(asked: [Setting], commits: [List<Setting>]) -> Finding {
 
 pub data Report { text: Text, finding: Finding }
 
-pub fn of(outcome: Outcome, is_verbose: Bool) -> Report {
-  var lines: List<Text> = ["tick"]
+pub fn of(play: Play, outcome: Outcome, is_verbose: Bool) -> Report {
+  liar = outcome.liar?.id
+  subject = liar.map(id => wording.name(id)) else "every board"
+  var lines: List<Text> = ["== {play.name}: {subject} {play.summary} ==", "tick"]
   for entry in outcome.trace {
-    if is_verbose or is_notable(entry) { lines.push(entry_line(entry)) }
+    // What the liar makes of its own lies isn't part of the story.
+    if entry.board == liar and entry.happening is :notices(_) { continue }
+    if is_verbose or is_notable(entry, liar) { lines.push(entry_line(entry)) }
   }
 
-  honest_boards = all_boards
+  honest_boards = outcome.honest_boards()
   commits = honest_boards.map(id => copy outcome.cluster.boards[id].ledger.committed)
   lines.push("")
   lines.append(commit_table(honest_boards, commits))
   lines.push("")
+
+  lines.append(exposures(outcome.trace, honest_boards))
+  if outcome.liar is some(culprit) and not culprit.has_lied {
+    lines.push("{wording.name(culprit.id)} found no chance to tell this lie.")
+  }
 
   finding = finding_for(outcome.asked, commits)
   who = wording.names(honest_boards)
@@ -37,17 +47,19 @@ pub fn of(outcome: Outcome, is_verbose: Bool) -> Report {
   Report { text: lines.join("\n") + "\n", finding }
 }
 
-fn is_notable(entry: Entry) -> Bool {
+fn is_notable(entry: Entry, liar: BoardId?) -> Bool {
   match entry.happening {
-    :sends(message, _) => message.statement.act is :join | :lead(_, _)
-    :notices(:commits(_) | :rejects(_, _) | :drops_forgery(_)) => true
-    :notices(:holds(_, _) | :accepts(_)) => false
+    :sends(message, _) => entry.board == liar or message.statement.act is :join | :lead(_, _)
+    :forges(_, _) | :notices(:commits(_) | :rejects(_, _) | :drops_forgery(_)) => true
+    :notices(:holds(statement, _)) => statement.sender == liar
+    :notices(:accepts(_)) => false
   }
 }
 
 fn entry_line(entry: Entry) -> Text {
   story = match entry.happening {
     :sends(message, audience) => sending(message, audience)
+    :forges(statement, to) => "forges {wording.of_statement(statement)} for {wording.name(to)}"
     :notices(event) => wording.of_event(event)
   }
 
@@ -68,6 +80,19 @@ fn sending(message: Message, audience: [BoardId]) -> Text {
   }
 
   story
+}
+
+fn exposures(trace: [Entry], honest_boards: [BoardId]) -> List<Text> {
+  var witnesses = Map<Text, List<BoardId>>()
+  for entry in trace {
+    if honest_boards.has(entry.board)
+        and entry.happening is :notices(:rejects(statement, offense)) {
+      charge = "{wording.label(statement)} {wording.of_offense(offense)}"
+      witnesses.get_or_insert(charge, []).push(entry.board)
+    }
+  }
+
+  witnesses.map((charge, boards) => "Exposed by {wording.names(boards.sorted())}: {charge}.")
 }
 
 fn commit_table(boards: [BoardId], commits: [List<Setting>]) -> List<Text> {

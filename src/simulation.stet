@@ -3,24 +3,38 @@ import random
 import ./board { Event }
 import ./cluster { Cluster }
 import ./honest { Timer }
+import ./liar { Liar }
 import ./network { Conditions, Network, Packet }
 import ./protocol {
-  BoardId, Draft, Message, Output, Setting, Tick, all_boards, board_count, third_board,
+  BoardId, Draft, Message, Output, Setting, Statement, Tick, all_boards, board_count, others_than,
+  third_board,
 }
 
 // A run that goes this long without a commit has shown a bug, and would otherwise never end.
 const stall_ticks = 100_000
 
-pub data Plan { seed: u64, setting_count: Size, conditions: Conditions = Conditions {} }
+pub data Plan {
+  seed: u64,
+  setting_count: Size,
+  conditions: Conditions = Conditions {},
+  liar: Liar? = none,
+}
 
-pub type Happening = sends(Message, to: List<BoardId>) | notices(Event)
+pub type Happening =
+  | sends(Message, to: List<BoardId>)
+  | forges(Statement, to: BoardId)
+  | notices(Event)
+
 pub data Entry { tick: Tick, board: BoardId, happening: Happening }
 
-pub data Outcome { asked: List<Setting>, cluster: Cluster, trace: List<Entry> }
+pub data Outcome { asked: List<Setting>, cluster: Cluster, liar: Liar?, trace: List<Entry> }
+
+pub fn Outcome.honest_boards(self) -> List<BoardId> { all_boards.filter(id => @liar?.id != id) }
 
 type Simulation {
   cluster: Cluster = Cluster.new(),
   network: Network,
+  liar: Liar?,
   timers: [Timer; board_count] = [Timer.new(), Timer.new(), Timer.new()],
   now: Tick = 0,
   last_commit: Tick = 0,
@@ -29,13 +43,22 @@ type Simulation {
 
 pub fn run(plan: Plan) -> Outcome {
   asked = List.filled_by(plan.setting_count, request => sample_setting(request))
-  var simulation = Simulation { network: Network.new(plan.conditions, random.stream(plan.seed, 0)) }
+  var simulation = Simulation {
+    network: Network.new(plan.conditions, random.stream(plan.seed, 0)),
+    liar: plan.liar,
+  }
+
   for setting in asked {
     for id in all_boards { simulation.network.send_request(0, id, setting) }
   }
 
   while not simulation.is_over() { simulation.tick() }
-  Outcome { asked, cluster: take simulation.cluster, trace: take simulation.trace }
+  Outcome {
+    asked,
+    cluster: take simulation.cluster,
+    liar: simulation.liar,
+    trace: take simulation.trace,
+  }
 }
 
 // The levels are arbitrary, but no two of the first 404 requests look alike.
@@ -47,15 +70,20 @@ fn sample_setting(request: Size) -> Setting {
   }
 }
 
+fn Simulation.is_liar(self, id: BoardId) -> Bool { @liar?.id == id }
+
 fn Simulation.is_over(self) -> Bool {
-  is_finished = @network.is_idle() and all_boards.all(id => @cluster.boards[id].pending.is_empty())
+  is_finished = @network.is_idle()
+    and all_boards.all(id => @is_liar(id) or @cluster.boards[id].pending.is_empty())
   is_finished or @now - @last_commit > stall_ticks
 }
 
 fn Simulation.tick(edit self) {
   @now += 1
   for packet in @network.take_arrivals(@now) { @deliver(packet) }
-  for id in all_boards { @speak_honestly(id) }
+  for id in all_boards {
+    if @is_liar(id) { @speak_falsely(id) } else { @speak_honestly(id) }
+  }
 }
 
 fn Simulation.deliver(edit self, packet: Packet) {
@@ -68,7 +96,9 @@ fn Simulation.deliver(edit self, packet: Packet) {
 
       // Passing everything on means that whatever one honest board sees, the other will too.
       sender = message.statement.sender
-      if is_new and sender != to { @network.send(@now, to, third_board(to, sender), message) }
+      if is_new and sender != to and not @is_liar(to) {
+        @network.send(@now, to, third_board(to, sender), message)
+      }
     }
   }
 
@@ -80,8 +110,27 @@ fn Simulation.deliver(edit self, packet: Packet) {
 
 fn Simulation.speak_honestly(edit self, id: BoardId) {
   while @honest_draft(id) is some(draft) {
-    @send(id, draft, all_boards.filter(other => other != id))
+    @send(id, draft, others_than(id))
     if not @cluster.is_consistent(id) { panic("an honest board broke the rules") }
+  }
+}
+
+// Once its own ledger won't accept what it has said, a liar has nothing to build on, and is silent.
+fn Simulation.speak_falsely(edit self, id: BoardId) {
+  while @cluster.is_consistent(id) {
+    proper = @honest_draft(id)
+    edit liar = @liar else panic("only a liar speaks falsely")
+    moves = liar.moves(@cluster.boards[id], proper)
+    if moves.is_empty() { return }
+    for move in moves {
+      match move {
+        :stamp(draft, audience) => @send(id, draft, audience)
+        :forge(message, to) => {
+          @record(id, :forges(message.statement, to))
+          @network.send(@now, id, to, message)
+        }
+      }
+    }
   }
 }
 

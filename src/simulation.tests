@@ -1,4 +1,5 @@
 import ./network { Outage }
+import ./plays { Play }
 import ./protocol { Statement }
 
 type Few = Int where 0 <= it <= 12
@@ -16,8 +17,9 @@ fn conditions_of(max_delay: Slowness, cuts: [Cut]) -> Conditions {
   Conditions { max_delay, outages }
 }
 
-// Checks the rules in NOTES.md against what these boards were seen to do.
-fn expect_rules_kept(outcome: Outcome, honest_boards: [BoardId]) {
+// Checks the rules in NOTES.md against what the honest boards were seen to do.
+fn expect_rules_kept(outcome: Outcome) {
+  honest_boards = outcome.honest_boards()
   agreed = outcome.cluster.boards[honest_boards[0]].ledger.committed
   expect agreed.sorted_by(setting => setting.request) == outcome.asked
   for id in honest_boards {
@@ -54,10 +56,22 @@ test "three honest boards commit everything, however bad the network" (
   cuts: List<Cut>,
 ) {
   outcome = run(Plan { seed, setting_count, conditions: conditions_of(max_delay, cuts) })
-  expect_rules_kept(outcome, all_boards)
+  expect_rules_kept(outcome)
 }
 
 test "on a sound network, the first leader is never replaced" (seed: u64, setting_count: Few) {
   outcome = run(Plan { seed, setting_count })
   for board in outcome.cluster.boards { expect honest.view_of(board, board.id) == 0 }
+}
+
+test "the rules hold whichever board tells whichever lie, however bad the network" (
+  play: Play,
+  liar: BoardId,
+  seed: u64,
+  setting_count: Few,
+  max_delay: Slowness,
+  cuts: List<Cut>,
+) {
+  conditions = conditions_of(max_delay, cuts)
+  expect_rules_kept(run(Plan { seed, setting_count, conditions, liar: Liar.new(liar, play) }))
 }

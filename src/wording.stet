@@ -62,7 +62,7 @@ fn of_missing(missing: Missing) -> Text {
 
 pub fn of_offense(offense: Offense) -> Text {
   match offense {
-    :repeats_step(earlier) => "takes the same step as {of_statement(earlier)}"
+    :repeats_step(earlier) => "conflicts with {of_statement(earlier)}"
     :goes_back(earlier) => "goes back on {of_statement(earlier)}"
     :wrong_role => "mistakes who leads that view"
     :false_citation => "doesn't match the message that it has to cite"

@@ -8,6 +8,7 @@ expect_text() {
 
 "$PROGRAM" > out
 expect_text 'A, B and C agree on 3 settings.'
+expect_text 'Exposed by B and C: A#'
 
 "$PROGRAM" --help > out
 expect_text usage

@@ -1,0 +1,44 @@
+// Each play has to show the defense that it's there to show, whatever the seed.
+import ./board { Event }
+import ./ledger { Offense }
+import ./protocol { BoardId }
+import ./samples { b, c }
+import ./simulation { Outcome }
+
+fn perform(play: Play, seed: u64) -> Outcome { simulation.run(plan_for(play, 3, seed)) }
+
+fn noticed(outcome: Outcome, id: BoardId, is_wanted: fn(Event) -> Bool) -> Bool {
+  outcome.trace.any(
+    entry => entry.board == id and entry.happening is :notices(event) and is_wanted(event)
+  )
+}
+
+fn expect_exposed(outcome: Outcome, is_wanted: fn(Offense) -> Bool) {
+  for id in outcome.honest_boards() {
+    expect noticed(outcome, id, event => event is :rejects(_, offense) and is_wanted(offense))
+  }
+}
+
+test "both honest boards expose a leader's lie" (seed: u64) {
+  expect_exposed(perform(:equivocate, seed), offense => offense is :repeats_step(_))
+  expect_exposed(perform(:replay, seed), offense => offense == :replays(0))
+}
+
+test "a reused number is dropped" (seed: u64) {
+  expect noticed(perform(:forge, seed), b, event => event is :drops_forgery(_))
+}
+
+test "a leader that can't be followed is replaced, and isn't accused" (seed: u64) {
+  for play in [Play.silence, :skip, :invent] {
+    outcome = perform(play, seed)
+    expect noticed(outcome, c, event => event is :commits(second) and second.view == 1)
+    expect not noticed(outcome, c, event => event is :rejects(_, _))
+  }
+}
+
+test "a message after a gap is held" (seed: u64) {
+  expect noticed(perform(:skip, seed), c, event => {
+    event is :holds(held, :message(sender, number))
+      and (sender, number + 1) == (held.sender, held.number)
+  })
+}
