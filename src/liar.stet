@@ -1,8 +1,9 @@
 // The lying board. It behaves until it has a chance to tell its lie, and never passes on what
 // others send. It can ask its counter to stamp anything, but can't choose the number.
 import ./board { Board }
+import ./honest
 import ./plays { Play }
-import ./protocol { Ballot, BoardId, Draft, Message, Setting, Statement, others_than }
+import ./protocol { Ballot, BoardId, Draft, Message, Setting, Statement, leader_of, others_than }
 
 pub type Move =
   | stamp(Draft, to: List<BoardId>)
@@ -14,6 +15,7 @@ pub fn Liar.new(id: BoardId, play: Play) -> Liar { Liar { id, play } }
 
 // Returns what the liar does where an honest board would send `proper`.
 pub fn Liar.moves(edit self, board: Board, proper: Draft?) -> List<Move> {
+  if @play.is_coup() and not @has_lied { return @plot_coup(board, proper) }
   draft = proper else return []
   if @has_lied and @play is :silence { return [] }
   if not @has_lied and @lie_in_place_of(draft, board) is some(moves) {
@@ -25,15 +27,15 @@ pub fn Liar.moves(edit self, board: Board, proper: Draft?) -> List<Move> {
 }
 
 // The two honest boards, which some lies treat differently.
-fn Liar.victim(self) -> BoardId { (@id + 1) % 3 }
-fn Liar.confidant(self) -> BoardId { (@id + 2) % 3 }
+pub fn Liar.victim(self) -> BoardId { (@id + 1) % 3 }
+pub fn Liar.confidant(self) -> BoardId { (@id + 2) % 3 }
 
 fn Liar.broadcast(self, draft: Draft) -> Move { :stamp(draft, others_than(@id)) }
 
 // Returns none if this draft gives no chance for the lie.
 fn Liar.lie_in_place_of(self, draft: Draft, board: Board) -> List<Move>? {
   match @play {
-    :honest => none
+    :honest | :hide | :rewrite => none
     :silence => []
     :equivocate => [
       :stamp(draft, [@confidant()]),
@@ -51,7 +53,41 @@ fn Liar.lie_in_place_of(self, draft: Draft, board: Board) -> List<Move>? {
       [@broadcast(try proposing(unasked, draft))]
     }
     :replay => [@broadcast(try proposing(try board.ledger.committed.first(), draft))]
+    :misvote => {
+      :vote(ballot, proposal) = draft.act else return none
+      other = Ballot { ..ballot, setting: try rival_of(ballot, board) }
+      [@broadcast(Draft { view: draft.view, act: :vote(other, proposal) })]
+    }
+    :backdate => {
+      if draft.act is not :vote(_, _) { return none }
+      [@broadcast(honest.join(board, draft.view + 1)), @broadcast(draft)]
+    }
   }
+}
+
+// Keeps the victim in the dark until the liar has voted once, and then lies in wait.
+fn Liar.plot_coup(edit self, board: Board, proper: Draft?) -> List<Move> {
+  if board.ledger.logs[@id].last_where(said => said.act is :vote(_, _)) is some(vote) {
+    moves = @seize_power(board, vote) else return []
+    @has_lied = true
+    return moves
+  }
+
+  draft = proper else return []
+  [:stamp(draft, [@confidant()])]
+}
+
+// Returns none until the victim has joined a view that the liar leads.
+fn Liar.seize_power(self, board: Board, vote: Statement) -> List<Move>? {
+  view = honest.view_of(board, @victim())
+  if leader_of(view) != @id { return none }
+  var takeover = try honest.claim_leadership(board, view, @victim())
+  if @play is :hide { takeover.account.retain(said => said != vote) }
+
+  voted = vote.ballot() else panic("a vote has a ballot")
+  rival = Ballot { ..voted, setting: try rival_of(voted, board) }
+  mandate = board.ledger.logs[@id].size
+  [@broadcast(takeover), @broadcast(Draft { view, act: :propose(rival, mandate) })]
 }
 
 // Returns the draft with its setting swapped, or none if it isn't a proposal.

@@ -9,4 +9,12 @@ pub table Play | liar: BoardId? | summary: Str {
   skip         | 0              | "buries a proposal, and sends another with the next number"
   invent       | 0              | "proposes a setting that nobody asked for"
   replay       | 0              | "proposes a setting that's already committed"
+  misvote      | 1              | "votes for a setting that wasn't proposed"
+  backdate     | 1              | "leaves a view, and then votes in it"
+  hide         | 1              | "helps A commit, then claims leadership and hides its vote"
+  rewrite      | 1              | "helps A commit, then takes over and proposes something else there"
 }
+
+// In a coup, the liar votes with the leader while the third board is cut off from it, and then
+// takes over with that board's backing, to undo the commit that it never saw.
+pub fn Play.is_coup(self) -> Bool { self is :hide | :rewrite }

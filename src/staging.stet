@@ -1,8 +1,19 @@
 // Sets up the liar and the network for a play.
+import ./honest
 import ./liar { Liar }
+import ./network { Conditions, Outage }
 import ./plays { Play }
 import ./simulation { Plan }
 
 pub fn plan_for(play: Play, setting_count: Size, seed: u64) -> Plan {
-  Plan { seed, setting_count, liar: play.liar.map(id => Liar.new(id, play)) }
+  id = play.liar else return Plan { seed, setting_count }
+  liar = Liar.new(id, play)
+  var conditions = Conditions {}
+  if play.is_coup() {
+    // This is long enough for the victim to give up on the leader.
+    until = 2 * honest.patience
+    conditions.outages.push(Outage { one: liar.confidant(), other: liar.victim(), from: 0, until })
+  }
+
+  Plan { seed, setting_count, conditions, liar }
 }

@@ -2,7 +2,7 @@
 import ./board { Event }
 import ./ledger { Offense }
 import ./protocol { BoardId }
-import ./samples { b, c }
+import ./samples { a, b, c }
 import ./simulation { Outcome }
 
 fn perform(play: Play, seed: u64) -> Outcome { simulation.run(plan_for(play, 3, seed)) }
@@ -41,4 +41,30 @@ test "a message after a gap is held" (seed: u64) {
     event is :holds(held, :message(sender, number))
       and (sender, number + 1) == (held.sender, held.number)
   })
+}
+
+test "both honest boards expose a follower's lie" (seed: u64) {
+  // B gets no chance if C's votes have always committed the position first.
+  misvote = perform(:misvote, seed)
+  if misvote.liar?.has_lied == true {
+    expect_exposed(misvote, offense => offense is :false_citation)
+  }
+
+  backdate = perform(:backdate, seed)
+  if backdate.liar?.has_lied == true {
+    expect_exposed(backdate, offense => offense is :goes_back(_))
+  }
+}
+
+test "a coup fails, and the setting that only A had committed stands" (seed: u64) {
+  for play in [Play.hide, :rewrite] {
+    outcome = perform(play, seed)
+    vote = outcome.cluster.boards[b].ledger.logs[b][0]
+    expect_exposed(
+      outcome,
+      offense => offense == if play is :hide { :hides([vote]) } else { :overrides(vote) },
+    )
+    expect noticed(outcome, a, event => event == :commits(vote))
+    expect outcome.cluster.boards[c].ledger.committed[0] == vote.ballot()?.setting
+  }
 }
