@@ -152,8 +152,8 @@ fn Ledger.judge_proposal(self, statement: Statement, ballot: Ballot, mandate: Nu
   }
 
   if statement.sender != leader_of(statement.view) { return :reject(:wrong_role) }
-  if statement.view > 0 {
-    number = mandate else return :reject(:false_citation)
+  if statement.view > 0 and mandate is none { return :reject(:false_citation) }
+  if mandate is some(number) {
     accounts = accounts_behind(@logs, statement.view, number) else return :reject(:false_citation)
     if latest_vote(accounts, ballot.position) is some(vote) and vote.ballot() != ballot {
       return :reject(:overrides(vote))

@@ -126,3 +126,7 @@ test "without an honest counter, one liar would split the other two" {
   theirs = ledger_after([say(a, 0, 0, proposal(0, pump)), say(c, 0, 0, vote(0, pump, 0))])
   expect ours.committed == [fan] and theirs.committed == [pump]
 }
+
+test "the first leader needs no claim, but can't cite one that it never made" {
+  expect ledger_after([]).judge(say(a, 0, 0, proposal(0, fan, 0))) == :reject(:false_citation)
+}

@@ -1,20 +1,31 @@
 // The lying board. It behaves until it has a chance to tell its lie, and never passes on what
 // others send. It can ask its counter to stamp anything, but can't choose the number.
+import random
+import ./babble
 import ./board { Board }
 import ./honest
 import ./plays { Play }
 import ./protocol { Ballot, BoardId, Draft, Message, Setting, Statement, leader_of, others_than }
 
+// A babbler stops after this many messages, to keep the story readable.
+const max_babble = 20
+
 pub type Move =
   | stamp(Draft, to: List<BoardId>)
   | forge(Message, to: BoardId)  // This bypasses the counter.
 
-pub type Liar { pub readonly id: BoardId, play: Play, pub readonly has_lied: Bool = false }
+pub type Liar {
+  pub readonly id: BoardId,
+  play: Play,
+  rng: random.Rng,
+  pub readonly has_lied: Bool = false,
+}
 
-pub fn Liar.new(id: BoardId, play: Play) -> Liar { Liar { id, play } }
+pub fn Liar.new(id: BoardId, play: Play, rng: random.Rng) -> Liar { Liar { id, play, rng } }
 
 // Returns what the liar does where an honest board would send `proper`.
 pub fn Liar.moves(edit self, board: Board, proper: Draft?) -> List<Move> {
+  if @play is :babble { return @babble(board) }
   if @play.is_coup() and not @has_lied { return @plot_coup(board, proper) }
   draft = proper else return []
   if @has_lied and @play is :silence { return [] }
@@ -35,7 +46,7 @@ fn Liar.broadcast(self, draft: Draft) -> Move { :stamp(draft, others_than(@id)) 
 // Returns none if this draft gives no chance for the lie.
 fn Liar.lie_in_place_of(self, draft: Draft, board: Board) -> List<Move>? {
   match @play {
-    :honest | :hide | :rewrite => none
+    :honest | :hide | :rewrite | :babble => none
     :silence => []
     :equivocate => [
       :stamp(draft, [@confidant()]),
@@ -63,6 +74,13 @@ fn Liar.lie_in_place_of(self, draft: Draft, board: Board) -> List<Move>? {
       [@broadcast(honest.join(board, draft.view + 1)), @broadcast(draft)]
     }
   }
+}
+
+fn Liar.babble(edit self, board: Board) -> List<Move> {
+  if board.ledger.logs[@id].size >= max_babble or @rng.chance(0.5) { return [] }
+  draft = babble.lawful_nonsense(board, edit @rng) else return []
+  @has_lied = true
+  [@broadcast(draft)]
 }
 
 // Keeps the victim in the dark until the liar has voted once, and then lies in wait.

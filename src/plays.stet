@@ -13,6 +13,7 @@ pub table Play | liar: BoardId? | summary: Str {
   backdate     | 1              | "leaves a view, and then votes in it"
   hide         | 1              | "helps A commit, then claims leadership and hides its vote"
   rewrite      | 1              | "helps A commit, then takes over and proposes something else there"
+  babble       | 0              | "sends random messages that it can get away with"
 }
 
 // In a coup, the liar votes with the leader while the third board is cut off from it, and then

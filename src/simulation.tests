@@ -73,5 +73,10 @@ test "the rules hold whichever board tells whichever lie, however bad the networ
   cuts: List<Cut>,
 ) {
   conditions = conditions_of(max_delay, cuts)
-  expect_rules_kept(run(Plan { seed, setting_count, conditions, liar: Liar.new(liar, play) }))
+  expect_rules_kept(run(Plan {
+    seed,
+    setting_count,
+    conditions,
+    liar: Liar.new(liar, play, random.new(seed)),
+  }))
 }

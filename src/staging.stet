@@ -1,4 +1,5 @@
 // Sets up the liar and the network for a play.
+import random
 import ./honest
 import ./liar { Liar }
 import ./network { Conditions, Outage }
@@ -7,7 +8,7 @@ import ./simulation { Plan }
 
 pub fn plan_for(play: Play, setting_count: Size, seed: u64) -> Plan {
   id = play.liar else return Plan { seed, setting_count }
-  liar = Liar.new(id, play)
+  liar = Liar.new(id, play, random.stream(seed, 1))
   var conditions = Conditions {}
   if play.is_coup() {
     // This is long enough for the victim to give up on the leader.

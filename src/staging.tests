@@ -68,3 +68,10 @@ test "a coup fails, and the setting that only A had committed stands" (seed: u64
     expect outcome.cluster.boards[c].ledger.committed[0] == vote.ballot()?.setting
   }
 }
+
+test "nobody is exposed for a message that its own ledger accepted" (seed: u64) {
+  outcome = perform(:babble, seed)
+  for id in [b, c] {
+    expect not noticed(outcome, id, event => event is :rejects(_, _))
+  }
+}

@@ -1,0 +1,45 @@
+// Makes up messages at random, and keeps those that no ledger would reject. They find the trouble
+// that a liar can cause without ever being exposed.
+import random
+import ./board { Board }
+import ./honest
+import ./protocol { Ballot, BoardId, Draft, Message, Number, Statement, leader_of, others_than }
+
+const attempts = 20
+
+pub fn lawful_nonsense(board: Board, edit rng: random.Rng) -> Draft? {
+  number = board.ledger.logs[board.id].size
+  for _ in 0..attempts {
+    draft = try nonsense(board, edit rng)
+
+    // A join is nearly always lawful, and would crowd out the rest.
+    if draft.act is :join and rng.chance(0.99) { continue }
+    statement = Statement { sender: board.id, number, view: draft.view, act: draft.act }
+    if board.ledger.judge(Message { statement, account: draft.account }) is :accept { return draft }
+  }
+
+  none
+}
+
+// Returns none if the operator hasn't asked for anything yet.
+fn nonsense(board: Board, edit rng: random.Rng) -> Draft? {
+  setting = try rng.choice(board.ledger.asked)
+  ballot = Ballot { position: rng.between(0, board.ledger.committed.size), setting }
+  other = others_than(board.id)[rng.below(2)]
+  view = honest.view_of(board, other)
+  account = board.ledger.logs[board.id]
+  match rng.below(4) {
+    0 => Draft { view, act: :propose(ballot, any_number_of(board, board.id, edit rng)) }
+    1 => {
+      cited = any_number_of(board, leader_of(view), edit rng)
+      proposed = board.ledger.logs[leader_of(view)].get(cited)?.ballot() else ballot
+      Draft { view, act: :vote(proposed, cited) }
+    }
+    2 => Draft { view, act: :lead(other, any_number_of(board, other, edit rng)), account }
+    else => Draft { view: view + rng.below(2), act: :join, account }
+  }
+}
+
+fn any_number_of(board: Board, sender: BoardId, edit rng: random.Rng) -> Number {
+  rng.between(0, board.ledger.logs[sender].size)
+}
