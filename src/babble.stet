@@ -29,7 +29,10 @@ fn nonsense(board: Board, edit rng: random.Rng) -> Draft? {
   view = honest.view_of(board, other)
   account = board.ledger.logs[board.id]
   match rng.below(4) {
-    0 => Draft { view, act: :propose(ballot, any_number_of(board, board.id, edit rng)) }
+    0 => {
+      mandate = account.find_last_where(said => said.act is :lead(_, _))
+      Draft { view, act: :propose(ballot, mandate) }
+    }
     1 => {
       cited = any_number_of(board, leader_of(view), edit rng)
       proposed = board.ledger.logs[leader_of(view)].get(cited)?.ballot() else ballot

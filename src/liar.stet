@@ -18,18 +18,37 @@ pub type Liar {
   pub readonly id: BoardId,
   play: Play,
   rng: random.Rng,
+  is_erratic: Bool,
   pub readonly has_lied: Bool = false,
 }
 
-pub fn Liar.new(id: BoardId, play: Play, rng: random.Rng) -> Liar { Liar { id, play, rng } }
+// An erratic liar picks its moment at random, walks out on good leaders, and sends many of its
+// messages to just one board.
+pub fn Liar.new(id: BoardId, play: Play, rng: random.Rng, is_erratic: Bool = false) -> Liar {
+  Liar { id, play, rng, is_erratic }
+}
 
 // Returns what the liar does where an honest board would send `proper`.
 pub fn Liar.moves(edit self, board: Board, proper: Draft?) -> List<Move> {
+  if not @is_erratic { return @planned_moves(board, proper) }
+  draft = if @rng.chance(0.03) { honest.next_draft(board, true) } else { proper }
+  var moves = @planned_moves(board, draft)
+  for edit move in moves {
+    if edit move is :stamp(_, audience) and audience.size > 1 and @rng.chance(0.5) {
+      _ = audience.remove(@rng.below(audience.size))
+    }
+  }
+
+  moves
+}
+
+fn Liar.planned_moves(edit self, board: Board, proper: Draft?) -> List<Move> {
   if @play is :babble { return @babble(board) }
   if @play.is_coup() and not @has_lied { return @plot_coup(board, proper) }
   draft = proper else return []
   if @has_lied and @play is :silence { return [] }
-  if not @has_lied and @lie_in_place_of(draft, board) is some(moves) {
+  hesitates = @is_erratic and @rng.chance(0.5)
+  if not @has_lied and not hesitates and @lie_in_place_of(draft, board) is some(moves) {
     @has_lied = true
     return moves
   }

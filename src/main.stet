@@ -10,6 +10,7 @@ data Options {
   play: Play?,         // the lie to play, or else each one in turn
   settings: Size = 3,  // how many settings the operator asks for
   seed: u64 = 1,       // chooses the network's delays
+  chaos: Bool,         // let the seed choose the liar, its timing and the network's outages too
   verbose: Bool,       // print every message
 }
 
@@ -18,8 +19,13 @@ Options is cli.Cli {
 }
 
 fn perform(play: Play, options: Options) -> Report {
-  plan = staging.plan_for(play, options.settings, options.seed)
-  report.of(play, simulation.run(plan), options.verbose)
+  plan = if options.chaos {
+    staging.chaotic_plan_for(play, options.settings, options.seed)
+  } else {
+    staging.plan_for(play, options.settings, options.seed)
+  }
+
+  report.of(play, plan, simulation.run(plan), options.verbose)
 }
 
 fn main() -> u8 {

@@ -11,9 +11,9 @@ pub table Play | liar: BoardId? | summary: Str {
   replay       | 0              | "proposes a setting that's already committed"
   misvote      | 1              | "votes for a setting that wasn't proposed"
   backdate     | 1              | "leaves a view, and then votes in it"
-  hide         | 1              | "helps A commit, then claims leadership and hides its vote"
-  rewrite      | 1              | "helps A commit, then takes over and proposes something else there"
-  babble       | 0              | "sends random messages that it can get away with"
+  hide         | 1              | "helps to commit a setting, then claims leadership and hides its vote"
+  rewrite      | 1              | "helps to commit a setting, then takes over and proposes another"
+  babble       | 0              | "sends any random message that breaks no rule"
 }
 
 // In a coup, the liar votes with the leader while the third board is cut off from it, and then

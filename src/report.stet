@@ -1,7 +1,7 @@
 // Tells the story of a run, and says whether the honest boards ended up agreeing.
 import ./plays { Play }
 import ./protocol { BoardId, Message, Setting, board_count }
-import ./simulation { Entry, Outcome }
+import ./simulation { Entry, Outcome, Plan }
 import ./wording
 
 pub type Finding = agreed | split | stalled
@@ -15,10 +15,16 @@ pub fn finding_for(asked: [Setting], commits: [List<Setting>]) -> Finding {
 
 pub data Report { text: Text, finding: Finding }
 
-pub fn of(play: Play, outcome: Outcome, is_verbose: Bool) -> Report {
+pub fn of(play: Play, plan: Plan, outcome: Outcome, is_verbose: Bool) -> Report {
   liar = outcome.liar?.id
   subject = liar.map(id => wording.name(id)) else "every board"
-  var lines: List<Text> = ["== {play.name}: {subject} {play.summary} ==", "tick"]
+  var lines: List<Text> = ["== {play.name}: {subject} {play.summary} =="]
+  for outage in plan.conditions.outages {
+    ends = wording.names([outage.one, outage.other].sorted())
+    lines.push("The link between {ends} is down from tick {outage.from} until tick {outage.until}.")
+  }
+
+  lines.push("tick")
   for entry in outcome.trace {
     // What the liar makes of its own lies isn't part of the story.
     if entry.board == liar and entry.happening is :notices(_) { continue }

@@ -1,6 +1,7 @@
 import ./network { Outage }
 import ./plays { Play }
 import ./protocol { Statement }
+import ./staging
 
 type Few = Int where 0 <= it <= 12
 type Slowness = Int where 1 <= it <= 60
@@ -67,6 +68,7 @@ test "on a sound network, the first leader is never replaced" (seed: u64, settin
 test "the rules hold whichever board tells whichever lie, however bad the network" (
   play: Play,
   liar: BoardId,
+  is_erratic: Bool,
   seed: u64,
   setting_count: Few,
   max_delay: Slowness,
@@ -77,6 +79,30 @@ test "the rules hold whichever board tells whichever lie, however bad the networ
     seed,
     setting_count,
     conditions,
-    liar: Liar.new(liar, play, random.new(seed)),
+    liar: Liar.new(liar, play, random.new(seed), is_erratic),
+  }))
+}
+
+test "the rules hold in chaos, and every kind of lie gets told" {
+  for play in Play.all {
+    var lie_count = 0
+    for seed in 0..200 {
+      outcome = run(staging.chaotic_plan_for(play, 6, u64(seed)))
+      expect_rules_kept(outcome)
+      if outcome.liar?.has_lied == true { lie_count += 1 }
+    }
+
+    expect play is :honest or lie_count >= 20
+  }
+}
+
+// An earlier babbler got a false citation accepted here, and then tripped over it.
+test "a babbling first leader is survived" {
+  liar = Liar.new(0, :babble, random.new(30))
+  expect_rules_kept(run(Plan {
+    seed: 30,
+    setting_count: 2,
+    conditions: conditions_of(1, []),
+    liar,
   }))
 }

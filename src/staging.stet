@@ -4,6 +4,7 @@ import ./honest
 import ./liar { Liar }
 import ./network { Conditions, Outage }
 import ./plays { Play }
+import ./protocol { all_boards, others_than }
 import ./simulation { Plan }
 
 pub fn plan_for(play: Play, setting_count: Size, seed: u64) -> Plan {
@@ -17,4 +18,24 @@ pub fn plan_for(play: Play, setting_count: Size, seed: u64) -> Plan {
   }
 
   Plan { seed, setting_count, conditions, liar }
+}
+
+// Here the seed also chooses which board lies, how slow the links are, and when they go down.
+pub fn chaotic_plan_for(play: Play, setting_count: Size, seed: u64) -> Plan {
+  var rng = random.stream(seed, 2)
+  var plan = plan_for(play, setting_count, seed)
+  plan.conditions.max_delay = rng.between(1, 8)
+  for _ in 0..rng.between(1, 4) {
+    one = all_boards[rng.below(all_boards.size)]
+    other = others_than(one)[rng.below(2)]
+    from = rng.below(3 * honest.patience)
+    until = from + rng.between(1, 3 * honest.patience)
+    plan.conditions.outages.push(Outage { one, other, from, until })
+  }
+
+  // Only the next in line to lead can stage a coup.
+  usual_liar = play.liar else return plan
+  id = if play.is_coup() { usual_liar } else { all_boards[rng.below(all_boards.size)] }
+  plan.liar = Liar.new(id, play, random.stream(seed, 1), is_erratic: true)
+  plan
 }
