@@ -51,7 +51,11 @@ pub type Offense =
 
 pub fn Ledger.new() -> Ledger { Ledger {} }
 
-pub fn Ledger.hear_request(edit self, setting: Setting) { @asked.push(setting) }
+pub fn Ledger.hear_request(edit self, setting: Setting) {
+  claim @asked == old @asked + [setting]
+
+  @asked.push(setting)
+}
 
 // Accepts the message if the rules allow it, and otherwise changes nothing.
 pub fn Ledger.process(edit self, message: Message) -> Verdict {
@@ -64,6 +68,7 @@ pub fn Ledger.process(edit self, message: Message) -> Verdict {
   }
 
   claim every other: BoardId { other == sender or @logs[other] == (old @logs)[other] }
+  claim @asked == old @asked
   claim if result is not :accept { identical(self, old self) }
 
   // A claim or a join that hides a numbered message is rejected when its turn comes, and what it
