@@ -122,7 +122,12 @@ fn Liar.seize_power(self, board: Board, vote: Statement) -> List<Move>? {
   if @play is :hide { takeover.account.retain(said => said != vote) }
 
   voted = vote.ballot() else panic("a vote has a ballot")
-  rival = Ballot { ..voted, setting: try rival_of(voted, board) }
+  setting = rival_of(voted, board) else {
+    // With nothing else to propose, only the hiding is left to do.
+    return if @play is :hide { [@broadcast(takeover)] } else { none }
+  }
+
+  rival = Ballot { ..voted, setting }
   mandate = board.ledger.logs[@id].size
   [@broadcast(takeover), @broadcast(Draft { view, act: :propose(rival, mandate) })]
 }

@@ -1,5 +1,5 @@
 // These tests run the real main on a simulated machine.
-import server/scenarios { run_command }
+import server/scenarios { CommandResult, run_command }
 
 fn with_tool(scene: fn()) { scenarios.run(main, autostart: false, scene) }
 
@@ -30,5 +30,30 @@ test "a wrong option exits with 2" with scenarios {
       run = run_command(arguments)
       expect run.exit_code == 2 and run.stdout == ""
     }
+  })
+}
+
+const hidden_vote: [u8] = embed "../test/hide.out"
+
+test "the story of a hidden vote" with scenarios {
+  with_tool(() => {
+    expect run_command("hide -n 1") == CommandResult { stdout: hidden_vote.utf8_lossy() }
+  })
+}
+
+test "with no play named, each is put on and its lie is told" with scenarios {
+  with_tool(() => {
+    run = run_command("")
+    expect run.exit_code == 0
+    for play in Play.all { expect run.stdout.count("== {play.name}: ") == 1 }
+    expect run.stdout.count(" agree on 3 settings.\n") == Play.all.size
+    expect run.stdout.count("\nExposed by ") == 6
+    expect not run.stdout.contains("no chance")
+  })
+}
+
+test "a lie that couldn't be told isn't passed off as survived" with scenarios {
+  with_tool(() => {
+    expect run_command("replay -n 1").stdout.contains("A found no chance to tell this lie.\n")
   })
 }

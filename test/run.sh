@@ -12,3 +12,12 @@ expect_text 'Exposed by B and C: A#'
 
 "$PROGRAM" --help > out
 expect_text usage
+
+# Every play, over a long run and a bad network.
+"$PROGRAM" --chaos --settings 10000 > out
+[ "$(grep -c 'agree on 10,000 settings\.$' out)" = 12 ]
+
+# The exit code says whether the honest boards agreed.
+for seed in $(seq 1 300); do
+  "$PROGRAM" --chaos --settings 8 --seed "$seed" > out || { echo "seed $seed failed"; exit 1; }
+done
