@@ -19,3 +19,22 @@
 6. Only settings that the operator asked for are committed, each at most once.
 7. One liar can't stop the honest boards from committing every setting, or get one of them
    accused.
+
+## Other rules that a user would notice
+- Message numbers, views and positions count from 0.
+- The operator asks for all the settings at tick 0. They're made up by the program, and their
+  outputs and levels repeat after 404 requests, though each still counts as a request of its own.
+- A packet takes 1 to 3 ticks, or up to 8 with `--chaos`, and may arrive twice. One that's sent
+  while its link is down leaves when the link comes back, so none is lost for good.
+- An honest board passes each new, genuine message on to the third board, under its first sender's
+  number. A liar passes nothing on.
+- A board leaves a view after 20 ticks without a commit, or at once if the leader is exposed. Each
+  view without a commit adds 20 ticks to the wait.
+- One board can't unseat a leader. If it leaves alone, it stops voting until another follows, but
+  still learns of commits.
+- One position is open at a time: a proposal waits until the earlier positions are committed.
+- A gap, a forgery or a setting that nobody asked for exposes nobody, since a slow network or
+  another board could be to blame.
+- A lie needs an opening, such as a second setting to propose. If there's none, the output says so.
+- In `hide` and `rewrite`, the liar is always B, even with `--chaos`.
+- `--settings` has no upper limit. A count too large for memory ends the program.
