@@ -13,7 +13,7 @@ pub spec fn is_lawful(logs: Logs) -> Bool {
   }
 }
 
-pub spec fn is_in_order(log: [Statement]) -> Bool {
+spec fn is_in_order(log: [Statement]) -> Bool {
   every later in 0..log.size {
     every earlier in 0..later { precedes(log[earlier], log[later]) }
   }
@@ -47,7 +47,7 @@ pub spec fn is_supported(logs: Logs, statement: Statement) -> Bool {
   }
 }
 
-pub spec fn is_proposal(statement: Statement, view: View, ballot: Ballot) -> Bool {
+spec fn is_proposal(statement: Statement, view: View, ballot: Ballot) -> Bool {
   statement.view == view and statement.act is :propose(proposed, _) and proposed == ballot
 }
 
@@ -62,7 +62,7 @@ pub spec fn has_mandate(logs: Logs, view: View, mandate: Number, ballot: Ballot)
 }
 
 // Any vote at the ballot's position is matched or outdated by a vote for the ballot.
-pub spec fn allows(accounts: [Statement], ballot: Ballot) -> Bool {
+spec fn allows(accounts: [Statement], ballot: Ballot) -> Bool {
   every vote in accounts {
     if vote.ballot() is some(cast) and cast.position == ballot.position {
       any latest in accounts { latest.view >= vote.view and latest.ballot() == ballot }
@@ -70,14 +70,8 @@ pub spec fn allows(accounts: [Statement], ballot: Ballot) -> Bool {
   }
 }
 
-pub spec fn extends(longer: Logs, shorter: Logs) -> Bool {
+spec fn extends(longer: Logs, shorter: Logs) -> Bool {
   every board: BoardId { shorter[board].is_prefix_of(longer[board]) }
-}
-
-pub proof fn support_lasts(shorter: Logs, longer: Logs, statement: Statement) {
-  require extends(longer, shorter), is_supported(shorter, statement)
-
-  claim is_supported(longer, statement)
 }
 
 pub proof fn stays_lawful(before: Logs, after: Logs, added: Statement) {
@@ -89,18 +83,9 @@ pub proof fn stays_lawful(before: Logs, after: Logs, added: Statement) {
   claim is_lawful(after)
 
   prove extends(after, before)
-
-  support_lasts(before, after, added)
-  prove every board: BoardId {
-    every statement in before[board] { is_supported(after, statement) }
-  } by {
-    support_lasts(before, after, statement)
-  }
 }
 
-pub spec fn holds(logs: Logs, statement: Statement) -> Bool {
-  logs[statement.sender].has(statement)
-}
+spec fn holds(logs: Logs, statement: Statement) -> Bool { logs[statement.sender].has(statement) }
 
 // The logs hold a follower's vote for the ballot, and so also the leader's.
 pub spec fn is_decided(logs: Logs, ballot: Ballot) -> Bool {
@@ -163,22 +148,23 @@ proof fn decision_binds(
   every_vote_has_a_proposal(logs, later, ballot)
   leader = leader_of(later.view)
   if later.view == second.view {
-    // A leader has only one proposal for a position in a view.
     prove is_in_order(logs[leader])
+
+    // A leader has only one proposal for a position in a view.
     prove proposal == first
     return
   }
 
-  prove is_supported(logs, proposal)
   :propose(_, some(mandate)) = proposal.act else return
   prove has_mandate(logs, later.view, mandate, ballot)
   :lead(backer, backing) = logs[leader][mandate].act else return
   prove is_supported(logs, logs[leader][mandate])
   accounts = logs[leader][..mandate] + logs[backer][..backing]
 
-  // Of three boards, the two that voted and the two that gave accounts have one in common.
   prove is_supported(logs, second)
   shared = if first.sender == leader or first.sender == backer { first } else { second }
+
+  // Of three boards, the two that voted and the two that gave accounts have one in common.
   prove shared.sender == leader or shared.sender == backer
   is_accounted_for(
     logs[shared.sender],
@@ -204,23 +190,12 @@ spec fn vote_for(logs: Logs, ballot: Ballot) -> Statement? {
   (logs[0] + logs[1] + logs[2]).first_where(vote => vote.act is :vote(cast, _) and cast == ballot)
 }
 
-proof fn finds_the_vote(logs: Logs, ballot: Ballot) {
-  require is_lawful(logs), is_decided(logs, ballot)
-
-  claim vote_for(logs, ballot) is some(vote)
-    and holds(logs, vote)
-    and vote.act is :vote(cast, _)
-    and cast == ballot
-}
-
 proof fn one_decision_per_position(logs: Logs, one: Ballot, other: Ballot) {
   require is_lawful(logs), is_decided(logs, one), is_decided(logs, other)
   require one.position == other.position
 
   claim one == other
 
-  finds_the_vote(logs, one)
-  finds_the_vote(logs, other)
   for_one = vote_for(logs, one) else return
   for_other = vote_for(logs, other) else return
   if for_one.view <= for_other.view {
@@ -253,26 +228,9 @@ pub proof fn decisions_agree(ours: Logs, theirs: Logs, one: Ballot, other: Ballo
 
   // What the two know between them is lawful too, and has both decisions.
   both = merged(ours, theirs)
-  prove every board: BoardId { both[board] == ours[board] or both[board] == theirs[board] }
-  prove extends(both, ours) and extends(both, theirs)
   prove every board: BoardId {
     every statement in both[board] { is_supported(both, statement) }
-  } by {
-    if both[board] == ours[board] {
-      support_lasts(ours, both, statement)
-    } else {
-      support_lasts(theirs, both, statement)
-    }
   }
 
-  prove is_lawful(both)
-  decision_lasts(ours, both, one)
-  decision_lasts(theirs, both, other)
   one_decision_per_position(both, one, other)
-}
-
-pub proof fn decision_lasts(shorter: Logs, longer: Logs, ballot: Ballot) {
-  require extends(longer, shorter), is_decided(shorter, ballot)
-
-  claim is_decided(longer, ballot)
 }
