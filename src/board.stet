@@ -41,6 +41,7 @@ pub spec fn Board.has_only_stamped(self, counters: Counters) -> Bool {
 
 // The operator asks for each setting once.
 pub fn Board.hear_request(edit self, setting: Setting, edit events: List<Event>) {
+  claim @ledger.asked == old @ledger.asked + [setting]
   claim identical(@received, old @received)
   claim (old @ledger.committed).is_prefix_of(@ledger.committed)
 
@@ -57,6 +58,7 @@ pub fn Board.receive(
   edit events: List<Event>,
 ) -> Bool {
   claim if (old self).has_only_stamped(counters) { @has_only_stamped(counters) }
+  claim @ledger.asked == old @ledger.asked
   claim (old @ledger.committed).is_prefix_of(@ledger.committed)
 
   statement = message.statement
@@ -78,6 +80,7 @@ pub fn Board.receive(
 
 // Accepting one sender's message can release another's, so this goes on until all three are stuck.
 fn Board.catch_up(edit self, edit events: List<Event>) {
+  claim @ledger.asked == old @ledger.asked
   claim identical(@received, old @received)
   claim (old @ledger.committed).is_prefix_of(@ledger.committed)
 
@@ -87,6 +90,7 @@ fn Board.catch_up(edit self, edit events: List<Event>) {
 }
 
 fn Board.accept_next(edit self, sender: BoardId, edit events: List<Event>) -> Bool {
+  claim @ledger.asked == old @ledger.asked
   claim identical(@received, old @received)
   claim (old @ledger.committed).is_prefix_of(@ledger.committed)
 

@@ -11,6 +11,8 @@ pub type Cluster { counters: Counters, pub readonly boards: [Board; board_count]
   claim every id: BoardId { @boards[id].has_only_stamped(@counters) }
 
 pub fn Cluster.new() -> Cluster {
+  claim every id: BoardId { result.boards[id].ledger.asked.is_empty() }
+
   Cluster { counters: Counters.new(), boards: [Board.new(0), Board.new(1), Board.new(2)] }
 }
 
@@ -38,21 +40,29 @@ spec fn Cluster.keeps_commits_of(self, earlier: Cluster) -> Bool {
   }
 }
 
+spec fn Cluster.changes_only(self, changed: BoardId, earlier: Cluster) -> Bool {
+  every id: BoardId { id == changed or identical(@boards[id], earlier.boards[id]) }
+}
+
 pub fn Cluster.stamp(edit self, sender: BoardId, take draft: Draft) -> Message {
   claim @keeps_commits_of(old self)
+  claim identical(@boards, old @boards)
 
   @counters.stamp(sender, draft)
 }
 
+// This is the operator's line, and the only way to add to what a board was asked for.
 pub fn Cluster.ask(edit self, to: BoardId, setting: Setting, edit events: List<Event>) {
-  claim @keeps_commits_of(old self)
+  claim @keeps_commits_of(old self), @changes_only(to, old self)
+  claim @boards[to].ledger.asked == (old @boards)[to].ledger.asked + [setting]
 
   @boards[to].hear_request(setting, edit events)
 }
 
 // Returns whether the message was genuine, and new to that board.
 pub fn Cluster.deliver(edit self, to: BoardId, message: Message, edit events: List<Event>) -> Bool {
-  claim @keeps_commits_of(old self)
+  claim @keeps_commits_of(old self), @changes_only(to, old self)
+  claim @boards[to].ledger.asked == (old @boards)[to].ledger.asked
 
   @boards[to].receive(message, @counters, edit events)
 }

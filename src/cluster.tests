@@ -23,3 +23,16 @@ test "a leader that tells each follower something different can't split them" {
   expect cluster.boards[c].is_exposed[a]
   expect cluster.is_consistent(b) and not cluster.is_consistent(c)
 }
+
+test "two votes for a setting don't stand in for the operator's request" {
+  var cluster = Cluster.new(), events = List<Event>()
+  for (sender, act) in [(a, proposal(0, fan)), (b, vote(0, fan, 0))] {
+    cluster.ask(sender, fan, edit events)
+    message = cluster.stamp(sender, Draft { view: 0, act })
+    expect cluster.deliver(c, message, edit events)
+  }
+
+  expect cluster.boards[c].ledger.committed == []
+  cluster.ask(c, fan, edit events)
+  expect cluster.boards[c].ledger.committed == [fan]
+}
