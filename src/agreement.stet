@@ -34,7 +34,7 @@ pub spec fn is_supported(logs: Logs, statement: Statement) -> Bool {
   leader = leader_of(view)
   match statement.act {
     :propose(ballot, mandate) => statement.sender == leader
-      and (view == 0 or (mandate is some(number) and has_mandate(logs, view, number, ballot)))
+      and if mandate is some(number) { has_mandate(logs, view, number, ballot) } else { view == 0 }
     :vote(ballot, proposal) => statement.sender != leader
       and proposal < logs[leader].size
       and is_proposal(logs[leader][proposal], view, ballot)
@@ -109,6 +109,41 @@ proof fn every_vote_has_a_proposal(logs: Logs, statement: Statement, ballot: Bal
   claim holds(logs, proposal_behind(logs, statement))
   claim is_proposal(proposal_behind(logs, statement), statement.view, ballot)
   claim proposal_behind(logs, statement).sender == leader_of(statement.view)
+}
+
+// In one view, all the votes at a position are for the same setting.
+proof fn one_ballot_per_view(logs: Logs, one: Statement, other: Statement) {
+  require is_lawful(logs), holds(logs, one), holds(logs, other), one.view == other.view
+  require one.ballot()?.position == other.ballot()?.position
+
+  claim one.ballot() == other.ballot()
+
+  first = one.ballot() else return
+  second = other.ballot() else return
+  every_vote_has_a_proposal(logs, one, first)
+  every_vote_has_a_proposal(logs, other, second)
+  prove is_in_order(logs[leader_of(one.view)])
+  prove proposal_behind(logs, one) == proposal_behind(logs, other)
+}
+
+// It doesn't matter which of two equally late votes a ledger holds a new leader to.
+pub proof fn latest_vote_binds(
+  logs: Logs,
+  accounts: [Statement],
+  latest: Statement,
+  ballot: Ballot,
+) {
+  require is_lawful(logs), every vote in accounts { holds(logs, vote) }
+  require accounts.has(latest), latest.ballot()?.position == ballot.position
+  require every vote in accounts {
+    if vote.ballot()?.position == ballot.position { vote.view <= latest.view }
+  }
+
+  claim if allows(accounts, ballot) { latest.ballot() == ballot }
+
+  rival =
+    accounts.first_where(vote => vote.view >= latest.view and vote.ballot() == ballot) else return
+  one_ballot_per_view(logs, latest, rival)
 }
 
 // A board's account at a later view lists what it said in an earlier one.

@@ -4,6 +4,7 @@
 // and each one only after whatever it cites. A rejected statement leaves a gap that can never be
 // filled, so nothing that its sender stamps afterward is accepted either.
 import ./agreement
+import ./offenses
 import ./protocol {
   Ballot, BoardId, Logs, Message, Number, Position, Setting, Statement, View, leader_of,
 }
@@ -49,6 +50,38 @@ pub type Offense =
   | overrides(Statement)    // As a new leader, it had to keep the setting of that vote.
   | replays(Position)       // The setting is already committed there.
 
+pub spec fn Ledger.must_reject(self, message: Message) -> Bool {
+  offenses.is_offense(@logs, @committed, message)
+}
+
+// The first thing that the statement relies on and that this ledger doesn't have yet.
+pub spec fn Ledger.missing_for(self, statement: Statement) -> Missing? {
+  next = @logs[statement.sender].size
+  if statement.number > next { return :message(statement.sender, next) }
+  match statement.act {
+    :propose(ballot, _) if ballot.position > @committed.size => :commit(@committed.size)
+    :propose(ballot, _) if not @asked.has(ballot.setting) => :request(ballot.setting)
+    :vote(_, proposal) if proposal >= @logs[leader_of(statement.view)].size =>
+      :message(leader_of(statement.view), proposal)
+    :lead(backer, backing) if backing >= @logs[backer].size => :message(backer, backing)
+    else => none
+  }
+}
+
+// Every offense is rejected, and nothing else is. Any other new message waits for as long as
+// something that it relies on is missing, and is then accepted.
+pub spec fn Ledger.is_fair(self, message: Message, verdict: Verdict) -> Bool {
+  if message.statement.number < @logs[message.statement.sender].size {
+    verdict is :already_accepted
+  } else if @must_reject(message) {
+    verdict is :reject(_)
+  } else if @missing_for(message.statement) is some(missing) {
+    verdict == :wait(missing)
+  } else {
+    verdict is :accept
+  }
+}
+
 pub fn Ledger.new() -> Ledger { Ledger {} }
 
 pub fn Ledger.hear_request(edit self, setting: Setting) {
@@ -59,6 +92,8 @@ pub fn Ledger.hear_request(edit self, setting: Setting) {
 
 // Accepts the message if the rules allow it, and otherwise changes nothing.
 pub fn Ledger.process(edit self, message: Message) -> Verdict {
+  claim (old self).is_fair(message, result)
+
   // A message waits until all its sender's lower numbers are seen.
   spec sender = message.statement.sender
   spec next = (old @logs)[sender].size
@@ -111,6 +146,7 @@ pub fn Ledger.process(edit self, message: Message) -> Verdict {
 
 // Says what `process` would do with the message.
 pub fn Ledger.judge(self, message: Message) -> Verdict {
+  claim @is_fair(message, result)
   claim if result is :accept { agreement.is_supported(@logs, message.statement) }
   claim if result is :accept and @logs[message.statement.sender].last() is some(last) {
     agreement.precedes(last, message.statement)
@@ -152,15 +188,16 @@ fn step_of(statement: Statement) -> (Int, Int) {
 }
 
 fn Ledger.judge_proposal(self, statement: Statement, ballot: Ballot, mandate: Number?) -> Verdict {
-  claim if result is :accept and statement.view > 0 {
-    mandate is some(number) and agreement.has_mandate(@logs, statement.view, number, ballot)
-  }
+  proved require statement.act == :propose(ballot, mandate)
+  claim (result is :reject(_))
+    == (not agreement.is_supported(@logs, statement) or offenses.is_replay(@committed, statement))
 
   if statement.sender != leader_of(statement.view) { return :reject(:wrong_role) }
   if statement.view > 0 and mandate is none { return :reject(:false_citation) }
   if mandate is some(number) {
     accounts = accounts_behind(@logs, statement.view, number) else return :reject(:false_citation)
     if latest_vote(accounts, ballot.position) is some(vote) and vote.ballot() != ballot {
+      proof agreement.latest_vote_binds(@logs, accounts, vote, ballot)
       return :reject(:overrides(vote))
     }
   }

@@ -1,0 +1,36 @@
+// Which messages a ledger has to reject, stated apart from the code that judges them. None of this
+// is built.
+import ./agreement
+import ./protocol { Logs, Message, Setting, Statement, leader_of }
+
+// The message's turn has come, and it breaks a rule in a way that no later arrival could excuse.
+pub spec fn is_offense(logs: Logs, committed: [Setting], message: Message) -> Bool {
+  statement = message.statement
+  history = logs[statement.sender]
+  statement.number == history.size
+    and (not accounts_for(message, history)
+      or (history.last() is some(last) and not agreement.precedes(last, statement))
+      or not (agreement.is_supported(logs, statement) or awaits_citation(logs, statement))
+      or is_replay(committed, statement))
+}
+
+pub spec fn accounts_for(message: Message, history: [Statement]) -> Bool {
+  if message.statement.act is :join | :lead(_, _) { message.account == history } else { true }
+}
+
+// The sender has the right role, but what it cites from another board isn't in the logs yet.
+pub spec fn awaits_citation(logs: Logs, statement: Statement) -> Bool {
+  leader = leader_of(statement.view)
+  match statement.act {
+    :vote(_, proposal) => statement.sender != leader and proposal >= logs[leader].size
+    :lead(backer, backing) =>
+      statement.sender == leader and backer != leader and backing >= logs[backer].size
+    :propose(_, _) | :join => false
+  }
+}
+
+pub spec fn is_replay(committed: [Setting], statement: Statement) -> Bool {
+  statement.act is :propose(ballot, _)
+    and ballot.position <= committed.size
+    and committed[..ballot.position].has(ballot.setting)
+}
