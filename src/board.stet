@@ -2,6 +2,7 @@
 // accept or reject it.
 import ./counters { Counters }
 import ./ledger { Ledger, Missing, Offense }
+import ./offenses
 import ./protocol { BoardId, Message, Number, Setting, Statement, board_count }
 
 pub type Board {
@@ -17,10 +18,12 @@ pub type Board {
     }
   }
 
-  // All that the ledger has accepted came in a message with that number.
+  // All that the ledger has accepted came in a message with that number, which hid nothing.
   claim every sender: BoardId {
     every number, statement in @ledger.logs[sender] {
-      @received[sender].get(number) is some(message) and message.statement == statement
+      @received[sender].get(number) is some(message)
+        and message.statement == statement
+        and offenses.accounts_for(message, @ledger.logs[sender][..number])
     }
   }
 
@@ -39,9 +42,26 @@ pub spec fn Board.has_only_stamped(self, counters: Counters) -> Bool {
   }
 }
 
+// The sender's message whose turn has come, if it has arrived.
+pub spec fn Board.next_from(self, sender: BoardId) -> Message? {
+  @received[sender].get(@ledger.logs[sender].size)
+}
+
+// A message whose turn has come is held only if it's no offense, and still lacks something.
+spec fn Board.is_caught_up_with(self, sender: BoardId) -> Bool {
+  message = @next_from(sender) else return true
+  @is_exposed[sender]
+    or (not @ledger.must_reject(message) and @ledger.missing_for(message.statement) is not none)
+}
+
+pub spec fn Board.is_caught_up(self) -> Bool {
+  every sender: BoardId { @is_caught_up_with(sender) }
+}
+
 // The operator asks for each setting once.
 pub fn Board.hear_request(edit self, setting: Setting, edit events: List<Event>) {
   claim @ledger.asked == old @ledger.asked + [setting]
+  claim @is_caught_up()
   claim identical(@received, old @received)
   claim (old @ledger.committed).is_prefix_of(@ledger.committed)
 
@@ -58,8 +78,21 @@ pub fn Board.receive(
   edit events: List<Event>,
 ) -> Bool {
   claim if (old self).has_only_stamped(counters) { @has_only_stamped(counters) }
+  claim if (old self).is_caught_up() { @is_caught_up() }
   claim @ledger.asked == old @ledger.asked
   claim (old @ledger.committed).is_prefix_of(@ledger.committed)
+
+  // A genuine message is kept unless its sender has been exposed, and any other changes nothing.
+  spec from = message.statement.sender
+  spec number = message.statement.number
+  claim result
+    == (counters.vouch_for(message)
+      and not (old @is_exposed)[from]
+      and not (old @received)[from].has(number))
+  claim if result { @received[from].get(number) == message } else { identical(self, old self) }
+  claim every board: BoardId {
+    every earlier, kept in (old @received)[board] { @received[board].get(earlier) == kept }
+  }
 
   statement = message.statement
   if not counters.vouch_for(message) {
@@ -80,6 +113,7 @@ pub fn Board.receive(
 
 // Accepting one sender's message can release another's, so this goes on until all three are stuck.
 fn Board.catch_up(edit self, edit events: List<Event>) {
+  claim @is_caught_up()
   claim @ledger.asked == old @ledger.asked
   claim identical(@received, old @received)
   claim (old @ledger.committed).is_prefix_of(@ledger.committed)
@@ -90,6 +124,11 @@ fn Board.catch_up(edit self, edit events: List<Event>) {
 }
 
 fn Board.accept_next(edit self, sender: BoardId, edit events: List<Event>) -> Bool {
+  claim result or (@is_caught_up_with(sender) and identical(@ledger, old @ledger))
+  claim every other: BoardId {
+    other == sender or @is_exposed[other] == (old @is_exposed)[other]
+  }
+
   claim @ledger.asked == old @ledger.asked
   claim identical(@received, old @received)
   claim (old @ledger.committed).is_prefix_of(@ledger.committed)

@@ -73,3 +73,24 @@ test "a liar is exposed once, and not heard again" {
   expect board.events_for(each(lie, later), counters) == []
   expect board.is_exposed == [false, true, false]
 }
+
+test "one arrival releases a chain of messages from the other senders" {
+  var counters = Counters.new(), board = listener()
+  joined = counters.stamp(c, Draft { view: 1, act: :join })
+  claimed = counters.stamp(b, Draft { view: 1, act: :lead(c, 0) })
+  proposed = counters.stamp(b, Draft { view: 1, act: proposal(0, fan, 0) })
+  voted = counters.stamp(a, Draft { view: 1, act: vote(0, fan, 1) })
+  hiding = counters.stamp(a, Draft { view: 3, act: :lead(c, 1) })
+  for message in [hiding, voted, proposed, claimed] {
+    expect board.events_for(message, counters) is [:holds(_, _)]
+  }
+
+  expect board.events_for(joined, counters) == [
+    :accepts(joined.statement),
+    :accepts(claimed.statement),
+    :accepts(proposed.statement),
+    :accepts(voted.statement),
+    :commits(voted.statement),
+    :rejects(hiding.statement, :hides([voted.statement])),
+  ]
+}

@@ -5,15 +5,37 @@
 import ./board { Board, Event }
 import ./counters { Counters }
 import ./ledger
-import ./protocol { BoardId, Draft, Message, Position, Setting, board_count }
+import ./offenses
+import ./protocol { BoardId, Draft, Message, Number, Position, Setting, board_count }
 
 pub type Cluster { counters: Counters, pub readonly boards: [Board; board_count] }
   claim every id: BoardId { @boards[id].has_only_stamped(@counters) }
+  claim every id: BoardId { @boards[id].is_caught_up() }
 
 pub fn Cluster.new() -> Cluster {
   claim every id: BoardId { result.boards[id].ledger.asked.is_empty() }
 
   Cluster { counters: Counters.new(), boards: [Board.new(0), Board.new(1), Board.new(2)] }
+}
+
+// What a board has accepted under a number is what the counter stamped, and it hid nothing.
+proof fn accepted_as_stamped(cluster: Cluster, id: BoardId, sender: BoardId, number: Number) {
+  spec log = cluster.boards[id].ledger.logs[sender]
+
+  require number < log.size
+
+  claim cluster.counters.stamped[sender].get(number) is some(message)
+    and message.statement == log[number]
+    and offenses.accounts_for(message, log[..number])
+
+  prove log[number].sender == sender
+  prove cluster.boards[id].has_only_stamped(cluster.counters)
+  prove cluster.boards[id].received[sender].get(number) is some(kept)
+    and kept.statement == log[number]
+    and offenses.accounts_for(kept, log[..number])
+  kept = cluster.boards[id].received[sender].get(number) else return
+  prove kept.statement.sender == sender and kept.statement.number == number
+  prove cluster.counters.vouch_for(kept)
 }
 
 // No two boards ever have different settings committed at one position.
@@ -29,9 +51,39 @@ pub proof fn boards_agree(cluster: Cluster, one: BoardId, other: BoardId, positi
     every number in 0..min(ours.logs[sender].size, theirs.logs[sender].size) {
       ours.logs[sender][number] == theirs.logs[sender][number]
     }
+  } by {
+    accepted_as_stamped(cluster, one, sender, number)
+    accepted_as_stamped(cluster, other, sender, number)
   }
 
   ledger.ledgers_agree(ours, theirs, position)
+}
+
+// A claim or a join that leaves out anything that its sender's counter numbered earlier is never
+// accepted. A board that has it, and has accepted the lower numbers, has exposed its sender.
+pub proof fn hiding_is_exposed(cluster: Cluster, id: BoardId, message: Message, hidden: Number) {
+  spec listener = cluster.boards[id]
+  spec sender = message.statement.sender
+  spec number = message.statement.number
+
+  require cluster.counters.vouch_for(message), message.statement.act is :lead(_, _) | :join
+  require hidden < number
+  require not message.account.has(cluster.counters.stamped[sender][hidden].statement)
+
+  claim listener.ledger.logs[sender].size <= number
+  claim if listener.received[sender].has(number) and listener.ledger.logs[sender].size == number {
+    listener.is_exposed[sender]
+  }
+
+  log = listener.ledger.logs[sender]
+  if log.size < number { return }
+  accepted_as_stamped(cluster, id, sender, hidden)
+  prove message.account != log[..number]
+  if log.size > number {
+    accepted_as_stamped(cluster, id, sender, number)
+  } else {
+    prove listener.ledger.must_reject(message)
+  }
 }
 
 spec fn Cluster.keeps_commits_of(self, earlier: Cluster) -> Bool {
