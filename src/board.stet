@@ -3,7 +3,7 @@
 import ./counters { Counters }
 import ./ledger { Ledger, Missing, Offense }
 import ./offenses
-import ./protocol { BoardId, Message, Number, Setting, Statement, board_count }
+import ./protocol { Ballot, BoardId, Message, Number, Setting, Statement, board_count }
 
 pub type Board {
   pub readonly id: BoardId,
@@ -58,12 +58,52 @@ pub spec fn Board.is_caught_up(self) -> Bool {
   every sender: BoardId { @is_caught_up_with(sender) }
 }
 
+// The events tell all that this board has decided, and no more: each commit in order, and one
+// rejection for each sender that it has exposed.
+pub spec fn Board.is_told_by(self, story: [Event]) -> Bool {
+  commits = commits_in(story)
+  commits.size == @ledger.committed.size
+    and (every position, setting in @ledger.committed {
+      commits[position] == Ballot { position, setting }
+    })
+    and (every sender: BoardId { rejection_count(story, sender) == Int(@is_exposed[sender]) })
+    and every event in story {
+      if event is :rejects(statement, offense) { @has_rejected(statement, offense) }
+    }
+}
+
+// A call has added to the events just what the board did. `past` is whatever the caller has already
+// taken away from them.
+pub spec fn keeps_story_true(before: Board, had: [Event], after: Board, events: [Event]) -> Bool {
+  every past: [Event] {
+    if before.is_told_by(past + had) { after.is_told_by(past + events) }
+  }
+}
+
+spec fn commits_in(events: [Event]) -> [Ballot?] {
+  events.flat_map(event => if event is :commits(second) { [second.ballot()] } else { [] })
+}
+
+spec fn rejection_count(events: [Event], sender: BoardId) -> Int {
+  events.count(event => event is :rejects(statement, _) and statement.sender == sender)
+}
+
+// The sender was exposed for this statement, and the offense names whatever it hid.
+spec fn Board.has_rejected(self, statement: Statement, offense: Offense) -> Bool {
+  message = @next_from(statement.sender) else return false
+  named = if offense is :hides(hidden) { hidden } else { [] }
+  @is_exposed[statement.sender]
+    and message.statement == statement
+    and offenses.hides_just(message, @ledger.logs[statement.sender], named)
+}
+
 // The operator asks for each setting once.
 pub fn Board.hear_request(edit self, setting: Setting, edit events: List<Event>) {
   claim @ledger.asked == old @ledger.asked + [setting]
   claim @is_caught_up()
   claim identical(@received, old @received)
   claim (old @ledger.committed).is_prefix_of(@ledger.committed)
+  claim keeps_story_true(old self, old events, self, events)
 
   @ledger.hear_request(setting)
   @pending.push(setting)
@@ -81,6 +121,7 @@ pub fn Board.receive(
   claim if (old self).is_caught_up() { @is_caught_up() }
   claim @ledger.asked == old @ledger.asked
   claim (old @ledger.committed).is_prefix_of(@ledger.committed)
+  claim keeps_story_true(old self, old events, self, events)
 
   // A genuine message is kept unless its sender has been exposed, and any other changes nothing.
   spec from = message.statement.sender
@@ -117,6 +158,7 @@ fn Board.catch_up(edit self, edit events: List<Event>) {
   claim @ledger.asked == old @ledger.asked
   claim identical(@received, old @received)
   claim (old @ledger.committed).is_prefix_of(@ledger.committed)
+  claim keeps_story_true(old self, old events, self, events)
 
   while @accept_next(0, edit events)
     or @accept_next(1, edit events)
@@ -132,6 +174,12 @@ fn Board.accept_next(edit self, sender: BoardId, edit events: List<Event>) -> Bo
   claim @ledger.asked == old @ledger.asked
   claim identical(@received, old @received)
   claim (old @ledger.committed).is_prefix_of(@ledger.committed)
+  claim keeps_story_true(old self, old events, self, events)
+  claim every event in events[(old events).size..] {
+    if event is :rejects(_, offense) {
+      @next_from(sender) is some(rejected) and @ledger.judge(rejected) == :reject(offense)
+    }
+  }
 
   if @is_exposed[sender] { return false }
   message = @received[sender].get(@ledger.logs[sender].size) else return false
@@ -147,7 +195,42 @@ fn Board.accept_next(edit self, sender: BoardId, edit events: List<Event>) -> Bo
   if @ledger.committed.get(position) is some(setting) {
     @pending.retain(other => other != setting)
     events.push(:commits(message.statement))
+    prove every past: [Event] {
+      if (old self).is_told_by(past + old events) { @is_told_by(past + events) }
+    } by {
+      commit_is_told(old self, past + old events, self, past + events, message.statement)
+    }
   }
 
   true
+}
+
+proof fn commit_is_told(
+  before: Board,
+  had: [Event],
+  after: Board,
+  story: [Event],
+  vote: Statement,
+) {
+  require story == had + [:accepts(vote)] + [:commits(vote)]
+  require vote.ballot() is some(ballot)
+    and ballot.position == before.ledger.committed.size
+    and after.ledger.committed == before.ledger.committed + [ballot.setting]
+  require identical(after.received, before.received)
+  require after.is_exposed == before.is_exposed, not before.is_exposed[vote.sender]
+  require every other: BoardId {
+    other == vote.sender or after.ledger.logs[other] == before.ledger.logs[other]
+  }
+
+  claim if before.is_told_by(had) { after.is_told_by(story) }
+
+  if not before.is_told_by(had) { return }
+  prove commits_in(story) == commits_in(had) + [vote.ballot()]
+  prove every sender: BoardId {
+    rejection_count(story, sender) == rejection_count(had, sender)
+  }
+
+  prove every event in story {
+    if event is :rejects(statement, offense) { after.has_rejected(statement, offense) }
+  }
 }

@@ -14,6 +14,7 @@ pub type Cluster { counters: Counters, pub readonly boards: [Board; board_count]
 
 pub fn Cluster.new() -> Cluster {
   claim every id: BoardId { result.boards[id].ledger.asked.is_empty() }
+  claim every id: BoardId { result.boards[id].is_told_by([]) }
 
   Cluster { counters: Counters.new(), boards: [Board.new(0), Board.new(1), Board.new(2)] }
 }
@@ -107,6 +108,7 @@ pub fn Cluster.stamp(edit self, sender: BoardId, take draft: Draft) -> Message {
 pub fn Cluster.ask(edit self, to: BoardId, setting: Setting, edit events: List<Event>) {
   claim @keeps_commits_of(old self), @changes_only(to, old self)
   claim @boards[to].ledger.asked == (old @boards)[to].ledger.asked + [setting]
+  claim board.keeps_story_true((old @boards)[to], old events, @boards[to], events)
 
   @boards[to].hear_request(setting, edit events)
 }
@@ -115,6 +117,7 @@ pub fn Cluster.ask(edit self, to: BoardId, setting: Setting, edit events: List<E
 pub fn Cluster.deliver(edit self, to: BoardId, message: Message, edit events: List<Event>) -> Bool {
   claim @keeps_commits_of(old self), @changes_only(to, old self)
   claim @boards[to].ledger.asked == (old @boards)[to].ledger.asked
+  claim board.keeps_story_true((old @boards)[to], old events, @boards[to], events)
 
   @boards[to].receive(message, @counters, edit events)
 }

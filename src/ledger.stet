@@ -92,7 +92,7 @@ pub fn Ledger.hear_request(edit self, setting: Setting) {
 
 // Accepts the message if the rules allow it, and otherwise changes nothing.
 pub fn Ledger.process(edit self, message: Message) -> Verdict {
-  claim (old self).is_fair(message, result)
+  claim result == (old self).judge(message), (old self).is_fair(message, result)
 
   // A message waits until all its sender's lower numbers are seen.
   spec sender = message.statement.sender

@@ -18,6 +18,13 @@ pub spec fn accounts_for(message: Message, history: [Statement]) -> Bool {
   if message.statement.act is :join | :lead(_, _) { message.account == history } else { true }
 }
 
+// These are all the statements that a claim or a join leaves out of its account, and no others.
+pub spec fn hides_just(message: Message, history: [Statement], named: [Statement]) -> Bool {
+  (every earlier in named { history.has(earlier) and not message.account.has(earlier) })
+    and (message.statement.act is not :join | :lead(_, _)
+      or every earlier in history { message.account.has(earlier) or named.has(earlier) })
+}
+
 // The sender has the right role, but what it cites from another board isn't in the logs yet.
 pub spec fn awaits_citation(logs: Logs, statement: Statement) -> Bool {
   leader = leader_of(statement.view)
