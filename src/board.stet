@@ -27,6 +27,11 @@ pub type Board {
     }
   }
 
+  // No request is forgotten before it's committed, and none is kept afterward.
+  claim every setting: Setting {
+    @pending.has(setting) == (@ledger.asked.has(setting) and not @ledger.committed.has(setting))
+  }
+
 pub type Event =
   | drops_forgery(Statement)
   | holds(Statement, Missing)
@@ -97,7 +102,6 @@ spec fn Board.has_rejected(self, statement: Statement, offense: Offense) -> Bool
     and offenses.hides_just(message, @ledger.logs[statement.sender], named)
 }
 
-// The operator asks for each setting once.
 pub fn Board.hear_request(edit self, setting: Setting, edit events: List<Event>) {
   claim @ledger.asked == old @ledger.asked + [setting]
   claim @is_caught_up()
@@ -106,7 +110,7 @@ pub fn Board.hear_request(edit self, setting: Setting, edit events: List<Event>)
   claim keeps_story_true(old self, old events, self, events)
 
   @ledger.hear_request(setting)
-  @pending.push(setting)
+  if not @ledger.committed.has(setting) { @pending.push(setting) }
   @catch_up(edit events)
 }
 

@@ -1,4 +1,5 @@
 // What an honest board says, and when. Agreement doesn't rely on any of this, but progress does.
+import ./agreement
 import ./board { Board }
 import ./ledger
 import ./protocol { Ballot, BoardId, Draft, Number, Tick, View, all_boards, leader_of }
@@ -9,6 +10,8 @@ pub const patience = 20
 // Returns the board's next message, if it has one. The board has to receive that message itself
 // before it's asked again.
 pub fn next_draft(board: Board, is_overdue: Bool) -> Draft? {
+  claim if result is some(draft) { board.ledger.would_accept(board.id, draft) }
+
   view = view_of(board, board.id)
   shared = shared_view(board)
   if view < shared { return join(board, shared) }
@@ -34,6 +37,9 @@ pub fn join(board: Board, view: View) -> Draft {
 }
 
 fn follow(board: Board, view: View) -> Draft? {
+  proved require view == view_of(board, board.id), leader_of(view) != board.id
+  claim if result is some(draft) { board.ledger.would_accept(board.id, draft) }
+
   latest = try board.ledger.logs[leader_of(view)].last()
   :propose(ballot, _) = latest.act else return none
 
@@ -43,6 +49,10 @@ fn follow(board: Board, view: View) -> Draft? {
 }
 
 fn lead(board: Board, view: View) -> Draft? {
+  proved require view == view_of(board, board.id), leader_of(view) == board.id
+  proved require not board.pending.is_empty()
+  claim if result is some(draft) { board.ledger.would_accept(board.id, draft) }
+
   latest = board.ledger.logs[board.id].last() else return propose(board, view, none)
   match latest.act {
     :join => all_boards.filter_map(backer => claim_leadership(board, view, backer)).first()
@@ -66,6 +76,23 @@ pub fn claim_leadership(board: Board, view: View, backer: BoardId) -> Draft? {
 
 // Proposes for the first open position: what's inherited there, or else the oldest request.
 fn propose(board: Board, view: View, mandate: Number?) -> Draft {
+  proved require leader_of(view) == board.id, not board.pending.is_empty()
+  proved require if mandate is some(number) {
+    board.ledger.logs[board.id].get(number) is some(cited)
+      and cited.view == view
+      and cited.act is :lead(_, _)
+  } else {
+    view == 0
+  }
+
+  claim result.view == view
+  claim result.act is :propose(chosen, cited)
+    and cited == mandate
+    and chosen.position == board.ledger.committed.size
+    and board.pending.has(chosen.setting)
+    and (mandate is not some(number)
+      or agreement.has_mandate(board.ledger.logs, view, number, chosen))
+
   position = board.ledger.committed.size
   var ballot = Ballot { position, setting: board.pending[0] }
   if mandate is some(number) {

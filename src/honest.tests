@@ -74,3 +74,10 @@ test "the timer runs only while a leader is awaited, and for longer after a fail
   expect not timer.is_overdue(cluster.boards[c], 139)
   expect timer.is_overdue(cluster.boards[c], 140)
 }
+
+test "a request that's heard again after its commit doesn't make the leader replay it" {
+  var cluster = cluster_asked_for_both(), events = List<Event>()
+  settle(edit cluster, all_boards)
+  cluster.ask(a, fan, edit events)
+  expect next_draft(cluster.boards[a], false) is none
+}

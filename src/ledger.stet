@@ -6,7 +6,7 @@
 import ./agreement
 import ./offenses
 import ./protocol {
-  Ballot, BoardId, Logs, Message, Number, Position, Setting, Statement, View, leader_of,
+  Ballot, BoardId, Draft, Logs, Message, Number, Position, Setting, Statement, View, leader_of,
 }
 
 pub type Ledger {
@@ -25,6 +25,13 @@ pub type Ledger {
   claim every board: BoardId {
     every statement in @logs[board] {
       if statement.act is :propose(ballot, _) { may_commit(@asked, @committed, ballot) }
+    }
+  }
+
+  // Two votes are enough: wherever a follower's has been accepted, a setting is committed.
+  claim every board: BoardId {
+    every statement in @logs[board] {
+      if statement.act is :vote(ballot, _) { ballot.position < @committed.size }
     }
   }
 
@@ -80,6 +87,13 @@ pub spec fn Ledger.is_fair(self, message: Message, verdict: Verdict) -> Bool {
   } else {
     verdict is :accept
   }
+}
+
+// If the sender's counter gave this draft the number whose turn has come, it would be accepted.
+pub spec fn Ledger.would_accept(self, sender: BoardId, draft: Draft) -> Bool {
+  statement = Statement { sender, number: @logs[sender].size, view: draft.view, act: draft.act }
+  not @must_reject(Message { statement, account: draft.account })
+    and @missing_for(statement) is none
 }
 
 pub fn Ledger.new() -> Ledger { Ledger {} }
