@@ -70,7 +70,7 @@ spec fn allows(accounts: [Statement], ballot: Ballot) -> Bool {
   }
 }
 
-spec fn extends(longer: Logs, shorter: Logs) -> Bool {
+pub spec fn extends(longer: Logs, shorter: Logs) -> Bool {
   every board: BoardId { shorter[board].is_prefix_of(longer[board]) }
 }
 

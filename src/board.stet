@@ -27,6 +27,14 @@ pub type Board {
     }
   }
 
+  // A sender is exposed only for a message that really is an offense.
+  claim every sender: BoardId {
+    if @is_exposed[sender] {
+      @received[sender].get(@ledger.logs[sender].size) is some(message)
+        and @ledger.must_reject(message)
+    }
+  }
+
   // No request is forgotten before it's committed, and none is kept afterward.
   claim every setting: Setting {
     @pending.has(setting) == (@ledger.asked.has(setting) and not @ledger.committed.has(setting))
@@ -198,6 +206,13 @@ fn Board.accept_next(edit self, sender: BoardId, edit events: List<Event>) -> Bo
   events.push(:accepts(message.statement))
   if @ledger.committed.get(position) is some(setting) {
     @pending.retain(other => other != setting)
+
+    // The setting has moved from one list to the other.
+    prove every other: Setting {
+      @pending.has(other) == ((old @pending).has(other) and other != setting)
+        and @ledger.committed.has(other) == ((old @ledger.committed).has(other) or other == setting)
+    }
+
     events.push(:commits(message.statement))
     prove every past: [Event] {
       if (old self).is_told_by(past + old events) { @is_told_by(past + events) }

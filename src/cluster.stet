@@ -2,6 +2,7 @@
 //
 // The rest of the simulator may have any board stamp anything, and deliver any message, real or
 // made up, to any board at any time. So what's claimed here covers every liar and every network.
+import ./agreement
 import ./board { Board, Event }
 import ./counters { Counters }
 import ./ledger
@@ -39,14 +40,11 @@ proof fn accepted_as_stamped(cluster: Cluster, id: BoardId, sender: BoardId, num
   prove cluster.counters.vouch_for(kept)
 }
 
-// No two boards ever have different settings committed at one position.
-pub proof fn boards_agree(cluster: Cluster, one: BoardId, other: BoardId, position: Position) {
+proof fn logs_agree(cluster: Cluster, one: BoardId, other: BoardId) {
   spec ours = cluster.boards[one].ledger
   spec theirs = cluster.boards[other].ledger
 
-  require position < ours.committed.size and position < theirs.committed.size
-
-  claim ours.committed[position] == theirs.committed[position]
+  claim agreement.are_consistent(ours.logs, theirs.logs)
 
   prove every sender: BoardId {
     every number in 0..min(ours.logs[sender].size, theirs.logs[sender].size) {
@@ -56,7 +54,18 @@ pub proof fn boards_agree(cluster: Cluster, one: BoardId, other: BoardId, positi
     accepted_as_stamped(cluster, one, sender, number)
     accepted_as_stamped(cluster, other, sender, number)
   }
+}
 
+// No two boards ever have different settings committed at one position.
+pub proof fn boards_agree(cluster: Cluster, one: BoardId, other: BoardId, position: Position) {
+  spec ours = cluster.boards[one].ledger
+  spec theirs = cluster.boards[other].ledger
+
+  require position < ours.committed.size and position < theirs.committed.size
+
+  claim ours.committed[position] == theirs.committed[position]
+
+  logs_agree(cluster, one, other)
   ledger.ledgers_agree(ours, theirs, position)
 }
 
@@ -85,6 +94,19 @@ pub proof fn hiding_is_exposed(cluster: Cluster, id: BoardId, message: Message, 
   } else {
     prove listener.ledger.must_reject(message)
   }
+}
+
+// No board is exposed as long as its own ledger has accepted all that it has stamped.
+pub proof fn consistent_board_is_not_exposed(cluster: Cluster, id: BoardId, accuser: BoardId) {
+  require cluster.is_consistent(id)
+
+  claim not cluster.boards[accuser].is_exposed[id]
+
+  message = cluster.boards[accuser].next_from(id) else return
+  prove cluster.counters.vouch_for(message)
+  accepted_as_stamped(cluster, id, id, message.statement.number)
+  logs_agree(cluster, id, accuser)
+  ledger.verdicts_agree(cluster.boards[id].ledger, cluster.boards[accuser].ledger, message)
 }
 
 spec fn Cluster.keeps_commits_of(self, earlier: Cluster) -> Bool {

@@ -136,8 +136,20 @@ pub fn Ledger.process(edit self, message: Message) -> Verdict {
     }
   }
 
+  // Nothing that's accepted later excuses an offense.
+  claim every other: Message {
+    if other.statement.sender != sender and (old self).must_reject(other) { @must_reject(other) }
+  }
+
   // A commit is never taken back.
   claim (old @committed).is_prefix_of(@committed)
+
+  // Only a follower's vote commits, and only what it's for.
+  claim @committed == old @committed
+    or (result is :accept
+      and message.statement.act is :vote(ballot, _)
+      and ballot.position == (old @committed).size
+      and @committed == old @committed + [ballot.setting])
 
   // Two votes are enough: once a follower's is accepted, its position is committed.
   claim if result is :accept and message.statement.act is :vote(ballot, _) {
@@ -153,6 +165,12 @@ pub fn Ledger.process(edit self, message: Message) -> Verdict {
   // A vote is accepted only after the leader's matching proposal, so it's the second of two.
   if statement.act is :vote(ballot, _) and ballot.position == @committed.size {
     @committed.push(ballot.setting)
+  }
+
+  prove every other: Message {
+    if other.statement.sender != sender and (old self).must_reject(other) { @must_reject(other) }
+  } by {
+    offenses.stays_offense(old @logs, old @committed, @logs, @committed, other)
   }
 
   :accept
@@ -301,4 +319,25 @@ pub proof fn commit_has_two_votes(ledger: Ledger, position: Position) {
         }
     }
   }
+}
+
+// A message that one ledger has accepted is no offense to any other.
+pub proof fn verdicts_agree(ours: Ledger, theirs: Ledger, message: Message) {
+  spec statement = message.statement
+  spec log = ours.logs[statement.sender]
+
+  require agreement.are_consistent(ours.logs, theirs.logs)
+  require log.get(statement.number) == statement
+  require offenses.accounts_for(message, log[..statement.number])
+
+  claim not theirs.must_reject(message)
+
+  if statement.number != theirs.logs[statement.sender].size { return }
+  prove theirs.logs[statement.sender] == log[..statement.number]
+  offenses.lawful_anywhere(ours.logs, theirs.logs, statement)
+  :propose(ballot, _) = statement.act else return
+  if ballot.position > theirs.committed.size { return }
+  prove may_commit(ours.asked, ours.committed, ballot)
+  replayed = theirs.committed[..ballot.position].find(ballot.setting) else return
+  ledgers_agree(ours, theirs, replayed)
 }
