@@ -1,5 +1,6 @@
 // How a board listens: it checks each message's stamp, and holds the message until the ledger can
 // accept or reject it.
+import ./agreement
 import ./counters { Counters }
 import ./ledger { Ledger, Missing, Offense }
 import ./offenses
@@ -53,6 +54,13 @@ pub spec fn Board.has_only_stamped(self, counters: Counters) -> Bool {
   every sender: BoardId {
     every _, message in @received[sender] { counters.vouch_for(message) }
   }
+}
+
+// It's the same board, and has taken back nothing that it accepted or committed.
+pub spec fn Board.grew_from(self, earlier: Board) -> Bool {
+  @id == earlier.id
+    and earlier.ledger.committed.is_prefix_of(@ledger.committed)
+    and agreement.extends(@ledger.logs, earlier.ledger.logs)
 }
 
 // The sender's message whose turn has come, if it has arrived.
@@ -114,7 +122,7 @@ pub fn Board.hear_request(edit self, setting: Setting, edit events: List<Event>)
   claim @ledger.asked == old @ledger.asked + [setting]
   claim @is_caught_up()
   claim identical(@received, old @received)
-  claim (old @ledger.committed).is_prefix_of(@ledger.committed)
+  claim @grew_from(old self)
   claim keeps_story_true(old self, old events, self, events)
 
   @ledger.hear_request(setting)
@@ -132,7 +140,7 @@ pub fn Board.receive(
   claim if (old self).has_only_stamped(counters) { @has_only_stamped(counters) }
   claim if (old self).is_caught_up() { @is_caught_up() }
   claim @ledger.asked == old @ledger.asked
-  claim (old @ledger.committed).is_prefix_of(@ledger.committed)
+  claim @grew_from(old self)
   claim keeps_story_true(old self, old events, self, events)
 
   // A genuine message is kept unless its sender has been exposed, and any other changes nothing.
@@ -146,6 +154,9 @@ pub fn Board.receive(
   claim every board: BoardId {
     every earlier, kept in (old @received)[board] { @received[board].get(earlier) == kept }
   }
+
+  // One that's lawful and lacks nothing is accepted at once.
+  claim if result and (old @ledger).accepts(message) { number < @ledger.logs[from].size }
 
   statement = message.statement
   if not counters.vouch_for(message) {
@@ -166,10 +177,11 @@ pub fn Board.receive(
 
 // Accepting one sender's message can release another's, so this goes on until all three are stuck.
 fn Board.catch_up(edit self, edit events: List<Event>) {
+  claim @ledger.accepts_as_much_as(old @ledger)
   claim @is_caught_up()
   claim @ledger.asked == old @ledger.asked
   claim identical(@received, old @received)
-  claim (old @ledger.committed).is_prefix_of(@ledger.committed)
+  claim @grew_from(old self)
   claim keeps_story_true(old self, old events, self, events)
 
   while @accept_next(0, edit events)
@@ -178,6 +190,7 @@ fn Board.catch_up(edit self, edit events: List<Event>) {
 }
 
 fn Board.accept_next(edit self, sender: BoardId, edit events: List<Event>) -> Bool {
+  claim @ledger.accepts_as_much_as(old @ledger)
   claim result or (@is_caught_up_with(sender) and identical(@ledger, old @ledger))
   claim every other: BoardId {
     other == sender or @is_exposed[other] == (old @is_exposed)[other]
@@ -185,7 +198,7 @@ fn Board.accept_next(edit self, sender: BoardId, edit events: List<Event>) -> Bo
 
   claim @ledger.asked == old @ledger.asked
   claim identical(@received, old @received)
-  claim (old @ledger.committed).is_prefix_of(@ledger.committed)
+  claim @grew_from(old self)
   claim keeps_story_true(old self, old events, self, events)
   claim every event in events[(old events).size..] {
     if event is :rejects(_, offense) {

@@ -5,20 +5,34 @@
 import ./agreement
 import ./board { Board, Event }
 import ./counters { Counters }
+import ./honest
 import ./ledger
 import ./offenses
 import ./protocol { BoardId, Draft, Message, Number, Position, Setting, board_count }
 
-pub type Cluster { counters: Counters, pub readonly boards: [Board; board_count] }
+pub type Cluster {
+  counters: Counters,
+  pub readonly boards: [Board; board_count],
+  // A board is honest until it uses `stamp`, and not `speak`.
+  liars: ProofOnly<List<BoardId>> = proof_only([]),
+}
+  claim every id: BoardId { @boards[id].id == id }
+  claim every id: BoardId {
+    @liars.has(id) or @boards[id].ledger.logs[id].size >= @counters.stamped[id].size
+  }
+
   claim every id: BoardId { @boards[id].has_only_stamped(@counters) }
   claim every id: BoardId { @boards[id].is_caught_up() }
 
 pub fn Cluster.new() -> Cluster {
   claim every id: BoardId { result.boards[id].ledger.asked.is_empty() }
   claim every id: BoardId { result.boards[id].is_told_by([]) }
+  claim every id: BoardId { result.is_honest(id) }
 
   Cluster { counters: Counters.new(), boards: [Board.new(0), Board.new(1), Board.new(2)] }
 }
+
+pub spec fn Cluster.is_honest(self, id: BoardId) -> Bool { not @liars.has(id) }
 
 // What a board has accepted under a number is what the counter stamped, and it hid nothing.
 proof fn accepted_as_stamped(cluster: Cluster, id: BoardId, sender: BoardId, number: Number) {
@@ -109,6 +123,17 @@ pub proof fn consistent_board_is_not_exposed(cluster: Cluster, id: BoardId, accu
   ledger.verdicts_agree(cluster.boards[id].ledger, cluster.boards[accuser].ledger, message)
 }
 
+// Nothing that the others do can get an honest board exposed, or make it refuse its own messages.
+pub proof fn honest_board_is_not_exposed(cluster: Cluster, id: BoardId, accuser: BoardId) {
+  require cluster.is_honest(id)
+
+  claim cluster.is_consistent(id), not cluster.boards[accuser].is_exposed[id]
+
+  next = cluster.counters.stamped[id].size
+  if next < cluster.boards[id].ledger.logs[id].size { accepted_as_stamped(cluster, id, id, next) }
+  consistent_board_is_not_exposed(cluster, id, accuser)
+}
+
 spec fn Cluster.keeps_commits_of(self, earlier: Cluster) -> Bool {
   every id: BoardId {
     earlier.boards[id].ledger.committed.is_prefix_of(@boards[id].ledger.committed)
@@ -116,13 +141,51 @@ spec fn Cluster.keeps_commits_of(self, earlier: Cluster) -> Bool {
 }
 
 spec fn Cluster.changes_only(self, changed: BoardId, earlier: Cluster) -> Bool {
-  every id: BoardId { id == changed or identical(@boards[id], earlier.boards[id]) }
+  @liars == earlier.liars
+    and every id: BoardId { id == changed or identical(@boards[id], earlier.boards[id]) }
 }
 
+// Stamps what an honest board has to say next, if anything, and has the board receive it itself.
+// It's up to the caller to send it to the others.
+pub fn Cluster.speak(
+  edit self,
+  id: BoardId,
+  is_overdue: Bool,
+  edit events: List<Event>,
+) -> Message? {
+  claim @keeps_commits_of(old self), @changes_only(id, old self)
+  claim @boards[id].ledger.asked == (old @boards)[id].ledger.asked
+  claim board.keeps_story_true((old @boards)[id], old events, @boards[id], events)
+
+  proof honest_sender_is_ready(self, id)
+  message = @counters.stamp(id, try honest.next_draft(@boards[id], is_overdue))
+  prove @boards[id].ledger.logs[id].size != message.statement.number
+    or @boards[id].ledger.accepts(message)
+  prove every other: BoardId { @boards[other].has_only_stamped(@counters) }
+  _ = @boards[id].receive(message, @counters, edit events)
+  message
+}
+
+proof fn honest_sender_is_ready(cluster: Cluster, id: BoardId) {
+  claim if cluster.is_honest(id) {
+    cluster.is_consistent(id)
+      and not cluster.boards[id].is_exposed[id]
+      and not cluster.boards[id].received[id].has(cluster.counters.stamped[id].size)
+  }
+
+  if cluster.is_honest(id) { honest_board_is_not_exposed(cluster, id, id) }
+}
+
+// Stamps whatever a liar likes.
 pub fn Cluster.stamp(edit self, sender: BoardId, take draft: Draft) -> Message {
+  claim every id: BoardId {
+    @is_honest(id) == (id != sender and (old self).is_honest(id))
+  }
+
   claim @keeps_commits_of(old self)
   claim identical(@boards, old @boards)
 
+  @liars = proof_only(@liars + [sender])
   @counters.stamp(sender, draft)
 }
 

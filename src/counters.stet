@@ -15,7 +15,8 @@ pub fn Counters.new() -> Counters { Counters {} }
 
 // Gives a draft the sender's next number.
 pub fn Counters.stamp(edit self, sender: BoardId, take draft: Draft) -> Message {
-  claim result.statement.sender == sender
+  claim result.statement.sender == sender, result.account == draft.account
+  claim result.statement.view == draft.view, result.statement.act == draft.act
   claim result.statement.number == (old @stamped)[sender].size
   claim @stamped[sender] == (old @stamped)[sender] + [result]
   claim every other: BoardId { other == sender or @stamped[other] == (old @stamped)[other] }

@@ -89,11 +89,22 @@ pub spec fn Ledger.is_fair(self, message: Message, verdict: Verdict) -> Bool {
   }
 }
 
+// The message has been accepted, or would be now.
+pub spec fn Ledger.accepts(self, message: Message) -> Bool {
+  message.statement.number < @logs[message.statement.sender].size
+    or (not @must_reject(message) and @missing_for(message.statement) is none)
+}
+
+pub spec fn Ledger.accepts_as_much_as(self, earlier: Ledger) -> Bool {
+  every message: Message {
+    if earlier.accepts(message) { @accepts(message) }
+  }
+}
+
 // If the sender's counter gave this draft the number whose turn has come, it would be accepted.
 pub spec fn Ledger.would_accept(self, sender: BoardId, draft: Draft) -> Bool {
   statement = Statement { sender, number: @logs[sender].size, view: draft.view, act: draft.act }
-  not @must_reject(Message { statement, account: draft.account })
-    and @missing_for(statement) is none
+  @accepts(Message { statement, account: draft.account })
 }
 
 pub fn Ledger.new() -> Ledger { Ledger {} }
@@ -136,7 +147,8 @@ pub fn Ledger.process(edit self, message: Message) -> Verdict {
     }
   }
 
-  // Nothing that's accepted later excuses an offense.
+  // Accepting one message neither spoils another nor excuses an offense.
+  claim @accepts_as_much_as(old self)
   claim every other: Message {
     if other.statement.sender != sender and (old self).must_reject(other) { @must_reject(other) }
   }
@@ -171,6 +183,12 @@ pub fn Ledger.process(edit self, message: Message) -> Verdict {
     if other.statement.sender != sender and (old self).must_reject(other) { @must_reject(other) }
   } by {
     offenses.stays_offense(old @logs, old @committed, @logs, @committed, other)
+  }
+
+  prove every other: Message {
+    if (old self).accepts(other) { @accepts(other) }
+  } by {
+    stays_acceptable(old self, self, other)
   }
 
   :accept
@@ -340,4 +358,17 @@ pub proof fn verdicts_agree(ours: Ledger, theirs: Ledger, message: Message) {
   prove may_commit(ours.asked, ours.committed, ballot)
   replayed = theirs.committed[..ballot.position].find(ballot.setting) else return
   ledgers_agree(ours, theirs, replayed)
+}
+
+proof fn stays_acceptable(before: Ledger, after: Ledger, message: Message) {
+  require agreement.extends(after.logs, before.logs), after.asked == before.asked
+  require before.committed.is_prefix_of(after.committed)
+
+  claim if before.accepts(message) { after.accepts(message) }
+
+  statement = message.statement
+  if not before.accepts(message) or statement.number < after.logs[statement.sender].size { return }
+  prove after.logs[statement.sender] == before.logs[statement.sender]
+  prove agreement.is_supported(before.logs, statement)
+  prove agreement.is_supported(after.logs, statement)
 }

@@ -3,7 +3,7 @@ import random
 import ./board { Event }
 import ./cluster { Cluster }
 import ./honest { Timer }
-import ./liar { Liar }
+import ./liar { Liar, Move }
 import ./network { Conditions, Network, Packet }
 import ./protocol {
   BoardId, Draft, Message, Output, Setting, Statement, Tick, all_boards, board_count, others_than,
@@ -102,15 +102,23 @@ fn Simulation.deliver(edit self, packet: Packet) {
     }
   }
 
+  @notice(to, events)
+}
+
+fn Simulation.notice(edit self, id: BoardId, events: [Event]) {
   for event in events {
     if event is :commits(_) { @last_commit = @now }
-    @record(to, :notices(event))
+    @record(id, :notices(event))
   }
 }
 
 fn Simulation.speak_honestly(edit self, id: BoardId) {
-  while @honest_draft(id) is some(draft) {
-    @send(id, draft, others_than(id))
+  loop {
+    var events = List<Event>()
+    is_overdue = @is_overdue(id)
+    message = @cluster.speak(id, is_overdue, edit events) else return
+    @send(message, others_than(id))
+    @notice(id, events)
     if not @cluster.is_consistent(id) { panic("an honest board broke the rules") }
   }
 }
@@ -118,32 +126,37 @@ fn Simulation.speak_honestly(edit self, id: BoardId) {
 // Once its own ledger won't accept what it has said, a liar has nothing to build on, and is silent.
 fn Simulation.speak_falsely(edit self, id: BoardId) {
   while @cluster.is_consistent(id) {
-    proper = @honest_draft(id)
+    is_overdue = @is_overdue(id)
+    proper = honest.next_draft(@cluster.boards[id], is_overdue)
     edit liar = @liar else panic("only a liar speaks falsely")
     moves = liar.moves(@cluster.boards[id], proper)
     if moves.is_empty() { return }
-    for move in moves {
-      match move {
-        :stamp(draft, audience) => @send(id, draft, audience)
-        :forge(message, to) => {
-          @record(id, :forges(message.statement, to))
-          @network.send(@now, id, to, message)
-        }
-      }
+    for move in moves { @make_move(id, move) }
+  }
+}
+
+fn Simulation.make_move(edit self, id: BoardId, move: Move) {
+  match move {
+    :stamp(draft, audience) => {
+      message = @cluster.stamp(id, draft)
+      @send(message, audience)
+      @deliver(Packet { to: id, payload: :message(message) })
+    }
+    :forge(message, to) => {
+      @record(id, :forges(message.statement, to))
+      @network.send(@now, id, to, message)
     }
   }
 }
 
-fn Simulation.honest_draft(edit self, id: BoardId) -> Draft? {
-  is_overdue = @timers[id].is_overdue(@cluster.boards[id], @now)
-  honest.next_draft(@cluster.boards[id], is_overdue)
+fn Simulation.is_overdue(edit self, id: BoardId) -> Bool {
+  @timers[id].is_overdue(@cluster.boards[id], @now)
 }
 
-fn Simulation.send(edit self, sender: BoardId, draft: Draft, audience: List<BoardId>) {
-  message = @cluster.stamp(sender, draft)
+fn Simulation.send(edit self, message: Message, audience: List<BoardId>) {
+  sender = message.statement.sender
   @record(sender, :sends(message, audience))
   for to in audience { @network.send(@now, sender, to, message) }
-  @deliver(Packet { to: sender, payload: :message(message) })
 }
 
 fn Simulation.record(edit self, board: BoardId, take happening: Happening) {
