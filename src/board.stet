@@ -185,11 +185,22 @@ fn Board.catch_up(edit self, edit events: List<Event>) {
   claim keeps_story_true(old self, old events, self, events)
 
   while @accept_next(0, edit events)
-    or @accept_next(1, edit events)
-    or @accept_next(2, edit events) {}
+      or @accept_next(1, edit events)
+      or @accept_next(2, edit events) {
+    decreases @backlog()
+  }
+}
+
+// No more messages than this can be accepted until another arrives.
+spec fn Board.backlog(self) -> Int { @backlog_of(0) + @backlog_of(1) + @backlog_of(2) }
+
+spec fn Board.backlog_of(self, sender: BoardId) -> Int {
+  highest = @received[sender].keys().max() else 0
+  max(highest + 1 - @ledger.logs[sender].size, 0)
 }
 
 fn Board.accept_next(edit self, sender: BoardId, edit events: List<Event>) -> Bool {
+  claim if result { @backlog() < (old self).backlog() }
   claim @ledger.accepts_as_much_as(old @ledger)
   claim result or (@is_caught_up_with(sender) and identical(@ledger, old @ledger))
   claim every other: BoardId {

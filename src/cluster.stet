@@ -153,6 +153,8 @@ pub fn Cluster.speak(
   is_overdue: Bool,
   edit events: List<Event>,
 ) -> Message? {
+  claim never panics except [honest.view_after]
+  claim terminates
   claim @keeps_commits_of(old self), @changes_only(id, old self)
   claim @boards[id].ledger.asked == (old @boards)[id].ledger.asked
   claim board.keeps_story_true((old @boards)[id], old events, @boards[id], events)
@@ -191,6 +193,8 @@ pub fn Cluster.stamp(edit self, sender: BoardId, take draft: Draft) -> Message {
 
 // This is the operator's line, and the only way to add to what a board was asked for.
 pub fn Cluster.ask(edit self, to: BoardId, setting: Setting, edit events: List<Event>) {
+  claim never panics
+  claim terminates
   claim @keeps_commits_of(old self), @changes_only(to, old self)
   claim @boards[to].ledger.asked == (old @boards)[to].ledger.asked + [setting]
   claim board.keeps_story_true((old @boards)[to], old events, @boards[to], events)
@@ -200,6 +204,8 @@ pub fn Cluster.ask(edit self, to: BoardId, setting: Setting, edit events: List<E
 
 // Returns whether the message was genuine, and new to that board.
 pub fn Cluster.deliver(edit self, to: BoardId, message: Message, edit events: List<Event>) -> Bool {
+  claim never panics
+  claim terminates
   claim @keeps_commits_of(old self), @changes_only(to, old self)
   claim @boards[to].ledger.asked == (old @boards)[to].ledger.asked
   claim board.keeps_story_true((old @boards)[to], old events, @boards[to], events)

@@ -20,9 +20,12 @@ pub fn next_draft(board: Board, is_overdue: Bool) -> Draft? {
   if view > shared or board.pending.is_empty() { return none }
 
   leader = leader_of(view)
-  if is_overdue or board.is_exposed[leader] { return join(board, view + 1) }
+  if is_overdue or board.is_exposed[leader] { return join(board, view_after(view)) }
   if leader == board.id { lead(board, view) } else { follow(board, view) }
 }
+
+// This would panic after 2^56 views.
+pub fn view_after(view: View) -> View { view + 1 }
 
 // The latest view that `board` has seen `sender` in.
 pub fn view_of(board: Board, sender: BoardId) -> View {
