@@ -32,6 +32,7 @@ pub data Outcome { asked: List<Setting>, cluster: Cluster, liar: Liar?, trace: L
 pub fn Outcome.honest_boards(self) -> List<BoardId> { all_boards.filter(id => @liar?.id != id) }
 
 type Simulation {
+  asked: List<Setting>,
   cluster: Cluster = Cluster.new(),
   network: Network,
   liar: Liar?,
@@ -42,23 +43,23 @@ type Simulation {
 }
 
 pub fn run(plan: Plan) -> Outcome {
-  asked = List.filled_by(plan.setting_count, request => sample_setting(request))
-  var simulation = Simulation {
-    network: Network.new(plan.conditions, random.stream(plan.seed, 0)),
-    liar: plan.liar,
-  }
-
-  for setting in asked {
-    for id in all_boards { simulation.network.send_request(0, id, setting) }
-  }
-
+  var simulation = Simulation.new(plan)
   while not simulation.is_over() { simulation.tick() }
-  Outcome {
-    asked,
-    cluster: take simulation.cluster,
-    liar: simulation.liar,
-    trace: take simulation.trace,
+  simulation.into_outcome()
+}
+
+fn Simulation.new(plan: Plan) -> Simulation {
+  asked = List.filled_by(plan.setting_count, request => sample_setting(request))
+  var network = Network.new(plan.conditions, random.stream(plan.seed, 0))
+  for setting in asked {
+    for id in all_boards { network.send_request(0, id, setting) }
   }
+
+  Simulation { asked, network, liar: plan.liar }
+}
+
+fn Simulation.into_outcome(take self) -> Outcome {
+  Outcome { asked: take @asked, cluster: take @cluster, liar: @liar, trace: take @trace }
 }
 
 // The levels are arbitrary, but no two of the first 404 requests look alike.

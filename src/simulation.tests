@@ -1,6 +1,7 @@
 import ./network { Outage }
 import ./plays { Play }
 import ./protocol { Statement }
+import ./rogue { Rogue }
 import ./staging
 
 type Few = Int where 0 <= it <= 12
@@ -105,4 +106,73 @@ test "a babbling first leader is survived" {
     conditions: conditions_of(1, []),
     liar,
   }))
+}
+
+// Like `run`, but a rogue speaks for the liar, until the honest boards have committed everything.
+fn run_against_rogue(seed: u64, setting_count: Size, conditions: Conditions) -> Outcome {
+  var rng = random.stream(seed, 1)
+  id = all_boards[rng.below(3)]
+  var rogue = Rogue { id, recklessness: [0.0, 0.02, 0.1, 0.5][rng.below(4)], rng }
+  plan = Plan { seed, setting_count, conditions, liar: Liar.new(id, :honest, rng) }
+  var simulation = Simulation.new(plan)
+  while others_than(id)
+      .any(other => simulation.cluster.boards[other].ledger.committed.size < setting_count) {
+    // An outage ends by tick 510, so a longer wait than this is a stall.
+    expect simulation.now - simulation.last_commit < 2000
+    simulation.tick_without(id)
+
+    // On average it makes three attempts for each trip across the network.
+    while rogue.rng.below(conditions.max_delay + 3) < 3 {
+      move = rogue.next_move(simulation.cluster, stamped_in(simulation.trace)) else continue
+      simulation.make_move(id, move)
+    }
+  }
+
+  while not simulation.network.is_idle() { simulation.tick_without(id) }
+  simulation.into_outcome()
+}
+
+fn Simulation.tick_without(edit self, liar: BoardId) {
+  @now += 1
+  for packet in @network.take_arrivals(@now) { @deliver(packet) }
+  for id in others_than(liar) { @speak_honestly(id) }
+}
+
+fn stamped_in(trace: [Entry]) -> List<Message> {
+  trace.filter_map(entry => if entry.happening is :sends(message, _) { message } else { none })
+}
+
+type Lag = Int where 1 <= it <= 20
+
+test "a rogue that never stops lying can't stall the honest boards, or get one accused" (
+  seed: u64,
+  setting_count: Few,
+  max_delay: Lag,
+  cuts: List<Cut>,
+) {
+  expect_rules_kept(run_against_rogue(seed, setting_count, conditions_of(max_delay, cuts)))
+}
+
+test "rogues commit every offense, and talk on after their own ledgers refuse them" {
+  var offenses = Set<Text>(), talkers = 0, survivors = 0, framers = 0
+  for seed in 0..1000 {
+    cut = Cut { beside: all_boards[seed % 3], from: u8(seed % 20), length: u8(seed % 70) }
+    outcome = run_against_rogue(u64(seed), 6, conditions_of(1 + seed % 4, [cut]))
+    expect_rules_kept(outcome)
+    id = outcome.liar?.id else panic("there's a rogue")
+    for entry in outcome.trace.filter(entry => entry.board != id) {
+      match entry.happening {
+        :notices(:rejects(_, offense)) => _ = offenses.add("{offense}".cut('(').0)
+        :notices(:drops_forgery(statement)) if statement.sender != id => framers += 1
+        else => {}
+      }
+    }
+
+    said = stamped_in(outcome.trace).count(message => message.statement.sender == id)
+    if said > outcome.cluster.boards[id].ledger.logs[id].size + 5 { talkers += 1 }
+    if outcome.cluster.boards[(id + 1) % 3].ledger.logs[id].size >= 5 { survivors += 1 }
+  }
+
+  expect offenses.size == 8
+  expect talkers >= 100 and survivors >= 100 and framers >= 100
 }
