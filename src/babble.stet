@@ -8,17 +8,22 @@ import ./protocol { Ballot, BoardId, Draft, Message, Number, Statement, leader_o
 const attempts = 20
 
 pub fn lawful_nonsense(board: Board, edit rng: random.Rng) -> Draft? {
-  number = board.ledger.logs[board.id].size
   for _ in 0..attempts {
     draft = try nonsense(board, edit rng)
 
     // A join is nearly always lawful, and would crowd out the rest.
     if draft.act is :join and rng.chance(0.99) { continue }
-    statement = Statement { sender: board.id, number, view: draft.view, act: draft.act }
-    if board.ledger.judge(Message { statement, account: draft.account }) is :accept { return draft }
+    if is_lawful(board, draft) { return draft }
   }
 
   none
+}
+
+// Whether the board's own ledger would accept this as its next message.
+pub fn is_lawful(board: Board, draft: Draft) -> Bool {
+  number = board.ledger.logs[board.id].size
+  statement = Statement { sender: board.id, number, view: draft.view, act: draft.act }
+  board.ledger.judge(Message { statement, account: draft.account }) is :accept
 }
 
 // Returns none if the operator hasn't asked for anything yet.

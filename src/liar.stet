@@ -66,7 +66,7 @@ fn Liar.broadcast(self, draft: Draft) -> Move { :stamp(draft, others_than(@id)) 
 fn Liar.lie_in_place_of(self, draft: Draft, board: Board) -> List<Move>? {
   match @play {
     :honest | :hide | :rewrite | :babble => none
-    :silence => []
+    :silence => if draft.act is :propose(_, _) { [] } else { none }
     :equivocate => [
       :stamp(draft, [@confidant()]),
       :stamp(try rival_proposal(draft, board), [@victim()]),
@@ -114,11 +114,13 @@ fn Liar.plot_coup(edit self, board: Board, proper: Draft?) -> List<Move> {
   [:stamp(draft, [@confidant()])]
 }
 
-// Returns none until the victim has joined a view that the liar leads.
+// Returns none until the victim has joined a view that the liar leads. To rewrite, the liar really
+// has to take over, which it can't do in a view that it has left.
 fn Liar.seize_power(self, board: Board, vote: Statement) -> List<Move>? {
   view = honest.view_of(board, @victim())
   if leader_of(view) != @id { return none }
   var takeover = try honest.claim_leadership(board, view, @victim())
+  if @play is :rewrite and not babble.is_lawful(board, takeover) { return none }
   if @play is :hide { takeover.account.retain(said => said != vote) }
 
   voted = vote.ballot() else panic("a vote has a ballot")

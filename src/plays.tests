@@ -1,0 +1,129 @@
+// Checks what a report says of the lie against the messages that were really sent. Nothing here
+// takes the liar's word for what it did.
+import ./ledger { Offense }
+import ./protocol { BoardId, Message, Statement, leader_of, others_than }
+import ./report
+import ./simulation { Outcome, Plan }
+import ./staging
+
+data Sent { message: Message, to: List<BoardId> }
+
+fn sent_by(liar: BoardId, outcome: Outcome) -> List<Sent> {
+  outcome.trace.filter_map(entry => match entry.happening {
+    :sends(message, to) if entry.board == liar => Sent { message, to }
+    else => none
+  })
+}
+
+// Whether two proposals are for different settings at one position in one view.
+fn are_rivals(one: Statement, other: Statement) -> Bool {
+  one.act is :propose(first, _)
+    and other.act is :propose(second, _)
+    and one.view == other.view
+    and first.position == second.position
+    and first.setting != second.setting
+}
+
+fn heading_is_true(play: Play, liar: BoardId, outcome: Outcome) -> Bool {
+  sent = sent_by(liar, outcome)
+  said = sent.map(each => each.message.statement)
+  ledger = outcome.cluster.boards[others_than(liar)[0]].ledger
+  helpful_votes = said.filter(
+    vote => vote.act is :vote(ballot, _) and ledger.committed.get(ballot.position) == ballot.setting
+  )
+
+  match play {
+    :honest => false
+    :silence => leader_of(said.last()?.view else 0) == liar
+      and said.last()?.act != :join
+      and said.last()?.ballot()?.position != outcome.asked.size - 1
+    :equivocate => sent is [.., one, other]
+      and are_rivals(one.message.statement, other.message.statement)
+      and one.to.size == 1
+      and (one.to + other.to).sorted() == others_than(liar)
+    :forge => outcome.trace.any(
+      entry => entry.happening is :forges(fake, _) and are_rivals(said[fake.number], fake)
+    )
+    :skip => sent is [.., buried, next]
+      and are_rivals(buried.message.statement, next.message.statement)
+      and buried.to.is_empty()
+      and not next.to.is_empty()
+    :invent =>
+      said.last()?.act is some(:propose(ballot, _)) and not outcome.asked.has(ballot.setting)
+    :replay => said.last()?.act is some(:propose(ballot, _))
+      and ledger.committed[..ballot.position].has(ballot.setting)
+    :misvote => said is [.., vote]
+      and vote.act is :vote(ballot, cited)
+      and ledger.logs[leader_of(vote.view)][cited].ballot()?.setting != ballot.setting
+    :backdate => said is [.., left, vote]
+      and left.act is :join
+      and vote.act is :vote(_, _)
+      and vote.view < left.view
+    :hide => sent.any(each => {
+      each.message.statement.act is :lead(_, _)
+        and helpful_votes.any(
+          vote => vote.number < each.message.statement.number and not each.message.account.has(vote)
+        )
+    })
+    :rewrite => said is [.., takeover, proposal]
+      and takeover.act is :lead(_, _)
+      and ledger.logs[liar].has(takeover)
+      and proposal.act is :propose(ballot, _)
+      and helpful_votes.any(
+        vote => vote.ballot()?.position == ballot.position and vote.ballot() != ballot
+      )
+    :babble => not said.is_empty() and outcome.cluster.is_consistent(liar)
+  }
+}
+
+fn charge_by(id: BoardId, outcome: Outcome) -> Offense? {
+  for entry in outcome.trace {
+    if entry.board == id and entry.happening is :notices(:rejects(_, offense)) { return offense }
+  }
+
+  none
+}
+
+// What an honest board has to make of each lie, as README.md's table has it. A false setting that
+// displaces an inherited one is rejected for that first.
+fn is_fitting_charge(play: Play, charge: Offense?) -> Bool {
+  match play {
+    :honest | :silence | :forge | :skip | :babble => charge is none
+    :equivocate => charge is some(:repeats_step(_))
+    :invent => charge is none | some(:overrides(_))
+    :replay => charge is some(:replays(_) | :overrides(_))
+    :misvote => charge is some(:false_citation)
+    :backdate => charge is some(:goes_back(_))
+    :hide => charge is some(:hides(_))
+    :rewrite => charge is some(:overrides(_))
+  }
+}
+
+fn is_true_report(play: Play, plan: Plan) -> Bool {
+  outcome = simulation.run(plan)
+  text = report.of(play, plan, outcome, false).text
+  liar = plan.liar?.id else return text.starts_with("== honest: every board follows the rules ==\n")
+  name = ["A", "B", "C"][liar]
+  if not text.starts_with("== {play.name}: {name} {play.summary} ==\n") { return false }
+  if text.contains("\n{name} found no chance to tell this lie.\n") {
+    return outcome.cluster.is_consistent(liar)
+      and not outcome.trace.any(entry => entry.happening is :forges(_, _) | :sends(_, []))
+  }
+
+  heading_is_true(play, liar, outcome)
+    and others_than(liar).all(id => is_fitting_charge(play, charge_by(id, outcome)))
+}
+
+test "a play does what its heading says, or else says that there was no chance" {
+  play = each(Play.all)
+  count: Size = each(0, 1, 2, 3, 8)
+  seeds = List.filled_by(500, index => u64(index + 1))
+  expect seeds.filter(seed => not is_true_report(play, staging.plan_for(play, count, seed))) == []
+  expect seeds.filter(seed => not is_true_report(play, staging.chaotic_plan_for(play, count, seed)))
+    == []
+}
+
+// This one used to claim a view that it had left, and so never took over.
+test "a rewriter really takes over" {
+  expect is_true_report(:rewrite, staging.chaotic_plan_for(:rewrite, 3, 2542))
+}
