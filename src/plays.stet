@@ -1,5 +1,5 @@
 // The plays that the command can put on. In each but the first, one board tells one kind of lie.
-import ./protocol { BoardId }
+import ./protocol { BoardId, View, leader_of }
 
 pub table Play | liar: BoardId? | summary: Str {
   honest       | none           | "follows the rules"
@@ -19,3 +19,19 @@ pub table Play | liar: BoardId? | summary: Str {
 // In a coup, the liar votes with the leader while the third board is cut off from it, and then
 // takes over with that board's backing, to undo the commit that it never saw.
 pub fn Play.is_coup(self) -> Bool { self is :hide | :rewrite }
+
+// The first view in which this board has the role that the lie starts from.
+pub fn Play.first_view_for(self, liar: BoardId) -> View {
+  match self {
+    :silence | :equivocate | :forge | :skip | :invent | :replay => liar
+    :misvote | :backdate | :hide | :rewrite => if liar == leader_of(0) { 1 } else { 0 }
+    :honest | :babble => 0
+  }
+}
+
+// With fewer settings than this, the lie can't be told.
+pub table settings_needed(play: Play) -> Size {
+  :honest => 0
+  :silence or :invent or :backdate or :hide or :babble => 1
+  :equivocate or :forge or :skip or :replay or :misvote or :rewrite => 2
+}

@@ -119,11 +119,13 @@ test "a play does what its heading says, or else says that there was no chance" 
   count: Size = each(0, 1, 2, 3, 8)
   seeds = List.filled_by(500, index => u64(index + 1))
   expect seeds.filter(seed => not is_true_report(play, staging.plan_for(play, count, seed))) == []
+  expect seeds.filter(seed => not is_true_report(play, staging.random_plan_for(play, count, seed)))
+    == []
   expect seeds.filter(seed => not is_true_report(play, staging.chaotic_plan_for(play, count, seed)))
     == []
 }
 
 // This one used to claim a view that it had left, and so never took over.
 test "a rewriter really takes over" {
-  expect is_true_report(:rewrite, staging.chaotic_plan_for(:rewrite, 3, 2542))
+  expect is_true_report(:rewrite, staging.random_plan_for(:rewrite, 3, 2542))
 }

@@ -48,6 +48,17 @@ pub fn run(plan: Plan) -> Outcome {
   simulation.into_outcome()
 }
 
+// Whether the liar tells its lie by this tick, which is as far as this runs the plan.
+pub fn tells_lie_by(plan: Plan, deadline: Tick) -> Bool {
+  var simulation = Simulation.new(plan)
+  while simulation.now < deadline and not simulation.is_over() {
+    simulation.tick()
+    if simulation.liar?.has_lied == true { return true }
+  }
+
+  false
+}
+
 fn Simulation.new(plan: Plan) -> Simulation {
   asked = List.filled_by(plan.setting_count, request => sample_setting(request))
   var network = Network.new(plan.conditions, random.stream(plan.seed, 0))

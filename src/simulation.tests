@@ -88,7 +88,8 @@ test "the rules hold in chaos, and every kind of lie gets told" {
   for play in Play.all {
     var lie_count = 0
     for seed in 0..200 {
-      outcome = run(staging.chaotic_plan_for(play, 6, u64(seed)))
+      expect_rules_kept(run(staging.chaotic_plan_for(play, 6, u64(seed))))
+      outcome = run(staging.random_plan_for(play, 6, u64(seed)))
       expect_rules_kept(outcome)
       if outcome.liar?.has_lied == true { lie_count += 1 }
     }

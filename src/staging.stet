@@ -4,8 +4,14 @@ import ./honest
 import ./liar { Liar }
 import ./network { Conditions, Outage }
 import ./plays { Play }
-import ./protocol { all_boards, others_than }
+import ./protocol { BoardId, View, all_boards, leader_of, others_than }
 import ./simulation { Plan }
+
+// A few are usually enough. If they all fail, the report says that the liar found no chance.
+const max_rehearsals = 500
+
+// By now the last outage is long over, and the boards have settled on a leader.
+const rehearsal_ticks = 10 * honest.patience
 
 pub fn plan_for(play: Play, setting_count: Size, seed: u64) -> Plan {
   id = play.liar else return Plan { seed, setting_count }
@@ -20,8 +26,36 @@ pub fn plan_for(play: Play, setting_count: Size, seed: u64) -> Plan {
   Plan { seed, setting_count, conditions, liar }
 }
 
-// Here the seed also chooses which board lies, how slow the links are, and when they go down.
+// Here the seed also chooses which board lies, how slow the links are, and when they go down. That
+// often leaves no chance for the lie, so this tries other networks until a rehearsal shows one.
 pub fn chaotic_plan_for(play: Play, setting_count: Size, seed: u64) -> Plan {
+  var plan = random_plan_for(play, setting_count, seed), rng = random.stream(seed, 3)
+  liar = plan.liar?.id else return plan
+  if setting_count < plays.settings_needed(play) { return plan }
+  for _ in 0..max_rehearsals {
+    if simulation.tells_lie_by(plan, rehearsal_ticks) { break }
+    plan = random_plan_for(play, setting_count, rng.next(), liar)
+    for view in 0..play.first_view_for(liar) { cut_off_leader(edit plan.conditions, view) }
+  }
+
+  plan
+}
+
+// Takes the leader's links down until the others have given up on its view, and each earlier one.
+fn cut_off_leader(edit conditions: Conditions, view: View) {
+  var until = 0
+  for failed in 0..=view {
+    until += (failed + 1) * honest.patience + conditions.max_delay
+  }
+
+  one = leader_of(view)
+  for other in others_than(one) {
+    conditions.outages.push(Outage { one, other, from: 0, until })
+  }
+}
+
+// The seed chooses the liar too, unless one is given.
+pub fn random_plan_for(play: Play, setting_count: Size, seed: u64, liar: BoardId? = none) -> Plan {
   var rng = random.stream(seed, 2)
   var plan = plan_for(play, setting_count, seed)
   plan.conditions.max_delay = rng.between(1, 8)
@@ -35,7 +69,7 @@ pub fn chaotic_plan_for(play: Play, setting_count: Size, seed: u64) -> Plan {
 
   // Only the next in line to lead can stage a coup.
   usual_liar = play.liar else return plan
-  id = if play.is_coup() { usual_liar } else { all_boards[rng.below(all_boards.size)] }
+  id = if play.is_coup() { usual_liar } else { liar else all_boards[rng.below(all_boards.size)] }
   plan.liar = Liar.new(id, play, random.stream(seed, 1), is_erratic: true)
   plan
 }

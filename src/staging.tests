@@ -75,3 +75,24 @@ test "nobody is exposed for a message that its own ledger accepted" (seed: u64) 
     expect not noticed(outcome, id, event => event is :rejects(_, _))
   }
 }
+
+test "in chaos, every seed tells its lie, and each board gets to be the liar" {
+  play = each(Play.all.filter(play => play is not :honest))
+  count: Size = each(plays.settings_needed(play), 3, 8)
+  var lies = [0, 0, 0]
+  for seed in u64(1)..=500 {
+    outcome = simulation.run(chaotic_plan_for(play, count, seed))
+    if outcome.liar is some(liar) and liar.has_lied { lies[liar.id] += 1 }
+  }
+
+  expect lies.sum() == 500
+  expect if play.is_coup() { lies[b] == 500 } else { lies.all(told => told >= 100) }
+}
+
+test "no lie could have been told with fewer settings than it's said to need" (seed: u64) {
+  for play in Play.all {
+    for count in 0..plays.settings_needed(play) {
+      expect simulation.run(random_plan_for(play, count, seed)).liar?.has_lied == false
+    }
+  }
+}
