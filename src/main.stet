@@ -31,8 +31,12 @@ fn perform(play: Play, options: Options) -> Report {
 fn main() -> u8 {
   options = cli.read<Options>("boards") catch e { return cli.report(e) }
   chosen = Play.all.filter(play => options.play is none or options.play == play)
-  reports = chosen.map(play => perform(play, options))
-  io.with_stdout(add => add(reports.map(told => told.text).join("\n"))) catch e {
+  publish(chosen.map(play => perform(play, options)))
+}
+
+// Prints the reports, and returns the exit code.
+fn publish(reports: [Report]) -> u8 {
+  io.write_stdout(reports.map(told => told.text).join("\n")) catch e {
     return io.report(3, "boards: output was lost: {e}")
   }
 

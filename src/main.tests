@@ -1,5 +1,7 @@
 // These tests run the real main on a simulated machine.
-import server/scenarios { CommandResult, run_command }
+import server/scenarios { CommandResult, run_command, start_command }
+import ./network { Outage }
+import ./samples { a, b, c }
 
 fn with_tool(scene: fn()) { scenarios.run(main, autostart: false, scene) }
 
@@ -55,5 +57,33 @@ test "with no play named, each is put on and its lie is told" with scenarios {
 test "a lie that couldn't be told isn't passed off as survived" with scenarios {
   with_tool(() => {
     expect run_command("replay -n 1").stdout.contains("A found no chance to tell this lie.\n")
+  })
+}
+
+// No option can make a run fail, so this cuts C off for good in the second of three.
+fn main_with_a_stall() -> u8 {
+  sound = staging.plan_for(:honest, 1, 1)
+  var broken = copy sound
+  broken.conditions.outages = [a, b].map(one => Outage { one, other: c, from: 0, until: 1_000_000 })
+  publish([sound, broken, sound].map(plan => report.of(:honest, plan, simulation.run(plan), false)))
+}
+
+test "one run that stalls prints FAILED, and exits with 1" with scenarios {
+  scenarios.run(main_with_a_stall, autostart: false, () => {
+    run = run_command("")
+    expect run.exit_code == 1 and run.stderr == ""
+    expect run.stdout.count("A, B and C agree on 1 setting.\n") == 2
+    expect run.stdout.contains(
+      "0         fan=40      fan=40      -\n\nFAILED: A, B and C didn't commit every setting.\n"
+    )
+  })
+}
+
+test "lost output exits with 3" with scenarios {
+  with_tool(() => {
+    process = start_command("-n 50 -v", has_piped_output: true)
+    process.close_output()
+    expect process.wait_for_exit(1s) == 3
+    expect process.stderr().starts_with("boards: output was lost: ")
   })
 }

@@ -10,7 +10,8 @@ pub type Finding = agreed | split | stalled
 pub fn finding_for(asked: [Setting], commits: [List<Setting>]) -> Finding {
   longest = commits.max_by(committed => committed.size) else panic("some board is honest")
   if commits.any(committed => committed != longest[..committed.size]) { return :split }
-  if commits.any(committed => committed.size < asked.size) { :stalled } else { :agreed }
+  wanted = Set.of(asked)
+  if commits.all(committed => Set.of(committed).has_all(wanted)) { :agreed } else { :stalled }
 }
 
 pub data Report { text: Text, finding: Finding }
@@ -43,14 +44,17 @@ pub fn of(play: Play, plan: Plan, outcome: Outcome, is_verbose: Bool) -> Report 
   }
 
   finding = finding_for(outcome.asked, commits)
+  lines.push(verdict_line(finding, honest_boards, outcome.asked.size))
+  Report { text: lines.join("\n") + "\n", finding }
+}
+
+fn verdict_line(finding: Finding, honest_boards: [BoardId], setting_count: Size) -> Text {
   who = wording.names(honest_boards)
-  lines.push(match finding {
-    :agreed => "{who} agree on {outcome.asked.size.with_noun("setting", "settings")}."
+  match finding {
+    :agreed => "{who} agree on {setting_count.with_noun("setting", "settings")}."
     :split => "FAILED: {who} committed different settings at one position."
     :stalled => "FAILED: {who} didn't commit every setting."
-  })
-
-  Report { text: lines.join("\n") + "\n", finding }
+  }
 }
 
 fn is_notable(entry: Entry, liar: BoardId?) -> Bool {

@@ -1,4 +1,4 @@
-import ./samples { fan, pump }
+import ./samples { a, c, fan, pump }
 
 test "a split or a stall would be reported" {
   expect finding_for([fan, pump], [[pump, fan], [pump, fan]]) == :agreed
@@ -6,4 +6,17 @@ test "a split or a stall would be reported" {
   expect finding_for([fan, pump], [[fan], [pump, fan]]) == :split
   expect finding_for([fan, pump], [[pump, fan], [pump]]) == :stalled
   expect finding_for([fan], [[], []]) == :stalled
+
+  // The right number of commits isn't enough.
+  expect finding_for([fan, pump], [[fan, fan], [fan, fan]]) == :stalled
+  expect finding_for([fan], [[pump], [pump]]) == :stalled
+}
+
+// A cluster is proved never to split, so no run can show this.
+test "a split would be shown and spelled out" {
+  expect commit_table([a, c], [[fan], [pump, fan]])
+    == ["position  A           C", "0         fan=40      pump=77", "1         -           fan=40"]
+
+  expect verdict_line(:split, [a, c], 2)
+    == "FAILED: A and C committed different settings at one position."
 }

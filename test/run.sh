@@ -13,9 +13,16 @@ expect_text 'Exposed by B and C: A#'
 "$PROGRAM" --help > out
 expect_text usage
 
+# Output that can't be written is reported.
+status=0
+"$PROGRAM" > /dev/full 2> out || status=$?
+[ "$status" = 3 ] || { echo "expected exit code 3, but got $status"; exit 1; }
+expect_text 'boards: output was lost'
+
 # Every play, over a long run and a bad network.
 "$PROGRAM" --chaos --settings 10000 > out
 [ "$(grep -c 'agree on 10,000 settings\.$' out)" = 12 ]
+[ "$(grep -c 'no chance' out)" = 0 ]
 
 # The exit code says whether the honest boards agreed.
 for seed in $(seq 1 300); do
