@@ -43,6 +43,19 @@ test "the story of a hidden vote" with scenarios {
   })
 }
 
+const every_play: [u8] = embed "../test/all.out"
+const in_chaos: [u8] = embed "../test/chaos.out"
+const in_detail: [u8] = embed "../test/verbose.out"
+
+test "the whole story of every play, of one in chaos, and of one in detail" with scenarios {
+  with_tool(() => {
+    expect run_command("") == CommandResult { stdout: every_play.utf8_lossy() }
+    expect run_command("equivocate --chaos -s 2 -n 2")
+      == CommandResult { stdout: in_chaos.utf8_lossy() }
+    expect run_command("forge -n 2 -v") == CommandResult { stdout: in_detail.utf8_lossy() }
+  })
+}
+
 test "with no play named, each is put on and its lie is told" with scenarios {
   with_tool(() => {
     run = run_command("")

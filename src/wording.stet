@@ -75,3 +75,7 @@ pub fn of_offense(offense: Offense) -> Text {
 
 expect names([]) == "" and names([1]) == "B"
 expect names([0, 2]) == "A and C" and names([0, 1, 2]) == "A, B and C"
+
+// No play commits these two.
+expect of_offense(:wrong_role) == "mistakes who leads that view"
+expect of_offense(:garbles_account) == "has an account that's out of order or padded"
