@@ -63,6 +63,12 @@ pub spec fn Board.grew_from(self, earlier: Board) -> Bool {
     and agreement.extends(@ledger.logs, earlier.ledger.logs)
 }
 
+pub spec fn Board.keeps_messages_of(self, earlier: Board) -> Bool {
+  every sender: BoardId {
+    every number, message in earlier.received[sender] { @received[sender].get(number) == message }
+  }
+}
+
 // The sender's message whose turn has come, if it has arrived.
 pub spec fn Board.next_from(self, sender: BoardId) -> Message? {
   @received[sender].get(@ledger.logs[sender].size)
@@ -151,9 +157,7 @@ pub fn Board.receive(
       and not (old @is_exposed)[from]
       and not (old @received)[from].has(number))
   claim if result { @received[from].get(number) == message } else { identical(self, old self) }
-  claim every board: BoardId {
-    every earlier, kept in (old @received)[board] { @received[board].get(earlier) == kept }
-  }
+  claim @keeps_messages_of(old self)
 
   // One that's lawful and lacks nothing is accepted at once.
   claim if result and (old @ledger).accepts(message) { number < @ledger.logs[from].size }

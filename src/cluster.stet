@@ -13,7 +13,7 @@ import ./protocol { BoardId, Draft, Message, Number, Position, Setting, board_co
 pub type Cluster {
   counters: Counters,
   pub readonly boards: [Board; board_count],
-  // A board is honest until it uses `stamp`, and not `speak`.
+  // The boards that have used `stamp`. An honest one only uses `speak`.
   liars: ProofOnly<List<BoardId>> = proof_only([]),
 }
   claim every id: BoardId { @boards[id].id == id }
@@ -23,6 +23,12 @@ pub type Cluster {
 
   claim every id: BoardId { @boards[id].has_only_stamped(@counters) }
   claim every id: BoardId { @boards[id].is_caught_up() }
+
+  // These also cover any method that's added later.
+  claim every method { @keeps_commits_of(old self) and @keeps_messages_of(old self) }
+  claim every method except [ask] {
+    every id: BoardId { @boards[id].ledger.asked == (old @boards)[id].ledger.asked }
+  }
 
 pub fn Cluster.new() -> Cluster {
   claim every id: BoardId { result.boards[id].ledger.asked.is_empty() }
@@ -140,6 +146,10 @@ spec fn Cluster.keeps_commits_of(self, earlier: Cluster) -> Bool {
   }
 }
 
+spec fn Cluster.keeps_messages_of(self, earlier: Cluster) -> Bool {
+  every id: BoardId { @boards[id].keeps_messages_of(earlier.boards[id]) }
+}
+
 spec fn Cluster.changes_only(self, changed: BoardId, earlier: Cluster) -> Bool {
   @liars == earlier.liars
     and every id: BoardId { id == changed or identical(@boards[id], earlier.boards[id]) }
@@ -155,8 +165,7 @@ pub fn Cluster.speak(
 ) -> Message? {
   claim never panics except [honest.view_after]
   claim terminates
-  claim @keeps_commits_of(old self), @changes_only(id, old self)
-  claim @boards[id].ledger.asked == (old @boards)[id].ledger.asked
+  claim @changes_only(id, old self)
   claim board.keeps_story_true((old @boards)[id], old events, @boards[id], events)
 
   proof honest_sender_is_ready(self, id)
@@ -184,7 +193,6 @@ pub fn Cluster.stamp(edit self, sender: BoardId, take draft: Draft) -> Message {
     @is_honest(id) == (id != sender and (old self).is_honest(id))
   }
 
-  claim @keeps_commits_of(old self)
   claim identical(@boards, old @boards)
 
   @liars = proof_only(@liars + [sender])
@@ -195,7 +203,7 @@ pub fn Cluster.stamp(edit self, sender: BoardId, take draft: Draft) -> Message {
 pub fn Cluster.ask(edit self, to: BoardId, setting: Setting, edit events: List<Event>) {
   claim never panics
   claim terminates
-  claim @keeps_commits_of(old self), @changes_only(to, old self)
+  claim @changes_only(to, old self)
   claim @boards[to].ledger.asked == (old @boards)[to].ledger.asked + [setting]
   claim board.keeps_story_true((old @boards)[to], old events, @boards[to], events)
 
@@ -206,9 +214,14 @@ pub fn Cluster.ask(edit self, to: BoardId, setting: Setting, edit events: List<E
 pub fn Cluster.deliver(edit self, to: BoardId, message: Message, edit events: List<Event>) -> Bool {
   claim never panics
   claim terminates
-  claim @keeps_commits_of(old self), @changes_only(to, old self)
-  claim @boards[to].ledger.asked == (old @boards)[to].ledger.asked
+  claim @changes_only(to, old self)
   claim board.keeps_story_true((old @boards)[to], old events, @boards[to], events)
+
+  // A genuine message is never ignored, unless its sender has been exposed.
+  spec sender = message.statement.sender
+  claim if @counters.vouch_for(message) and not (old @boards)[to].is_exposed[sender] {
+    @boards[to].received[sender].has(message.statement.number)
+  }
 
   @boards[to].receive(message, @counters, edit events)
 }

@@ -99,6 +99,8 @@ fn Simulation.tick(edit self) {
 }
 
 fn Simulation.deliver(edit self, packet: Packet) {
+  claim before Cluster.ask(_, _, asked, _) { packet.payload == :request(asked) }
+
   to = packet.to
   var events = List<Event>()
   match packet.payload {
@@ -125,6 +127,8 @@ fn Simulation.notice(edit self, id: BoardId, events: [Event]) {
 }
 
 fn Simulation.speak_honestly(edit self, id: BoardId) {
+  claim Cluster.stamp never called
+
   loop {
     var events = List<Event>()
     is_overdue = @is_overdue(id)
