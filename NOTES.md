@@ -36,5 +36,12 @@
 - A gap, a forgery or a setting that nobody asked for exposes nobody, since a slow network or
   another board could be to blame.
 - A lie needs an opening, such as a second setting to propose. If there's none, the output says so.
+- With `--chaos`, a run that gives the lie no opening is redrawn with the same liar, and with any
+  leader that's in its way cut off until it's replaced. Those outages are printed with the rest.
+- In `silence`, the liar stops where it should have sent a proposal.
+- If an invented or replayed setting displaces one that a new leader had to keep, it's rejected for
+  that.
+- A request that's heard again after its setting is committed has no effect.
 - In `hide` and `rewrite`, the liar is always B, even with `--chaos`.
+- A closed pipe, as after `| head`, counts as lost output.
 - `--settings` has no upper limit. A count too large for memory ends the program.

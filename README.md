@@ -59,7 +59,8 @@ another board's, and has to keep the latest vote that the two show at each posit
 include one that voted for each commit, and its counter stops it from hiding that vote.
 
 In src/, `counters`, `ledger` and `board` are the rules for listening, and `honest` those for
-speaking. `agreement` and `cluster` have the proof. The rest is the simulator and the command.
+speaking. `agreement`, `offenses` and `cluster` have the proofs. The rest is the simulator and the
+command.
 
 ## What's proved
 These hold for runs of any length, whatever a liar stamps or forges, and however messages are
@@ -67,21 +68,42 @@ delayed, repeated or lost.
 - No two boards commit different settings at one position, and no commit is taken back.
 - A counter gives out its numbers in order, and never vouches for two messages with one number.
 - A message isn't accepted until all its sender's lower numbers have been.
-- When its turn comes, a leadership claim or a move to a new view that hides a numbered message is
-  rejected. The rejection names every hidden message, and no others.
+- A leadership claim or a move to a new view that hides a numbered message is never accepted. A
+  board that has it rejects it as soon as the sender's lower numbers are accepted. The rejection
+  names every hidden message, and no others.
 - Each commit has matching votes from two different boards in one view, and once a follower's vote
   is accepted, its position is committed.
-- A board commits only settings that it was asked for, each at most once.
+- A board commits only settings that it was asked for, each at most once. No message from a board
+  can stand in for the operator's request.
+- A board keeps every genuine message from a sender that it hasn't exposed. Once a message's turn
+  has come, it's rejected if it breaks a rule in src/offenses.stet. Otherwise it's accepted as soon
+  as the board has what it relies on: the message that it cites, the earlier commits, or the request.
+- A board reports each of its commits once and in order, and one rejection for each board that it
+  exposes, and no others.
+- No board ever rejects an honest board's message, and an honest board accepts each of its own at
+  once.
+- No message or request makes a board panic or loop forever. Nor does an honest board as it chooses
+  what to say, short of reaching view 2^56.
 
-The counters are honest by construction. There's no cryptography: the simulator remembers what each
-one stamped, and a lookup stands in for checking a signature.
+Where the proofs stop:
+- They cover the boards and their counters, up to the events that a board hands to the simulator.
+  They don't say that a message ever arrives, that an honest board ever speaks, or that memory lasts.
+- The counters are honest by construction. There's no cryptography: the simulator remembers what
+  each one stamped, and a lookup stands in for checking a signature.
+- The claims take the code's word, in src/protocol.stet, for who leads a view and what a vote is for.
 
 ## What's only tested
-- Progress: lawful messages are accepted once their turn comes, and the honest boards commit every
-  setting once the network recovers. Boards that accepted nothing would keep most of the rules above.
-- An honest board is never accused, and both honest boards expose the lies that the table says they
-  reject.
-- The network, the liars and all that's printed.
+- Progress: the honest boards commit every setting once the network recovers. That's tried against
+  each play's liar, and against a rogue with no script, which breaks every rule, forges the others'
+  messages and never falls silent.
+- Each play does what its heading says, or says that it had no chance, and both honest boards expose
+  the lies that the table says they reject. With `--chaos` and enough settings, each of seeds 1 to
+  500 tells its lie.
+- The reason given for a rejection, unless it's a hidden message, and the reports of messages that
+  are held, accepted or dropped.
+- The timers, the network, the liars, the exit codes and all that's printed. test/*.out are whole
+  stories, so make them again with the commands in src/main.tests if a change is meant to alter them.
 
-The command also compares the honest boards' commits at the end of each run, and checks that an
-honest board accepts each of its own messages.
+## What's checked on every run
+The command compares the honest boards' commits with each other and with the requests, and checks
+that an honest board accepts each of its own messages.
