@@ -120,9 +120,10 @@ proof fn one_ballot_per_view(logs: Logs, one: Statement, other: Statement) {
 
   first = one.ballot() else return
   second = other.ballot() else return
+
+  // Both go back to a proposal, and the leader has only one there.
   every_vote_has_a_proposal(logs, one, first)
   every_vote_has_a_proposal(logs, other, second)
-  prove is_in_order(logs[leader_of(one.view)])
   prove proposal_behind(logs, one) == proposal_behind(logs, other)
 }
 
@@ -183,8 +184,6 @@ proof fn decision_binds(
   every_vote_has_a_proposal(logs, later, ballot)
   leader = leader_of(later.view)
   if later.view == second.view {
-    prove is_in_order(logs[leader])
-
     // A leader has only one proposal for a position in a view.
     prove proposal == first
     return
@@ -196,7 +195,6 @@ proof fn decision_binds(
   prove is_supported(logs, logs[leader][mandate])
   accounts = logs[leader][..mandate] + logs[backer][..backing]
 
-  prove is_supported(logs, second)
   shared = if first.sender == leader or first.sender == backer { first } else { second }
 
   // Of three boards, the two that voted and the two that gave accounts have one in common.
@@ -212,6 +210,8 @@ proof fn decision_binds(
   prove accounts.any(vote => vote.view >= second.view and vote.ballot() == ballot)
   latest =
     accounts.first_where(vote => vote.view >= second.view and vote.ballot() == ballot) else return
+
+  // Whichever account has that vote, it's from an earlier view.
   if logs[leader][..mandate].has(latest) {
     account_is_earlier(logs[leader], latest, mandate)
   } else {

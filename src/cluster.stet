@@ -55,9 +55,6 @@ proof fn accepted_as_stamped(cluster: Cluster, id: BoardId, sender: BoardId, num
   prove cluster.boards[id].received[sender].get(number) is some(kept)
     and kept.statement == log[number]
     and offenses.accounts_for(kept, log[..number])
-  kept = cluster.boards[id].received[sender].get(number) else return
-  prove kept.statement.sender == sender and kept.statement.number == number
-  prove cluster.counters.vouch_for(kept)
 }
 
 proof fn logs_agree(cluster: Cluster, one: BoardId, other: BoardId) {
@@ -170,8 +167,6 @@ pub fn Cluster.speak(
 
   proof honest_sender_is_ready(self, id)
   message = @counters.stamp(id, try honest.next_draft(@boards[id], is_overdue))
-  prove @boards[id].ledger.logs[id].size != message.statement.number
-    or @boards[id].ledger.accepts(message)
   prove every other: BoardId { @boards[other].has_only_stamped(@counters) }
   _ = @boards[id].receive(message, @counters, edit events)
   message

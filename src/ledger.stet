@@ -179,18 +179,6 @@ pub fn Ledger.process(edit self, message: Message) -> Verdict {
     @committed.push(ballot.setting)
   }
 
-  prove every other: Message {
-    if other.statement.sender != sender and (old self).must_reject(other) { @must_reject(other) }
-  } by {
-    offenses.stays_offense(old @logs, old @committed, @logs, @committed, other)
-  }
-
-  prove every other: Message {
-    if (old self).accepts(other) { @accepts(other) }
-  } by {
-    stays_acceptable(old self, self, other)
-  }
-
   :accept
 }
 
@@ -351,24 +339,9 @@ pub proof fn verdicts_agree(ours: Ledger, theirs: Ledger, message: Message) {
   claim not theirs.must_reject(message)
 
   if statement.number != theirs.logs[statement.sender].size { return }
-  prove theirs.logs[statement.sender] == log[..statement.number]
   offenses.lawful_anywhere(ours.logs, theirs.logs, statement)
   :propose(ballot, _) = statement.act else return
   if ballot.position > theirs.committed.size { return }
-  prove may_commit(ours.asked, ours.committed, ballot)
   replayed = theirs.committed[..ballot.position].find(ballot.setting) else return
   ledgers_agree(ours, theirs, replayed)
-}
-
-proof fn stays_acceptable(before: Ledger, after: Ledger, message: Message) {
-  require agreement.extends(after.logs, before.logs), after.asked == before.asked
-  require before.committed.is_prefix_of(after.committed)
-
-  claim if before.accepts(message) { after.accepts(message) }
-
-  statement = message.statement
-  if not before.accepts(message) or statement.number < after.logs[statement.sender].size { return }
-  prove after.logs[statement.sender] == before.logs[statement.sender]
-  prove agreement.is_supported(before.logs, statement)
-  prove agreement.is_supported(after.logs, statement)
 }

@@ -42,22 +42,6 @@ pub spec fn is_replay(committed: [Setting], statement: Statement) -> Bool {
     and committed[..ballot.position].has(ballot.setting)
 }
 
-pub proof fn stays_offense(
-  before: Logs,
-  had: [Setting],
-  after: Logs,
-  committed: [Setting],
-  message: Message,
-) {
-  spec sender = message.statement.sender
-
-  require agreement.is_lawful(before), agreement.extends(after, before), had.is_prefix_of(committed)
-
-  claim if after[sender] == before[sender] and is_offense(before, had, message) {
-    is_offense(after, committed, message)
-  }
-}
-
 // If one lawful set of logs holds a statement, another can't find it out of order or unsupported.
 pub proof fn lawful_anywhere(ours: Logs, theirs: Logs, statement: Statement) {
   spec history = theirs[statement.sender]
@@ -69,15 +53,8 @@ pub proof fn lawful_anywhere(ours: Logs, theirs: Logs, statement: Statement) {
   claim if history.last() is some(last) { agreement.precedes(last, statement) }
   claim agreement.is_supported(theirs, statement) or awaits_citation(theirs, statement)
 
-  prove agreement.is_supported(ours, statement)
   :propose(_, some(mandate)) = statement.act else return
 
   // A leader's claim comes before its proposals, so they have that, and the join behind it.
   prove agreement.precedes(ours[statement.sender][mandate], statement)
-  prove mandate < history.size
-  prove history[mandate] == ours[statement.sender][mandate]
-  prove agreement.is_supported(theirs, history[mandate])
-  :lead(backer, backing) = history[mandate].act else return
-  prove history[..mandate] == ours[statement.sender][..mandate]
-  prove theirs[backer][..backing] == ours[backer][..backing]
 }
