@@ -22,10 +22,17 @@ fn conditions_of(max_delay: Slowness, cuts: [Cut]) -> Conditions {
 // Checks the rules in NOTES.md against what the honest boards were seen to do.
 fn expect_rules_kept(outcome: Outcome) {
   honest_boards = outcome.honest_boards()
-  agreed = outcome.cluster.boards[honest_boards[0]].ledger.committed
+  first = outcome.cluster.boards[honest_boards[0]]
+  agreed = first.ledger.committed
   expect agreed.sorted_by(setting => setting.request) == outcome.asked
   for id in honest_boards {
     expect outcome.cluster.boards[id].ledger.committed == agreed
+
+    // Progress relies on each passing on what a liar tells it alone, so they end up knowing the
+    // same.
+    expect outcome.cluster.boards[id].ledger.logs == first.ledger.logs
+    expect outcome.cluster.boards[id].is_exposed == first.is_exposed
+
     var next_numbers = [0, 0, 0], commits = List<Setting>(), votes = List<Statement>()
     for entry in outcome.trace {
       :notices(event) = entry.happening else continue
