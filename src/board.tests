@@ -94,3 +94,12 @@ test "one arrival releases a chain of messages from the other senders" {
     :rejects(hiding.statement, :hides([voted.statement])),
   ]
 }
+
+test "a claim is rejected for hiding a message that has been seen, but can't be accepted" {
+  var counters = Counters.new(), board = listener()
+  stuck = counters.stamp(b, Draft { view: 0, act: vote(0, fan, 99) })
+  lie = counters.stamp(b, Draft { view: 1, act: :lead(c, 0) })
+  (first, second) = each((stuck, lie), (lie, stuck))
+  expect board.events_for(first, counters) is [:holds(_, _)]
+  expect board.events_for(second, counters) == [:rejects(lie.statement, :hides([stuck.statement]))]
+}
