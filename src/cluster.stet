@@ -87,7 +87,7 @@ pub proof fn boards_agree(cluster: Cluster, one: BoardId, other: BoardId, positi
 }
 
 // A claim or a join that leaves out anything that its sender's counter numbered earlier is never
-// accepted. A board that has it, and has accepted the lower numbers, has exposed its sender.
+// accepted. A board that has it, and has seen the lower numbers, has exposed its sender.
 pub proof fn hiding_is_exposed(cluster: Cluster, id: BoardId, message: Message, hidden: Number) {
   spec listener = cluster.boards[id]
   spec sender = message.statement.sender
@@ -98,7 +98,7 @@ pub proof fn hiding_is_exposed(cluster: Cluster, id: BoardId, message: Message, 
   require not message.account.has(cluster.counters.stamped[sender][hidden].statement)
 
   claim listener.ledger.logs[sender].size <= number
-  claim if listener.received[sender].has(number) and listener.ledger.logs[sender].size == number {
+  claim if (every lower in 0..=number { listener.received[sender].has(lower) }) {
     listener.is_exposed[sender]
   }
 
