@@ -69,8 +69,8 @@ delayed, repeated or lost.
 - A counter gives out its numbers in order, and never vouches for two messages with one number.
 - A message isn't accepted until all its sender's lower numbers have been.
 - A leadership claim or a move to a new view that hides a numbered message is never accepted. A
-  board that has it rejects it as soon as the sender's lower numbers are accepted. The rejection
-  names every hidden message, and no others.
+  board that has it exposes its sender as soon as it has seen the lower numbers, even if it can't
+  accept them. The rejection names every hidden message, and no others.
 - Each commit has matching votes from two different boards in one view, and once a follower's vote
   is accepted, its position is committed.
 - A board commits only settings that it was asked for, each at most once. No message from a board

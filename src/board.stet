@@ -1,16 +1,21 @@
 // How a board listens: it checks each message's stamp, and holds the message until the ledger can
-// accept or reject it.
+// accept or reject it. One that hides a numbered message may be rejected sooner.
 import ./agreement
 import ./counters { Counters }
 import ./ledger { Ledger, Missing, Offense }
 import ./offenses
-import ./protocol { Ballot, BoardId, Message, Number, Setting, Statement, board_count }
+import ./protocol { Ballot, BoardId, Logs, Message, Number, Setting, Statement, board_count }
 
 pub type Board {
   pub readonly id: BoardId,
   pub readonly ledger: Ledger = Ledger.new(),
   pub readonly received: [Map<Number, Message>; board_count] = [Map(), Map(), Map()],
+  // What has arrived without a gap and hides nothing, even if the ledger can't accept it yet.
+  pub readonly audited: Logs = [[], [], []],
   pub readonly is_exposed: [Bool; board_count] = [false; board_count],
+  // The ledger has reached an offense. Until then, even an exposed sender's messages count, since
+  // another board may have committed on them.
+  is_barred: [Bool; board_count] = [false; board_count],
   pub readonly pending: List<Setting> = [],  // Asked for but not committed, oldest first.
 }
   claim every sender: BoardId {
@@ -28,11 +33,27 @@ pub type Board {
     }
   }
 
-  // A sender is exposed only for a message that really is an offense.
   claim every sender: BoardId {
-    if @is_exposed[sender] {
-      @received[sender].get(@ledger.logs[sender].size) is some(message)
+    every number, statement in @audited[sender] {
+      @received[sender].get(number) is some(message)
+        and message.statement == statement
+        and not offenses.hides_any(message, @audited[sender][..number])
+    }
+  }
+
+  // A sender is exposed only for a message that really is an offense, or hides an earlier one.
+  claim every sender: BoardId {
+    if @is_barred[sender] {
+      @is_exposed[sender]
+        and @received[sender].get(@ledger.logs[sender].size) is some(message)
         and @ledger.must_reject(message)
+    }
+  }
+
+  claim every sender: BoardId {
+    if @is_exposed[sender] and not @is_barred[sender] {
+      @received[sender].get(@audited[sender].size) is some(message)
+        and offenses.hides_any(message, @audited[sender])
     }
   }
 
@@ -77,12 +98,27 @@ pub spec fn Board.next_from(self, sender: BoardId) -> Message? {
 // A message whose turn has come is held only if it's no offense, and still lacks something.
 spec fn Board.is_caught_up_with(self, sender: BoardId) -> Bool {
   message = @next_from(sender) else return true
-  @is_exposed[sender]
+  @is_barred[sender]
     or (not @ledger.must_reject(message) and @ledger.missing_for(message.statement) is not none)
 }
 
 pub spec fn Board.is_caught_up(self) -> Bool {
   every sender: BoardId { @is_caught_up_with(sender) }
+}
+
+pub spec fn Board.next_to_audit(self, sender: BoardId) -> Message? {
+  @received[sender].get(@audited[sender].size)
+}
+
+// Only a gap in the sender's numbers holds up the audit.
+pub spec fn Board.has_audited(self, sender: BoardId) -> Bool {
+  @is_exposed[sender] or @next_to_audit(sender) is none
+}
+
+pub spec fn Board.keeps_audits_of(self, earlier: Board) -> Bool {
+  every sender: BoardId {
+    if earlier.has_audited(sender) { @has_audited(sender) }
+  }
 }
 
 // The events tell all that this board has decided, and no more: each commit in order, and one
@@ -117,18 +153,25 @@ spec fn rejection_count(events: [Event], sender: BoardId) -> Int {
 
 // The sender was exposed for this statement, and the offense names whatever it hid.
 spec fn Board.has_rejected(self, statement: Statement, offense: Offense) -> Bool {
-  message = @next_from(statement.sender) else return false
+  sender = statement.sender
+  message = @received[sender].get(statement.number) else return false
   named = if offense is :hides(hidden) { hidden } else { [] }
-  @is_exposed[statement.sender]
+  log = @ledger.logs[sender]
+  @is_exposed[sender]
     and message.statement == statement
-    and offenses.hides_just(message, @ledger.logs[statement.sender], named)
+    and ((@is_barred[sender]
+        and statement.number == log.size
+        and offenses.hides_just(message, log, named))
+      or (statement.number == @audited[sender].size
+        and not named.is_empty()
+        and offenses.hides_just(message, @audited[sender], named)))
 }
 
 pub fn Board.hear_request(edit self, setting: Setting, edit events: List<Event>) {
   claim @ledger.asked == old @ledger.asked + [setting]
   claim @is_caught_up()
   claim identical(@received, old @received)
-  claim @grew_from(old self)
+  claim @grew_from(old self), @keeps_audits_of(old self)
   claim keeps_story_true(old self, old events, self, events)
 
   @ledger.hear_request(setting)
@@ -146,7 +189,7 @@ pub fn Board.receive(
   claim if (old self).has_only_stamped(counters) { @has_only_stamped(counters) }
   claim if (old self).is_caught_up() { @is_caught_up() }
   claim @ledger.asked == old @ledger.asked
-  claim @grew_from(old self)
+  claim @grew_from(old self), @keeps_audits_of(old self)
   claim keeps_story_true(old self, old events, self, events)
 
   // A genuine message is kept unless its sender has been exposed, and any other changes nothing.
@@ -172,11 +215,34 @@ pub fn Board.receive(
   if @is_exposed[sender] or @received[sender].has(statement.number) { return false }
   @received[sender][statement.number] = message
   @catch_up(edit events)
+  @audit(sender, edit events)
   if not @is_exposed[sender] and @ledger.judge(message) is :wait(missing) {
     events.push(:holds(statement, missing))
   }
 
   true
+}
+
+// Checks each account as soon as its sender's lower numbers have been seen. The ledger might never
+// get that far, since one of those messages may wait for something that never comes.
+fn Board.audit(edit self, sender: BoardId, edit events: List<Event>) {
+  claim @has_audited(sender), @keeps_audits_of(old self)
+  claim identical(self, Board { ..old self, audited: @audited, is_exposed: @is_exposed })
+  claim keeps_story_true(old self, old events, self, events)
+
+  if @is_exposed[sender] { return }
+  while @received[sender].get(@audited[sender].size) is some(message) {
+    decreases @highest_number(sender) + 1 - @audited[sender].size
+
+    hidden = ledger.hidden_by(message, @audited[sender])
+    if not hidden.is_empty() {
+      @is_exposed[sender] = true
+      events.push(:rejects(message.statement, :hides(hidden)))
+      return
+    }
+
+    @audited[sender].push(message.statement)
+  }
 }
 
 // Accepting one sender's message can release another's, so this goes on until all three are stuck.
@@ -185,7 +251,7 @@ fn Board.catch_up(edit self, edit events: List<Event>) {
   claim @is_caught_up()
   claim @ledger.asked == old @ledger.asked
   claim identical(@received, old @received)
-  claim @grew_from(old self)
+  claim @grew_from(old self), @keeps_audits_of(old self)
   claim keeps_story_true(old self, old events, self, events)
 
   while @accept_next(0, edit events)
@@ -199,21 +265,22 @@ fn Board.catch_up(edit self, edit events: List<Event>) {
 spec fn Board.backlog(self) -> Int { @backlog_of(0) + @backlog_of(1) + @backlog_of(2) }
 
 spec fn Board.backlog_of(self, sender: BoardId) -> Int {
-  highest = @received[sender].keys().max() else 0
-  max(highest + 1 - @ledger.logs[sender].size, 0)
+  max(@highest_number(sender) + 1 - @ledger.logs[sender].size, 0)
 }
+
+spec fn Board.highest_number(self, sender: BoardId) -> Int { @received[sender].keys().max() else 0 }
 
 fn Board.accept_next(edit self, sender: BoardId, edit events: List<Event>) -> Bool {
   claim if result { @backlog() < (old self).backlog() }
   claim @ledger.accepts_as_much_as(old @ledger)
   claim result or (@is_caught_up_with(sender) and identical(@ledger, old @ledger))
   claim every other: BoardId {
-    other == sender or @is_exposed[other] == (old @is_exposed)[other]
+    other == sender or @is_barred[other] == (old @is_barred)[other]
   }
 
   claim @ledger.asked == old @ledger.asked
   claim identical(@received, old @received)
-  claim @grew_from(old self)
+  claim @grew_from(old self), @keeps_audits_of(old self)
   claim keeps_story_true(old self, old events, self, events)
   claim every event in events[(old events).size..] {
     if event is :rejects(_, offense) {
@@ -221,13 +288,14 @@ fn Board.accept_next(edit self, sender: BoardId, edit events: List<Event>) -> Bo
     }
   }
 
-  if @is_exposed[sender] { return false }
+  if @is_barred[sender] { return false }
   message = @received[sender].get(@ledger.logs[sender].size) else return false
   position = @ledger.committed.size
   verdict = @ledger.process(message)
   if verdict is :reject(offense) {
+    if not @is_exposed[sender] { events.push(:rejects(message.statement, offense)) }
     @is_exposed[sender] = true
-    events.push(:rejects(message.statement, offense))
+    @is_barred[sender] = true
   }
 
   if verdict is not :accept { return false }
@@ -264,7 +332,8 @@ proof fn commit_is_told(
     and ballot.position == before.ledger.committed.size
     and after.ledger.committed == before.ledger.committed + [ballot.setting]
   require identical(after.received, before.received)
-  require after.is_exposed == before.is_exposed, not before.is_exposed[vote.sender]
+  require after.is_exposed == before.is_exposed, after.audited == before.audited
+  require after.is_barred == before.is_barred, not before.is_barred[vote.sender]
   require every other: BoardId {
     other == vote.sender or after.ledger.logs[other] == before.ledger.logs[other]
   }

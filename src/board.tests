@@ -80,8 +80,8 @@ test "one arrival releases a chain of messages from the other senders" {
   claimed = counters.stamp(b, Draft { view: 1, act: :lead(c, 0) })
   proposed = counters.stamp(b, Draft { view: 1, act: proposal(0, fan, 0) })
   voted = counters.stamp(a, Draft { view: 1, act: vote(0, fan, 1) })
-  hiding = counters.stamp(a, Draft { view: 3, act: :lead(c, 1) })
-  for message in [hiding, voted, proposed, claimed] {
+  usurping = counters.stamp(a, Draft { view: 2, act: :lead(b, 0), account: [voted.statement] })
+  for message in [usurping, voted, proposed, claimed] {
     expect board.events_for(message, counters) is [:holds(_, _)]
   }
 
@@ -91,7 +91,7 @@ test "one arrival releases a chain of messages from the other senders" {
     :accepts(proposed.statement),
     :accepts(voted.statement),
     :commits(voted.statement),
-    :rejects(hiding.statement, :hides([voted.statement])),
+    :rejects(usurping.statement, :wrong_role),
   ]
 }
 
@@ -102,4 +102,22 @@ test "a claim is rejected for hiding a message that has been seen, but can't be 
   (first, second) = each((stuck, lie), (lie, stuck))
   expect board.events_for(first, counters) is [:holds(_, _)]
   expect board.events_for(second, counters) == [:rejects(lie.statement, :hides([stuck.statement]))]
+}
+
+test "a hidden vote still commits, even if its sender was exposed while it waited" {
+  var counters = Counters.new(), board = listener()
+  proposed = counters.stamp(a, Draft { view: 0, act: proposal(0, fan) })
+  voted = counters.stamp(b, Draft { view: 0, act: vote(0, fan, 0) })
+  lie = counters.stamp(b, Draft { view: 1, act: :lead(c, 0) })
+  for message in [voted, lie] { _ = board.events_for(message, counters) }
+  expect board.is_exposed[b]
+  expect board.events_for(proposed, counters)
+    == [:accepts(proposed.statement), :accepts(voted.statement), :commits(voted.statement)]
+}
+
+test "a full account isn't rejected for listing a message that still waits" {
+  var counters = Counters.new(), board = listener()
+  voted = counters.stamp(b, Draft { view: 0, act: vote(0, fan, 0) })
+  joined = counters.stamp(b, Draft { view: 1, act: :join, account: [voted.statement] })
+  for message in [voted, joined] { expect board.events_for(message, counters) is [:holds(_, _)] }
 }

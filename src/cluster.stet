@@ -23,6 +23,9 @@ pub type Cluster {
 
   claim every id: BoardId { @boards[id].has_only_stamped(@counters) }
   claim every id: BoardId { @boards[id].is_caught_up() }
+  claim every id: BoardId {
+    every sender: BoardId { @boards[id].has_audited(sender) }
+  }
 
   // These also cover any method that's added later.
   claim every method { @keeps_commits_of(old self) and @keeps_messages_of(old self) }
@@ -55,6 +58,23 @@ proof fn accepted_as_stamped(cluster: Cluster, id: BoardId, sender: BoardId, num
   prove cluster.boards[id].received[sender].get(number) is some(kept)
     and kept.statement == log[number]
     and offenses.accounts_for(kept, log[..number])
+}
+
+// The same goes for what it has audited.
+proof fn audited_as_stamped(cluster: Cluster, id: BoardId, sender: BoardId, number: Number) {
+  spec audited = cluster.boards[id].audited[sender]
+
+  require number < audited.size
+
+  claim cluster.counters.stamped[sender].get(number) is some(message)
+    and message.statement == audited[number]
+    and not offenses.hides_any(message, audited[..number])
+
+  prove audited[number].sender == sender
+  prove cluster.boards[id].has_only_stamped(cluster.counters)
+  prove cluster.boards[id].received[sender].get(number) is some(kept)
+    and kept.statement == audited[number]
+    and not offenses.hides_any(kept, audited[..number])
 }
 
 proof fn logs_agree(cluster: Cluster, one: BoardId, other: BoardId) {
@@ -103,13 +123,18 @@ pub proof fn hiding_is_exposed(cluster: Cluster, id: BoardId, message: Message, 
   }
 
   log = listener.ledger.logs[sender]
-  if log.size < number { return }
-  accepted_as_stamped(cluster, id, sender, hidden)
-  prove message.account != log[..number]
   if log.size > number {
+    accepted_as_stamped(cluster, id, sender, hidden)
+    prove message.account != log[..number]
     accepted_as_stamped(cluster, id, sender, number)
-  } else {
-    prove listener.ledger.must_reject(message)
+  }
+
+  // The audit can't have got past the message, and there's no gap for it to have stopped at.
+  prove listener.has_audited(sender)
+  if listener.audited[sender].size > number {
+    audited_as_stamped(cluster, id, sender, hidden)
+    prove not message.account.has(listener.audited[sender][..number][hidden])
+    audited_as_stamped(cluster, id, sender, number)
   }
 }
 
@@ -118,6 +143,20 @@ pub proof fn consistent_board_is_not_exposed(cluster: Cluster, id: BoardId, accu
   require cluster.is_consistent(id)
 
   claim not cluster.boards[accuser].is_exposed[id]
+
+  audited = cluster.boards[accuser].audited[id]
+  if cluster.boards[accuser].next_to_audit(id) is some(unaudited)
+      and unaudited.statement.act is :lead(_, _) | :join {
+    prove cluster.counters.vouch_for(unaudited)
+    prove unaudited.statement.sender == id and unaudited.statement.number == audited.size
+    accepted_as_stamped(cluster, id, id, audited.size)
+    prove every number in 0..audited.size { unaudited.account[number] == audited[number] } by {
+      audited_as_stamped(cluster, accuser, id, number)
+      accepted_as_stamped(cluster, id, id, number)
+    }
+
+    prove not offenses.hides_any(unaudited, audited)
+  }
 
   message = cluster.boards[accuser].next_from(id) else return
   prove cluster.counters.vouch_for(message)

@@ -195,7 +195,7 @@ pub fn Ledger.judge(self, message: Message) -> Verdict {
   if statement.number < history.size { return :already_accepted }
   if statement.number > history.size { return :wait(:message(statement.sender, history.size)) }
   if statement.act is :lead(_, _) | :join and message.account != history {
-    hidden = history.filter(earlier => not message.account.has(earlier))
+    hidden = hidden_by(message, history)
     return :reject(if hidden.is_empty() { :garbles_account } else { :hides(hidden) })
   }
 
@@ -210,6 +210,14 @@ pub fn Ledger.judge(self, message: Message) -> Verdict {
     :join => :accept
     :lead(backer, backing) => @judge_claim(statement, backer, backing)
   }
+}
+
+// Returns the statements that a claim or a join leaves out of its account.
+pub fn hidden_by(message: Message, history: [Statement]) -> List<Statement> {
+  claim offenses.hides_just(message, history, result)
+
+  if message.statement.act is not :lead(_, _) | :join or message.account == history { return [] }
+  history.filter(earlier => not message.account.has(earlier))
 }
 
 // A board has to move forward with each statement: from view to view, and within one from joining

@@ -18,6 +18,11 @@ pub spec fn accounts_for(message: Message, history: [Statement]) -> Bool {
   if message.statement.act is :join | :lead(_, _) { message.account == history } else { true }
 }
 
+pub spec fn hides_any(message: Message, history: [Statement]) -> Bool {
+  message.statement.act is :join | :lead(_, _)
+    and any earlier in history { not message.account.has(earlier) }
+}
+
 // These are all the statements that a claim or a join leaves out of its account, and no others.
 pub spec fn hides_just(message: Message, history: [Statement], named: [Statement]) -> Bool {
   (every earlier in named { history.has(earlier) and not message.account.has(earlier) })

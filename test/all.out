@@ -208,10 +208,9 @@ tick
   24  A REJECTS B#1: it hides B#0 (vote for valve=13 at position 0, view 0)
   24  C holds B#1 until it has accepted B#0
   26  A sends A#2 (move to view 1), accounting for A#0 and A#1
-  41  C holds B#0 until it has accepted A#0
+  41  C REJECTS B#1: it hides B#0 (vote for valve=13 at position 0, view 0)
   42  A sends A#3 (move to view 2), accounting for A#0, A#1 and A#2
   43  C commits valve=13 at position 0, on votes A#0 and B#0
-  43  C REJECTS B#1: it hides B#0 (vote for valve=13 at position 0, view 0)
   43  C sends C#1 (move to view 2), accounting for C#0
   45  C sends C#2 (claim to lead view 2, backed by A#3), accounting for C#0 and C#1
   48  A commits pump=77 at position 1, on votes C#3 and A#4
