@@ -100,3 +100,11 @@ test "lost output exits with 3" with scenarios {
     expect process.stderr().starts_with("boards: output was lost: ")
   })
 }
+
+test "a long run doesn't seem to commit the invented setting" with scenarios {
+  with_tool(() => {
+    story = run_command("invent -n 120").stdout
+    (_, some(rest)) = story.cut_text("A sends A#0 (proposal of ") else panic("A proposes first")
+    expect story.count("commits {rest.cut(' ').0} ") == 0
+  })
+}
