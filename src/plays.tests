@@ -5,6 +5,7 @@ import ./protocol { BoardId, Message, Statement, leader_of, others_than }
 import ./report
 import ./simulation { Outcome, Plan }
 import ./staging
+import ./wording
 
 data Sent { message: Message, to: List<BoardId> }
 
@@ -128,4 +129,16 @@ test "a play does what its heading says, or else says that there was no chance" 
 // This one used to claim a view that it had left, and so never took over.
 test "a rewriter really takes over" {
   expect is_true_report(:rewrite, staging.random_plan_for(:rewrite, 3, 2542))
+}
+
+test "no two settings in a story look alike, whether asked for or made up by the liar" {
+  outcome = simulation.run(staging.plan_for(each(Play.all), each(Size(120), 1000), 1))
+  var settings = Set.of(outcome.asked)
+  for entry in outcome.trace {
+    if entry.happening is :sends(message, _) and message.statement.ballot() is some(ballot) {
+      settings.add(ballot.setting)
+    }
+  }
+
+  expect Set.of(settings.map(wording.of_setting)).size == settings.size
 }
