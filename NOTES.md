@@ -24,6 +24,7 @@
 - Message numbers, views and positions count from 0.
 - The operator asks for all the settings at tick 0. They're made up by the program, and their
   outputs and levels repeat after 404 requests, though each still counts as a request of its own.
+  So the second for fan=40 is printed as `fan=40(2)`. None is for the brake, which `invent` proposes.
 - A packet takes 1 to 3 ticks, or up to 8 with `--chaos`, and may arrive twice. One that's sent
   while its link is down leaves when the link comes back, so none is lost for good.
 - An honest board passes each new, genuine message on to the third board, under its first sender's

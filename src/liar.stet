@@ -6,6 +6,7 @@ import ./board { Board }
 import ./honest
 import ./plays { Play }
 import ./protocol { Ballot, BoardId, Draft, Message, Setting, Statement, leader_of, others_than }
+import ./requests
 
 // A babbler stops after this many messages, to keep the story readable.
 const max_babble = 20
@@ -78,10 +79,7 @@ fn Liar.lie_in_place_of(self, draft: Draft, board: Board) -> List<Move>? {
       [:stamp(draft, [@confidant()]), :forge(Message { statement }, @victim())]
     }
     :skip => [:stamp(draft, []), @broadcast(try rival_proposal(draft, board))]
-    :invent => {
-      unasked = Setting { request: Size.largest(), output: :heater, level: 100 }
-      [@broadcast(try proposing(unasked, draft))]
-    }
+    :invent => [@broadcast(try proposing(requests.unasked, draft))]
     :replay => [@broadcast(try proposing(try board.ledger.committed.first(), draft))]
     :misvote => {
       :vote(ballot, proposal) = draft.act else return none

@@ -10,7 +10,7 @@ pub type Tick = Size  // Simulated time.
 
 pub const all_boards: [BoardId; board_count] = [0, 1, 2]
 
-pub type Output = fan | pump | valve | heater
+pub type Output = fan | pump | valve | heater | brake
 pub type Percent = Int where 0 <= it <= 100
 
 // `request` tells apart two requests of the operator's for the same level of the same output.

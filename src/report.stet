@@ -106,16 +106,19 @@ fn exposures(trace: [Entry], honest_boards: [BoardId]) -> List<Text> {
 }
 
 fn commit_table(boards: [BoardId], commits: [List<Setting>]) -> List<Text> {
-  var rows: List<Text> = [table_row("position", boards.map(id => copy wording.name(id)))]
-  for position in 0..(commits.map(committed => committed.size).max() else 0) {
-    cells = commits.map(committed => committed.get(position).map(wording.of_setting) else "-")
-    rows.push(table_row("{position}", cells))
+  columns = commits.map(committed => committed.map(wording.of_setting))
+  widest = columns.flat_map(column => column.map(cell => cell.size)).max() else 0
+  width = max(widest + 2, 12)
+  var rows: List<Text> = [table_row("position", boards.map(id => copy wording.name(id)), width)]
+  for position in 0..(columns.map(column => column.size).max() else 0) {
+    cells = columns.map(column => copy (column.get(position) else "-"))
+    rows.push(table_row("{position}", cells, width))
   }
 
   rows
 }
 
-fn table_row(heading: Str, cells: [Text]) -> Text {
-  row = heading.pad_end(10) + cells.map(cell => cell.pad_end(12)).join("")
+fn table_row(heading: Str, cells: [Text], width: Int) -> Text {
+  row = heading.pad_end(10) + cells.map(cell => cell.pad_end(width)).join("")
   row.trim_end()
 }

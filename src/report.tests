@@ -20,3 +20,9 @@ test "a split would be shown and spelled out" {
   expect verdict_line(:split, [a, c], 2)
     == "FAILED: A and C committed different settings at one position."
 }
+
+test "the columns widen to fit a long setting" {
+  late = Setting { request: 5000, output: :heater, level: 100 }
+  expect commit_table([a, c], [[late], [late]])
+    == ["position  A               C", "0         heater=100(13)  heater=100(13)"]
+}

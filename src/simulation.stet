@@ -6,9 +6,10 @@ import ./honest { Timer }
 import ./liar { Liar, Move }
 import ./network { Conditions, Network, Packet }
 import ./protocol {
-  BoardId, Draft, Message, Output, Setting, Statement, Tick, all_boards, board_count, others_than,
+  BoardId, Draft, Message, Setting, Statement, Tick, all_boards, board_count, others_than,
   third_board,
 }
+import ./requests
 
 // A run that goes this long without a commit has shown a bug, and would otherwise never end.
 const stall_ticks = 100_000
@@ -60,7 +61,7 @@ pub fn tells_lie_by(plan: Plan, deadline: Tick) -> Bool {
 }
 
 fn Simulation.new(plan: Plan) -> Simulation {
-  asked = List.filled_by(plan.setting_count, request => sample_setting(request))
+  asked = List.filled_by(plan.setting_count, request => requests.setting_for(request))
   var network = Network.new(plan.conditions, random.stream(plan.seed, 0))
   for setting in asked {
     for id in all_boards { network.send_request(0, id, setting) }
@@ -71,15 +72,6 @@ fn Simulation.new(plan: Plan) -> Simulation {
 
 fn Simulation.into_outcome(take self) -> Outcome {
   Outcome { asked: take @asked, cluster: take @cluster, liar: @liar, trace: take @trace }
-}
-
-// The levels are arbitrary, but no two of the first 404 requests look alike.
-fn sample_setting(request: Size) -> Setting {
-  Setting {
-    request,
-    output: Output.all[request % Output.all.size],
-    level: (40 + 37 * request) % 101,
-  }
 }
 
 fn Simulation.is_liar(self, id: BoardId) -> Bool { @liar?.id == id }

@@ -2,6 +2,7 @@
 import ./board { Event }
 import ./ledger { Missing, Offense }
 import ./protocol { Ballot, BoardId, Number, Setting, Statement, leader_of }
+import ./requests
 
 pub fn name(id: BoardId) -> Str { "ABC"[id..id + 1] }
 
@@ -19,7 +20,12 @@ pub fn label(statement: Statement) -> Text { numbered(statement.sender, statemen
 
 pub fn labels(statements: [Statement]) -> Text { in_a_row(statements.map(label)) }
 
-pub fn of_setting(setting: Setting) -> Text { "{setting.output.name}={setting.level}" }
+// A second request for fan=40 is fan=40(2), so that it isn't mistaken for a replay of the first.
+pub fn of_setting(setting: Setting) -> Text {
+  text = "{setting.output.name}={setting.level}"
+  round = requests.round_of(setting)
+  if round == 1 { text } else { "{text}({round})" }
+}
 
 fn of_ballot(ballot: Ballot) -> Text {
   "{of_setting(ballot.setting)} at position {ballot.position}"
@@ -75,6 +81,9 @@ pub fn of_offense(offense: Offense) -> Text {
 
 expect names([]) == "" and names([1]) == "B"
 expect names([0, 2]) == "A and C" and names([0, 1, 2]) == "A, B and C"
+
+expect of_setting(requests.setting_for(403)) == "heater=3"
+expect of_setting(requests.setting_for(404)) == "fan=40(2)"
 
 // No play commits these two.
 expect of_offense(:wrong_role) == "mistakes who leads that view"

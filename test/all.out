@@ -110,9 +110,9 @@ B and C agree on 3 settings.
 
 == invent: A proposes a setting that nobody asked for ==
 tick
-   1  A sends A#0 (proposal of heater=100 at position 0, view 0)
-   4  B holds A#0 until the operator asks for heater=100
-   4  C holds A#0 until the operator asks for heater=100
+   1  A sends A#0 (proposal of brake=100 at position 0, view 0)
+   4  B holds A#0 until the operator asks for brake=100
+   4  C holds A#0 until the operator asks for brake=100
   20  C sends C#0 (move to view 1), accounting for nothing
   21  B sends B#0 (move to view 1), accounting for nothing
   22  B sends B#1 (claim to lead view 1, backed by C#0), accounting for B#0
