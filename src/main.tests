@@ -108,3 +108,10 @@ test "a long run doesn't seem to commit the invented setting" with scenarios {
     expect story.count("commits {rest.cut(' ').0} ") == 0
   })
 }
+
+test "a play tells its lie without --chaos too" with scenarios {
+  with_tool(() => {
+    expect run_command("misvote -s 6").stdout.count("REJECTS") == 2
+    expect run_command("forge -n 2").stdout.count("A forges") == 1
+  })
+}
