@@ -44,16 +44,8 @@ test "a message after a gap is held" (seed: u64) {
 }
 
 test "both honest boards expose a follower's lie" (seed: u64) {
-  // B gets no chance if C's votes have always committed the position first.
-  misvote = perform(:misvote, seed)
-  if misvote.liar?.has_lied == true {
-    expect_exposed(misvote, offense => offense is :false_citation)
-  }
-
-  backdate = perform(:backdate, seed)
-  if backdate.liar?.has_lied == true {
-    expect_exposed(backdate, offense => offense is :goes_back(_))
-  }
+  expect_exposed(perform(:misvote, seed), offense => offense is :false_citation)
+  expect_exposed(perform(:backdate, seed), offense => offense is :goes_back(_))
 }
 
 test "a coup fails, and the setting that only A had committed stands" (seed: u64) {
@@ -73,6 +65,14 @@ test "nobody is exposed for a message that its own ledger accepted" (seed: u64) 
   outcome = perform(:babble, seed)
   for id in [b, c] {
     expect not noticed(outcome, id, event => event is :rejects(_, _))
+  }
+}
+
+test "with enough settings, every seed tells its lie" (seed: u64) {
+  for play in Play.all.filter(play => play is not :honest) {
+    for count in plays.settings_needed(play)..=4 {
+      expect simulation.run(plan_for(play, count, seed)).liar?.has_lied == true
+    }
   }
 }
 
