@@ -39,8 +39,8 @@
 - A board is exposed once, for the first offense that comes to light. What it numbered before its
   offense still counts, since the other board may have committed on it.
 - A lie needs an opening, such as a second setting to propose. If there's none, the output says so.
-- With `--chaos`, a run that gives the lie no opening is redrawn with the same liar, and with any
-  leader that's in its way cut off until it's replaced. Those outages are printed with the rest.
+- A run whose network gives the lie no opening is redrawn with the same liar. With `--chaos`, any
+  leader that's in its way is cut off until it's replaced. Those outages are printed with the rest.
 - In `silence`, the liar stops where it should have sent a proposal.
 - If an invented or replayed setting displaces one that a new leader had to keep, it's rejected for
   that.

@@ -97,8 +97,8 @@ Where the proofs stop:
   each play's liar, and against a rogue with no script, which breaks every rule, forges the others'
   messages and never falls silent.
 - Each play does what its heading says, or says that it had no chance, and both honest boards expose
-  the lies that the table says they reject. With `--chaos` and enough settings, each of seeds 1 to
-  500 tells its lie.
+  the lies that the table says they reject. With enough settings the lie gets told, which is tried
+  on random seeds, and with `--chaos` on seeds 1 to 500.
 - The reason given for a rejection, unless it's a hidden message, and the reports of messages that
   are held, accepted or dropped.
 - The timers, the network, the liars, the exit codes and all that's printed. test/*.out are whole

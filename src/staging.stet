@@ -13,7 +13,36 @@ const max_rehearsals = 500
 // By now the last outage is long over, and the boards have settled on a leader.
 const rehearsal_ticks = 10 * honest.patience
 
+// The play's usual liar, on a network that's as sound as the play allows.
 pub fn plan_for(play: Play, setting_count: Size, seed: u64) -> Plan {
+  first = usual_plan_for(play, setting_count, seed)
+  rehearse(play, first, next_seed => usual_plan_for(play, setting_count, next_seed))
+}
+
+// Here the seed also chooses which board lies, how slow the links are, and when they go down.
+pub fn chaotic_plan_for(play: Play, setting_count: Size, seed: u64) -> Plan {
+  first = random_plan_for(play, setting_count, seed)
+  liar = first.liar?.id else return first
+  rehearse(play, first, next_seed => {
+    var plan = random_plan_for(play, setting_count, next_seed, liar)
+    for view in 0..play.first_view_for(liar) { cut_off_leader(edit plan.conditions, view) }
+    plan
+  })
+}
+
+// A network may leave no chance for the lie, so this draws others until a rehearsal shows one.
+fn rehearse(play: Play, take plan: Plan, redraw: fn(u64) -> Plan) -> Plan {
+  if plan.liar is none or plan.setting_count < plays.settings_needed(play) { return plan }
+  var rng = random.stream(plan.seed, 3)
+  for _ in 0..max_rehearsals {
+    if simulation.tells_lie_by(plan, rehearsal_ticks) { break }
+    plan = redraw(rng.next())
+  }
+
+  plan
+}
+
+fn usual_plan_for(play: Play, setting_count: Size, seed: u64) -> Plan {
   id = play.liar else return Plan { seed, setting_count }
   liar = Liar.new(id, play, random.stream(seed, 1))
   var conditions = Conditions {}
@@ -24,21 +53,6 @@ pub fn plan_for(play: Play, setting_count: Size, seed: u64) -> Plan {
   }
 
   Plan { seed, setting_count, conditions, liar }
-}
-
-// Here the seed also chooses which board lies, how slow the links are, and when they go down. That
-// often leaves no chance for the lie, so this tries other networks until a rehearsal shows one.
-pub fn chaotic_plan_for(play: Play, setting_count: Size, seed: u64) -> Plan {
-  var plan = random_plan_for(play, setting_count, seed), rng = random.stream(seed, 3)
-  liar = plan.liar?.id else return plan
-  if setting_count < plays.settings_needed(play) { return plan }
-  for _ in 0..max_rehearsals {
-    if simulation.tells_lie_by(plan, rehearsal_ticks) { break }
-    plan = random_plan_for(play, setting_count, rng.next(), liar)
-    for view in 0..play.first_view_for(liar) { cut_off_leader(edit plan.conditions, view) }
-  }
-
-  plan
 }
 
 // Takes the leader's links down until the others have given up on its view, and each earlier one.
@@ -57,7 +71,7 @@ fn cut_off_leader(edit conditions: Conditions, view: View) {
 // The seed chooses the liar too, unless one is given.
 pub fn random_plan_for(play: Play, setting_count: Size, seed: u64, liar: BoardId? = none) -> Plan {
   var rng = random.stream(seed, 2)
-  var plan = plan_for(play, setting_count, seed)
+  var plan = usual_plan_for(play, setting_count, seed)
   plan.conditions.max_delay = rng.between(1, 8)
   for _ in 0..rng.between(1, 4) {
     one = all_boards[rng.below(all_boards.size)]
