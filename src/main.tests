@@ -115,3 +115,11 @@ test "a play tells its lie without --chaos too" with scenarios {
     expect run_command("forge -n 2").stdout.count("A forges") == 1
   })
 }
+
+test "the vote that's hidden really helped to commit a setting" with scenarios {
+  with_tool(() => {
+    story = run_command("hide --chaos -n 1 -s 712").stdout
+    (_, some(rest)) = story.cut_text("it hides ") else panic("the claim is rejected")
+    expect story.contains(" and {rest.cut(' ').0}\n")
+  })
+}
