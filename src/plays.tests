@@ -142,3 +142,28 @@ test "no two settings in a story look alike, whether asked for or made up by the
 
   expect Set.of(settings.map(wording.of_setting)).size == settings.size
 }
+
+// An honest board commits on the liar's vote, and only then does the liar claim to lead.
+fn is_real_coup(outcome: Outcome) -> Bool {
+  liar = outcome.liar?.id
+  commit = outcome.trace.find_where(entry => {
+    entry.board != liar and entry.happening is :notices(:commits(vote)) and vote.sender == liar
+  }) else return false
+
+  outcome.trace[commit..].any(entry => {
+    entry.board == liar
+      and entry.happening is :sends(message, _)
+      and message.statement.act is :lead(_, _)
+  })
+}
+
+test "every coup that the command stages has a commit to undo" {
+  play = each(Play.hide, :rewrite)
+  count: Size = each(settings_needed(play), 8)
+  seeds = List.filled_by(500, index => u64(index + 1))
+  expect seeds.filter(seed => {
+    [staging.plan_for(play, count, seed), staging.chaotic_plan_for(play, count, seed)].any(
+      plan => not is_real_coup(simulation.run(plan))
+    )
+  }) == []
+}
