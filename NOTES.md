@@ -45,6 +45,7 @@
 - If an invented or replayed setting displaces one that a new leader had to keep, it's rejected for
   that.
 - A request that's heard again after its setting is committed has no effect.
-- In `hide` and `rewrite`, the liar is always B, even with `--chaos`.
+- In `hide` and `rewrite`, the liar is always B, even with `--chaos`, and an honest board has
+  committed on its vote before it claims to lead.
 - A closed pipe, as after `| head`, counts as lost output.
 - `--settings` has no upper limit. A count too large for memory ends the program.

@@ -49,15 +49,15 @@ pub fn run(plan: Plan) -> Outcome {
   simulation.into_outcome()
 }
 
-// Whether the liar tells its lie by this tick, which is as far as this runs the plan.
-pub fn tells_lie_by(plan: Plan, deadline: Tick) -> Bool {
+// Runs the plan no further than the deadline, or the tick in which the liar tells its lie.
+pub fn run_until_lie(plan: Plan, deadline: Tick) -> Outcome {
   var simulation = Simulation.new(plan)
   while simulation.now < deadline and not simulation.is_over() {
     simulation.tick()
-    if simulation.liar?.has_lied == true { return true }
+    if simulation.liar?.has_lied == true { break }
   }
 
-  false
+  simulation.into_outcome()
 }
 
 fn Simulation.new(plan: Plan) -> Simulation {

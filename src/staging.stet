@@ -35,11 +35,25 @@ fn rehearse(play: Play, take plan: Plan, redraw: fn(u64) -> Plan) -> Plan {
   if plan.liar is none or plan.setting_count < plays.settings_needed(play) { return plan }
   var rng = random.stream(plan.seed, 3)
   for _ in 0..max_rehearsals {
-    if simulation.tells_lie_by(plan, rehearsal_ticks) { break }
+    if shows_lie(play, plan) { break }
     plan = redraw(rng.next())
   }
 
   plan
+}
+
+fn shows_lie(play: Play, plan: Plan) -> Bool {
+  outcome = simulation.run_until_lie(plan, rehearsal_ticks)
+  liar = outcome.liar else panic("only a lie is rehearsed")
+
+  // A coup is meant to undo a commit, and the liar can't tell whether its vote got through.
+  has_helped = outcome.trace.any(entry => {
+    entry.board != liar.id
+      and entry.happening is :notices(:commits(vote))
+      and vote.sender == liar.id
+  })
+
+  liar.has_lied and (has_helped or not play.is_coup())
 }
 
 fn usual_plan_for(play: Play, setting_count: Size, seed: u64) -> Plan {
