@@ -123,3 +123,10 @@ test "the vote that's hidden really helped to commit a setting" with scenarios {
     expect story.contains(" and {rest.cut(' ').0}\n")
   })
 }
+
+test "a story says why the invented setting was never accepted" with scenarios {
+  with_tool(() => {
+    story = run_command("invent --chaos -n 1 -s 18").stdout
+    expect story.count("holds B#2 until the operator asks for brake=100") == 2
+  })
+}
