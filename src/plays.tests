@@ -167,3 +167,29 @@ test "every coup that the command stages has a commit to undo" {
     )
   }) == []
 }
+
+// What an exposed board says after its offense needs no explaining.
+fn explains_what_is_left(play: Play, plan: Plan) -> Bool {
+  outcome = simulation.run(plan)
+  text = report.of(play, plan, outcome, false).text
+  for id in outcome.honest_boards() {
+    board = outcome.cluster.boards[id]
+    for entry in outcome.trace {
+      :sends(message, to) = entry.happening else continue
+      if to.is_empty() or board.is_exposed[entry.board] { continue }
+      :wait(missing) = board.ledger.judge(message) else continue
+      line = "{wording.name(id)} {wording.of_event(:holds(message.statement, missing))}"
+      if not text.contains(line) { return false }
+    }
+  }
+
+  true
+}
+
+test "a story gives the lasting reason for every message that's never accepted" {
+  play = each(Play.all)
+  seeds = List.filled_by(200, index => u64(index + 1))
+  expect seeds.filter(
+    seed => not explains_what_is_left(play, staging.chaotic_plan_for(play, 3, seed))
+  ) == []
+}
