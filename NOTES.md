@@ -36,6 +36,7 @@
 - One position is open at a time: a proposal waits until the earlier positions are committed.
 - A gap, a forgery or a setting that nobody asked for exposes nobody, since a slow network or
   another board could be to blame.
+- A story ends with each message that's still held, and what for, unless its sender was exposed.
 - A board is exposed once, for the first offense that comes to light. What it numbered before its
   offense still counts, since the other board may have committed on it.
 - A lie needs an opening, such as a second setting to propose. If there's none, the output says so.

@@ -1,6 +1,7 @@
 // Tells the story of a run, and says whether the honest boards ended up agreeing.
+import ./board { Board }
 import ./plays { Play }
-import ./protocol { BoardId, Message, Setting, board_count }
+import ./protocol { BoardId, Message, Setting, all_boards, board_count }
 import ./simulation { Entry, Outcome, Plan }
 import ./wording
 
@@ -39,6 +40,7 @@ pub fn of(play: Play, plan: Plan, outcome: Outcome, is_verbose: Bool) -> Report 
   lines.push("")
 
   lines.append(exposures(outcome.trace, honest_boards))
+  for id in honest_boards { lines.append(lasting_holds(outcome.cluster.boards[id])) }
   if outcome.liar is some(culprit) and not culprit.has_lied {
     lines.push("{wording.name(culprit.id)} found no chance to tell this lie.")
   }
@@ -103,6 +105,21 @@ fn exposures(trace: [Entry], honest_boards: [BoardId]) -> List<Text> {
   }
 
   witnesses.map((charge, boards) => "Exposed by {wording.names(boards.sorted())}: {charge}.")
+}
+
+// A hold is reported as its message arrives, but the message may end up waiting for something else.
+fn lasting_holds(board: Board) -> List<Text> {
+  var lines = List<Text>()
+  for sender in all_boards {
+    if board.is_exposed[sender] { continue }
+    for _, message in board.received[sender] {
+      :wait(missing) = board.ledger.judge(message) else continue
+      hold = wording.of_event(:holds(message.statement, missing))
+      lines.push("At the end, {wording.name(board.id)} {hold}.")
+    }
+  }
+
+  lines
 }
 
 fn commit_table(boards: [BoardId], commits: [List<Setting>]) -> List<Text> {

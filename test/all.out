@@ -106,6 +106,8 @@ position  B           C
 1         fan=40      fan=40
 2         pump=77     pump=77
 
+At the end, B holds A#2 until it has accepted A#1.
+At the end, C holds A#2 until it has accepted A#1.
 B and C agree on 3 settings.
 
 == invent: A proposes a setting that nobody asked for ==
@@ -128,6 +130,8 @@ position  B           C
 1         valve=13    valve=13
 2         pump=77     pump=77
 
+At the end, B holds A#0 until the operator asks for brake=100.
+At the end, C holds A#0 until the operator asks for brake=100.
 B and C agree on 3 settings.
 
 == replay: A proposes a setting that's already committed ==
