@@ -14,10 +14,12 @@ expect_text 'Exposed by B and C: A#'
 expect_text usage
 
 # Output that can't be written is reported.
-status=0
-"$PROGRAM" > /dev/full 2> out || status=$?
-[ "$status" = 3 ] || { echo "expected exit code 3, but got $status"; exit 1; }
-expect_text 'boards: output was lost'
+for arguments in '' --help; do
+  status=0
+  "$PROGRAM" $arguments > /dev/full 2> out || status=$?
+  [ "$status" = 3 ] || { echo "expected exit code 3, but got $status"; exit 1; }
+  expect_text 'boards: output was lost'
+done
 
 # Every play, over a long run and a bad network.
 "$PROGRAM" --chaos --settings 10000 > out
