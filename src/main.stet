@@ -29,16 +29,23 @@ fn perform(play: Play, options: Options) -> Report {
 }
 
 fn main() -> u8 {
-  options = cli.read<Options>("boards") catch e { return cli.report(e) }
+  options = cli.read<Options>("boards", prints_help: false) catch e {
+    if e.reason is not :help { return cli.report(e) }
+    return finish(e.help.map(line => "{line}\n").join(""), 0)
+  }
+
   chosen = Play.all.filter(play => options.play is none or options.play == play)
   publish(chosen.map(play => perform(play, options)))
 }
 
 // Prints the reports, and returns the exit code.
 fn publish(reports: [Report]) -> u8 {
-  io.write_stdout(reports.map(told => told.text).join("\n")) catch e {
-    return io.report(3, "boards: output was lost: {e}")
-  }
+  have_agreed = reports.all(told => told.finding is :agreed)
+  finish(reports.map(told => told.text).join("\n"), if have_agreed { 0 } else { 1 })
+}
 
-  if reports.all(told => told.finding is :agreed) { 0 } else { 1 }
+// Prints the text, and returns the exit code, or 3 if the text was lost.
+fn finish(text: Str, exit_code: u8) -> u8 {
+  io.write_stdout(text) catch e { return io.report(3, "boards: output was lost: {e}") }
+  exit_code
 }
