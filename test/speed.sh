@@ -4,4 +4,10 @@ set -eu
 
 ulimit -t 10
 
-"$PROGRAM" honest --settings 100000 > out || { echo "honest failed or was too slow"; exit 1; }
+plays=$("$PROGRAM" | sed -n 's/^== \([a-z]*\):.*/\1/p')
+[ -n "$plays" ]
+for play in $plays; do
+  "$PROGRAM" "$play" --chaos --settings 100000 > out || { echo "$play failed or was slow"; exit 1; }
+done
+
+"$PROGRAM" honest --settings 100000 > out || { echo "a sound network failed or was slow"; exit 1; }
