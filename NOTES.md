@@ -45,7 +45,7 @@
 - In `silence`, the liar stops where it should have sent a proposal.
 - If an invented or replayed setting displaces one that a new leader had to keep, it's rejected for
   that.
-- A request that's heard again after its setting is committed has no effect.
+- A request that's heard again has no effect.
 - In `hide` and `rewrite`, the liar is always B, even with `--chaos`, and an honest board has
   committed on its vote before it claims to lead.
 - A closed pipe, as after `| head`, counts as lost output.

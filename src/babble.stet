@@ -3,7 +3,9 @@
 import random
 import ./board { Board }
 import ./honest
-import ./protocol { Ballot, BoardId, Draft, Message, Number, Statement, leader_of, others_than }
+import ./protocol {
+  Ballot, BoardId, Draft, Message, Number, Setting, Statement, leader_of, others_than,
+}
 
 const attempts = 20
 
@@ -28,7 +30,7 @@ pub fn is_lawful(board: Board, draft: Draft) -> Bool {
 
 // Returns none if the operator hasn't asked for anything yet.
 fn nonsense(board: Board, edit rng: random.Rng) -> Draft? {
-  setting = try rng.choice(board.ledger.asked)
+  setting = try any_request(board, edit rng)
   ballot = Ballot { position: rng.between(0, board.ledger.committed.size), setting }
   other = others_than(board.id)[rng.below(2)]
   view = honest.view_of(board, other)
@@ -46,6 +48,11 @@ fn nonsense(board: Board, edit rng: random.Rng) -> Draft? {
     2 => Draft { view, act: :lead(other, any_number_of(board, other, edit rng)), account }
     else => Draft { view: view + rng.below(2), act: :join, account }
   }
+}
+
+pub fn any_request(board: Board, edit rng: random.Rng) -> Setting? {
+  asked = board.ledger.asked
+  if asked.is_empty() { none } else { asked.key_at(rng.below(asked.size)) }
 }
 
 fn any_number_of(board: Board, sender: BoardId, edit rng: random.Rng) -> Number {

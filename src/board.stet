@@ -16,7 +16,7 @@ pub type Board {
   // The ledger has reached an offense. Until then, even an exposed sender's messages count, since
   // another board may have committed on them.
   is_barred: [Bool; board_count] = [false; board_count],
-  pub readonly pending: List<Setting> = [],  // Asked for but not committed, oldest first.
+  served: Size = 0,  // How many of the oldest requests are all committed.
 }
   claim every sender: BoardId {
     every number, message in @received[sender] {
@@ -57,10 +57,8 @@ pub type Board {
     }
   }
 
-  // No request is forgotten before it's committed, and none is kept afterward.
-  claim every setting: Setting {
-    @pending.has(setting) == (@ledger.asked.has(setting) and not @ledger.committed.has(setting))
-  }
+  claim @served <= @ledger.asked.size
+  claim every index in 0..@served { @ledger.committed.has(@ledger.asked.keys()[index]) }
 
 pub type Event =
   | drops_forgery(Statement)
@@ -70,6 +68,28 @@ pub type Event =
   | rejects(Statement, Offense)
 
 pub fn Board.new(id: BoardId) -> Board { Board { id } }
+
+// Returns the oldest setting that's asked for but not committed.
+pub fn Board.oldest_pending(self, except: Setting? = none) -> Setting? {
+  // No request is forgotten before it's committed, and none is kept afterward.
+  claim if result is some(setting) { @is_pending(setting) and setting != except }
+  claim every setting: Setting {
+    if @is_pending(setting) and setting != except { result is not none }
+  }
+
+  for index in @served..@ledger.asked.size {
+    setting = @ledger.asked.key_at(index)
+    if setting != except and not @ledger.has_committed(setting) { return setting }
+  }
+
+  none
+}
+
+pub spec fn Board.is_pending(self, setting: Setting) -> Bool {
+  @ledger.asked.has(setting) and not @ledger.committed.has(setting)
+}
+
+pub fn Board.has_pending(self) -> Bool { @oldest_pending() is not none }
 
 pub spec fn Board.has_only_stamped(self, counters: Counters) -> Bool {
   every sender: BoardId {
@@ -168,14 +188,13 @@ spec fn Board.has_rejected(self, statement: Statement, offense: Offense) -> Bool
 }
 
 pub fn Board.hear_request(edit self, setting: Setting, edit events: List<Event>) {
-  claim @ledger.asked == old @ledger.asked + [setting]
+  claim @ledger.adds_request_to(old @ledger, setting)
   claim @is_caught_up()
   claim identical(@received, old @received)
   claim @grew_from(old self), @keeps_audits_of(old self)
   claim keeps_story_true(old self, old events, self, events)
 
   @ledger.hear_request(setting)
-  if not @ledger.committed.has(setting) { @pending.push(setting) }
   @catch_up(edit events)
 }
 
@@ -188,7 +207,7 @@ pub fn Board.receive(
 ) -> Bool {
   claim if (old self).has_only_stamped(counters) { @has_only_stamped(counters) }
   claim if (old self).is_caught_up() { @is_caught_up() }
-  claim @ledger.asked == old @ledger.asked
+  claim identical(@ledger.asked, old @ledger.asked)
   claim @grew_from(old self), @keeps_audits_of(old self)
   claim keeps_story_true(old self, old events, self, events)
 
@@ -249,7 +268,7 @@ fn Board.audit(edit self, sender: BoardId, edit events: List<Event>) {
 fn Board.catch_up(edit self, edit events: List<Event>) {
   claim @ledger.accepts_as_much_as(old @ledger)
   claim @is_caught_up()
-  claim @ledger.asked == old @ledger.asked
+  claim identical(@ledger.asked, old @ledger.asked)
   claim identical(@received, old @received)
   claim @grew_from(old self), @keeps_audits_of(old self)
   claim keeps_story_true(old self, old events, self, events)
@@ -258,6 +277,15 @@ fn Board.catch_up(edit self, edit events: List<Event>) {
       or @accept_next(1, edit events)
       or @accept_next(2, edit events) {
     decreases @backlog()
+  }
+}
+
+// This keeps the search for a pending request short.
+fn Board.skip_served(edit self) {
+  claim identical(self, Board { ..old self, served: @served })
+
+  while @served < @ledger.asked.size and @ledger.has_committed(@ledger.asked.key_at(@served)) {
+    @served += 1
   }
 }
 
@@ -278,7 +306,7 @@ fn Board.accept_next(edit self, sender: BoardId, edit events: List<Event>) -> Bo
     other == sender or @is_barred[other] == (old @is_barred)[other]
   }
 
-  claim @ledger.asked == old @ledger.asked
+  claim identical(@ledger.asked, old @ledger.asked)
   claim identical(@received, old @received)
   claim @grew_from(old self), @keeps_audits_of(old self)
   claim keeps_story_true(old self, old events, self, events)
@@ -300,15 +328,8 @@ fn Board.accept_next(edit self, sender: BoardId, edit events: List<Event>) -> Bo
 
   if verdict is not :accept { return false }
   events.push(:accepts(message.statement))
-  if @ledger.committed.get(position) is some(setting) {
-    @pending.retain(other => other != setting)
-
-    // The setting has moved from one list to the other.
-    prove every other: Setting {
-      @pending.has(other) == ((old @pending).has(other) and other != setting)
-        and @ledger.committed.has(other) == ((old @ledger.committed).has(other) or other == setting)
-    }
-
+  if @ledger.committed.size > position {
+    @skip_served()
     events.push(:commits(message.statement))
     prove every past: [Event] {
       if (old self).is_told_by(past + old events) { @is_told_by(past + events) }

@@ -40,7 +40,7 @@ test "the same settings are committed in any order of arrival, with any repeats"
     if board.receive(message, counters, edit events) { new_count += 1 }
   }
 
-  expect board.ledger.committed == [pump, fan] and board.pending == []
+  expect board.ledger.committed == [pump, fan] and not board.has_pending()
   expect new_count == 4 and events.count(event => event is :commits(_)) == 2
 }
 

@@ -30,7 +30,9 @@ pub type Cluster {
   // These also cover any method that's added later.
   claim every method { @keeps_commits_of(old self) and @keeps_messages_of(old self) }
   claim every method except [ask] {
-    every id: BoardId { @boards[id].ledger.asked == (old @boards)[id].ledger.asked }
+    every id: BoardId {
+      identical(@boards[id].ledger.asked, (old @boards)[id].ledger.asked)
+    }
   }
 
 pub fn Cluster.new() -> Cluster {
@@ -238,7 +240,7 @@ pub fn Cluster.ask(edit self, to: BoardId, setting: Setting, edit events: List<E
   claim never panics
   claim terminates
   claim @changes_only(to, old self)
-  claim @boards[to].ledger.asked == (old @boards)[to].ledger.asked + [setting]
+  claim @boards[to].ledger.adds_request_to((old @boards)[to].ledger, setting)
   claim board.keeps_story_true((old @boards)[to], old events, @boards[to], events)
 
   @boards[to].hear_request(setting, edit events)

@@ -17,7 +17,7 @@ pub fn next_draft(board: Board, is_overdue: Bool) -> Draft? {
   if view < shared { return join(board, shared) }
 
   // A board that left by itself waits for another to follow, or they might never meet in one view.
-  if view > shared or board.pending.is_empty() { return none }
+  if view > shared or not board.has_pending() { return none }
 
   leader = leader_of(view)
   if is_overdue or board.is_exposed[leader] { return join(board, view_after(view)) }
@@ -53,7 +53,7 @@ fn follow(board: Board, view: View) -> Draft? {
 
 fn lead(board: Board, view: View) -> Draft? {
   proved require view == view_of(board, board.id), leader_of(view) == board.id
-  proved require not board.pending.is_empty()
+  proved require board.has_pending()
   claim if result is some(draft) { board.ledger.would_accept(board.id, draft) }
 
   latest = board.ledger.logs[board.id].last() else return propose(board, view, none)
@@ -79,7 +79,7 @@ pub fn claim_leadership(board: Board, view: View, backer: BoardId) -> Draft? {
 
 // Proposes for the first open position: what's inherited there, or else the oldest request.
 fn propose(board: Board, view: View, mandate: Number?) -> Draft {
-  proved require leader_of(view) == board.id, not board.pending.is_empty()
+  proved require leader_of(view) == board.id, board.has_pending()
   proved require if mandate is some(number) {
     board.ledger.logs[board.id].get(number) is some(cited)
       and cited.view == view
@@ -92,12 +92,13 @@ fn propose(board: Board, view: View, mandate: Number?) -> Draft {
   claim result.act is :propose(chosen, cited)
     and cited == mandate
     and chosen.position == board.ledger.committed.size
-    and board.pending.has(chosen.setting)
+    and board.is_pending(chosen.setting)
     and (mandate is not some(number)
       or agreement.has_mandate(board.ledger.logs, view, number, chosen))
 
   position = board.ledger.committed.size
-  var ballot = Ballot { position, setting: board.pending[0] }
+  setting = board.oldest_pending() else panic("a leader only proposes while a request is pending")
+  var ballot = Ballot { position, setting }
   if mandate is some(number) {
     accounts = ledger.accounts_behind(board.ledger.logs, view, number)
       else panic("the mandate is this board's own claim")
@@ -123,7 +124,7 @@ pub fn Timer.is_overdue(edit self, board: Board, now: Tick) -> Bool {
     self = Timer { started: now, view, commits, failed_views: @failed_views + 1 }
   }
 
-  is_awaiting_leader = view <= shared_view(board) and not board.pending.is_empty()
+  is_awaiting_leader = view <= shared_view(board) and board.has_pending()
   if not is_awaiting_leader { @started = now }
   now - @started >= patience * (@failed_views + 1)
 }

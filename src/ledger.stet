@@ -10,14 +10,19 @@ import ./protocol {
 }
 
 pub type Ledger {
-  pub readonly asked: List<Setting> = [],  // What this board has heard from the operator.
+  // What this board has heard from the operator, in order.
+  pub readonly asked: Set<Setting> = Set(),
   pub readonly logs: Logs = [[], [], []],
   pub readonly committed: List<Setting> = [],
+  positions: Map<Setting, Position> = Map(),  // An index of `committed`.
 }
   claim agreement.is_lawful(@logs)
   claim every position, setting in @committed {
     agreement.is_decided(@logs, Ballot { position, setting })
   }
+
+  claim every position, setting in @committed { @positions.get(setting) == position }
+  claim every setting, position in @positions { @committed.get(position) == setting }
 
   // Only settings that the operator asked for are committed, each at most once.
   claim every setting in @committed { @asked.has(setting) }
@@ -35,7 +40,7 @@ pub type Ledger {
     }
   }
 
-spec fn may_commit(asked: [Setting], committed: [Setting], ballot: Ballot) -> Bool {
+spec fn may_commit(asked: Set<Setting>, committed: [Setting], ballot: Ballot) -> Bool {
   asked.has(ballot.setting)
     and ballot.position <= committed.size
     and not committed[..ballot.position].has(ballot.setting)
@@ -110,9 +115,19 @@ pub spec fn Ledger.would_accept(self, sender: BoardId, draft: Draft) -> Bool {
 pub fn Ledger.new() -> Ledger { Ledger {} }
 
 pub fn Ledger.hear_request(edit self, setting: Setting) {
-  claim @asked == old @asked + [setting]
+  claim @adds_request_to(old self, setting)
 
-  @asked.push(setting)
+  @asked.add(setting)
+}
+
+pub spec fn Ledger.adds_request_to(self, earlier: Ledger, setting: Setting) -> Bool {
+  @asked.keys() == earlier.asked.keys() + if earlier.asked.has(setting) { [] } else { [setting] }
+}
+
+pub fn Ledger.has_committed(self, setting: Setting) -> Bool {
+  claim result == @committed.has(setting)
+
+  @positions.has(setting)
 }
 
 // Accepts the message if the rules allow it, and otherwise changes nothing.
@@ -128,7 +143,7 @@ pub fn Ledger.process(edit self, message: Message) -> Verdict {
   }
 
   claim every other: BoardId { other == sender or @logs[other] == (old @logs)[other] }
-  claim @asked == old @asked
+  claim identical(@asked, old @asked)
   claim if result is not :accept { identical(self, old self) }
 
   // A claim or a join that hides a numbered message is rejected when its turn comes, and what it
@@ -177,6 +192,7 @@ pub fn Ledger.process(edit self, message: Message) -> Verdict {
   // A vote is accepted only after the leader's matching proposal, so it's the second of two.
   if statement.act is :vote(ballot, _) and ballot.position == @committed.size {
     @committed.push(ballot.setting)
+    @positions[ballot.setting] = ballot.position
   }
 
   :accept
@@ -252,7 +268,7 @@ fn Ledger.judge_proposal(self, statement: Statement, ballot: Ballot, mandate: Nu
   if ballot.position > @committed.size { return :wait(:commit(@committed.size)) }
   if not @asked.has(ballot.setting) { return :wait(:request(ballot.setting)) }
 
-  if @committed[..ballot.position].find(ballot.setting) is some(position) {
+  if @positions.get(ballot.setting) is some(position) and position < ballot.position {
     return :reject(:replays(position))
   }
 

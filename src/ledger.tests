@@ -2,7 +2,7 @@ import ./samples { a, b, c, fan, proposal, pump, say, vote, with_account }
 
 // A ledger that has heard both requests, and accepted these messages.
 fn ledger_after(messages: [Message]) -> Ledger {
-  var ledger = Ledger { asked: [fan, pump] }
+  var ledger = Ledger { asked: Set.of([fan, pump]) }
   for message in messages { expect ledger.process(message) == :accept }
   ledger
 }

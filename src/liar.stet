@@ -145,5 +145,5 @@ fn rival_proposal(draft: Draft, board: Board) -> Draft? {
 
 // Another setting that the operator really wants, so that only its position makes it a lie.
 fn rival_of(ballot: Ballot, board: Board) -> Setting? {
-  board.pending.first_where(setting => setting != ballot.setting)
+  board.oldest_pending(except: ballot.setting)
 }

@@ -37,7 +37,7 @@ pub fn Rogue.next_move(edit self, cluster: Cluster, sent: [Message]) -> Move? {
 
   // A chance to propose is rare, so it's often abused.
   if edit draft.act is :propose(ballot, _) and @rng.chance(0.3) {
-    ballot.setting = @rng.choice(board.ledger.asked) else ballot.setting
+    ballot.setting = babble.any_request(board, edit @rng) else ballot.setting
   }
 
   if @rng.chance(0.4) {
@@ -76,7 +76,7 @@ fn Rogue.wild_draft(edit self, cluster: Cluster, sent: [Message]) -> Draft {
 fn Rogue.wild_act(edit self, cluster: Cluster) -> Act {
   ledger = cluster.boards[@any_board()].ledger
   unasked = Setting { request: Size.largest(), output: :valve, level: 0 }
-  setting = ledger.asked.get(@rng.between(0, ledger.asked.size)) else unasked
+  setting = ledger.asked.keys().get(@rng.between(0, ledger.asked.size)) else unasked
   cited_board = @any_board()
   log = ledger.logs[cited_board]
   cited = @near(log.size - 1)

@@ -78,7 +78,7 @@ fn Simulation.is_liar(self, id: BoardId) -> Bool { @liar?.id == id }
 
 fn Simulation.is_over(self) -> Bool {
   is_finished = @network.is_idle()
-    and all_boards.all(id => @is_liar(id) or @cluster.boards[id].pending.is_empty())
+    and all_boards.all(id => @is_liar(id) or not @cluster.boards[id].has_pending())
   is_finished or @now - @last_commit > stall_ticks
 }
 
