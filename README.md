@@ -80,8 +80,11 @@ delayed, repeated or lost.
   as the board has what it relies on: the message that it cites, the earlier commits, or the request.
 - A board reports each of its commits once and in order, and one rejection for each board that it
   exposes, and no others.
+- When a ledger rejects a message, any earlier message or commit that it names is really in the
+  ledger.
+- Each board is the leader of one of any three views in a row.
 - No board ever rejects an honest board's message, and an honest board accepts each of its own at
-  once.
+  once, and hands it to the simulator to send.
 - No message or request makes a board panic or loop forever. Nor does an honest board as it chooses
   what to say, short of reaching view 2^56.
 
@@ -90,7 +93,6 @@ Where the proofs stop:
   They don't say that a message ever arrives, that an honest board ever speaks, or that memory lasts.
 - The counters are honest by construction. There's no cryptography: the simulator remembers what
   each one stamped, and a lookup stands in for checking a signature.
-- The claims take the code's word, in src/protocol.stet, for who leads a view and what a vote is for.
 
 ## What's only tested
 - Progress: the honest boards commit every setting once the network recovers. That's tried against
@@ -99,7 +101,7 @@ Where the proofs stop:
 - Each play does what its heading says, or says that it had no chance, and both honest boards expose
   the lies that the table says they reject. With enough settings the lie gets told, which is tried
   on random seeds, and with `--chaos` on seeds 1 to 500.
-- The reason given for a rejection, unless it's a hidden message, and the reports of messages that
+- Which reason a rejection gives, unless it's a hidden message, and the reports of messages that
   are held, accepted or dropped.
 - The timers, the network, the liars, the exit codes and all that's printed. test/*.out are whole
   stories, so make them again with the commands in src/main.tests if a change is meant to alter them.

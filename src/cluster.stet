@@ -206,6 +206,11 @@ pub fn Cluster.speak(
   claim @changes_only(id, old self)
   claim board.keeps_story_true((old @boards)[id], old events, @boards[id], events)
 
+  // The caller gets just what was stamped, so an honest board buries no number.
+  spec had_stamped = (old @counters).stamped[id]
+  claim @counters.stamped[id]
+    == if result is some(sent) { had_stamped + [sent] } else { had_stamped }
+
   proof honest_sender_is_ready(self, id)
   message = @counters.stamp(id, try honest.next_draft(@boards[id], is_overdue))
   prove every other: BoardId { @boards[other].has_only_stamped(@counters) }

@@ -11,6 +11,11 @@ pub type Counters { pub readonly stamped: [List<Message>; board_count] = [[], []
     }
   }
 
+  // A counter never goes back, so no method that's added later can give a number out again.
+  claim every method {
+    every board: BoardId { (old @stamped)[board].is_prefix_of(@stamped[board]) }
+  }
+
 pub fn Counters.new() -> Counters { Counters {} }
 
 // Gives a draft the sender's next number.

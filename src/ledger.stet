@@ -201,6 +201,10 @@ pub fn Ledger.process(edit self, message: Message) -> Verdict {
 // Says what `process` would do with the message.
 pub fn Ledger.judge(self, message: Message) -> Verdict {
   claim @is_fair(message, result)
+  claim if result is :reject(charge) {
+    offenses.has_evidence(@logs, @committed, message.statement, charge)
+  }
+
   claim if result is :accept { agreement.is_supported(@logs, message.statement) }
   claim if result is :accept and @logs[message.statement.sender].last() is some(last) {
     agreement.precedes(last, message.statement)

@@ -1,6 +1,7 @@
 // Which messages a ledger has to reject, stated apart from the code that judges them. None of this
 // is built.
 import ./agreement
+import ./ledger { Offense }
 import ./protocol { Logs, Message, Setting, Statement, leader_of }
 
 // The message's turn has come, and it breaks a rule in a way that no later arrival could excuse.
@@ -12,6 +13,32 @@ pub spec fn is_offense(logs: Logs, committed: [Setting], message: Message) -> Bo
       or (history.last() is some(last) and not agreement.precedes(last, statement))
       or not (agreement.is_supported(logs, statement) or awaits_citation(logs, statement))
       or is_replay(committed, statement))
+}
+
+// The message or position that a charge names is real, and is at odds with the rejected statement.
+pub spec fn has_evidence(
+  logs: Logs,
+  committed: [Setting],
+  rejected: Statement,
+  charge: Offense,
+) -> Bool {
+  match charge {
+    :repeats_step(earlier) => logs[rejected.sender].has(earlier)
+      and not agreement.precedes(earlier, rejected)
+      and not agreement.precedes(rejected, earlier)
+    :goes_back(earlier) =>
+      logs[rejected.sender].has(earlier) and agreement.precedes(rejected, earlier)
+    :overrides(vote) => logs[vote.sender].has(vote)
+      and vote.ballot() is some(kept)
+      and rejected.act is :propose(ballot, _)
+      and kept.position == ballot.position
+      and kept.setting != ballot.setting
+    :replays(position) => rejected.act is :propose(ballot, _)
+      and position < ballot.position
+      and committed.get(position) == ballot.setting
+    :hides(hidden) => every earlier in hidden { logs[rejected.sender].has(earlier) }
+    :wrong_role | :false_citation | :garbles_account => true  // These name nothing.
+  }
 }
 
 pub spec fn accounts_for(message: Message, history: [Statement]) -> Bool {

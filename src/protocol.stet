@@ -32,6 +32,10 @@ pub data Statement { sender: BoardId, number: Number, view: View, act: Act }
 
 // What the statement votes for, if it's a proposal or a vote.
 pub fn Statement.ballot(self) -> Ballot? {
+  claim every ballot: Ballot {
+    (result == ballot) == (@act is :propose(cast, _) | :vote(cast, _) and cast == ballot)
+  }
+
   match @act {
     :propose(ballot, _) | :vote(ballot, _) => ballot
     :join | :lead(_, _) => none
@@ -50,6 +54,13 @@ pub data Draft { view: View, act: Act, account: List<Statement> = [] }
 
 // The boards take turns to lead.
 pub fn leader_of(view: View) -> BoardId { view % board_count }
+
+// Each board leads one of any three views in a row, so a liar can't keep the lead.
+pub proof fn leadership_rotates(view: View, id: BoardId) {
+  require view >= 2
+
+  claim leader_of(view) == id or leader_of(view - 1) == id or leader_of(view - 2) == id
+}
 
 pub fn others_than(id: BoardId) -> List<BoardId> { all_boards.filter(other => other != id) }
 
