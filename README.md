@@ -31,8 +31,8 @@ can't tell two boards different things under one number, or leave a message out 
     A and C agree on 1 setting.
 
 The exit code is 0 if the honest boards committed every setting and agree, 1 if not, which would be
-a bug, 2 for a wrong option, and 3 if output was lost. Time and memory grow in step with the
-count of settings: a play of 100,000 takes about a second and up to 700 MB.
+a bug, 2 for a wrong option, 3 if output was lost, and 102 if memory was refused. Time and memory
+grow in step with the count of settings: a play of 100,000 takes about a second and up to 700 MB.
 
 ## The plays
 | Play | The liar | The honest boards |
