@@ -363,11 +363,4 @@ proof fn commit_is_told(
 
   if not before.is_told_by(had) { return }
   prove commits_in(story) == commits_in(had) + [vote.ballot()]
-  prove every sender: BoardId {
-    rejection_count(story, sender) == rejection_count(had, sender)
-  }
-
-  prove every event in story {
-    if event is :rejects(statement, offense) { after.has_rejected(statement, offense) }
-  }
 }

@@ -127,7 +127,6 @@ pub proof fn hiding_is_exposed(cluster: Cluster, id: BoardId, message: Message, 
   log = listener.ledger.logs[sender]
   if log.size > number {
     accepted_as_stamped(cluster, id, sender, hidden)
-    prove message.account != log[..number]
     accepted_as_stamped(cluster, id, sender, number)
   }
 
@@ -135,7 +134,6 @@ pub proof fn hiding_is_exposed(cluster: Cluster, id: BoardId, message: Message, 
   prove listener.has_audited(sender)
   if listener.audited[sender].size > number {
     audited_as_stamped(cluster, id, sender, hidden)
-    prove not message.account.has(listener.audited[sender][..number][hidden])
     audited_as_stamped(cluster, id, sender, number)
   }
 }
@@ -156,8 +154,6 @@ pub proof fn consistent_board_is_not_exposed(cluster: Cluster, id: BoardId, accu
       audited_as_stamped(cluster, accuser, id, number)
       accepted_as_stamped(cluster, id, id, number)
     }
-
-    prove not offenses.hides_any(unaudited, audited)
   }
 
   message = cluster.boards[accuser].next_from(id) else return
