@@ -32,8 +32,8 @@
 ## Other rules that a user would notice
 - Message numbers, views and positions count from 0.
 - The operator asks for all the settings at tick 0. They're made up by the program, and their
-  outputs and levels repeat after 404 requests, though each still counts as a request of its own.
-  So the second for fan=40 is printed as `fan=40(2)`. None is for the brake, which `invent` proposes.
+  outputs and levels repeat after 404 requests, though each still counts as a request of its own. So
+  the second for fan=40 is printed as `fan=40(2)`. None is for the brake, which `invent` proposes.
 - A packet takes 1 to 3 ticks, or up to 8 with `--chaos`, and may arrive twice. One that's sent
   while its link is down leaves when the link comes back, so none is lost for good.
 - An honest board passes each new, genuine message on to the third board, under its first sender's
@@ -48,7 +48,8 @@
 - A story ends with each message that's still held, and what for, unless its sender was exposed.
 - A board is exposed once, for the first offense that comes to light. What it numbered before its
   offense still counts, since the other board may have committed on it.
-- Some lies need a second setting to propose. With too few, the output says that there was no chance.
+- Some lies need a second setting to propose. With too few, the output says that there was no
+  chance.
 - A run whose network gives the lie no opening is redrawn with the same liar. With `--chaos`, any
   leader that's in its way is cut off until it's replaced. Those outages are printed with the rest.
 - In `silence`, the liar stops where it should have sent a proposal.

@@ -77,7 +77,8 @@ delayed, repeated or lost.
   can stand in for the operator's request.
 - A board keeps every genuine message from a sender that it hasn't exposed. Once a message's turn
   has come, it's rejected if it breaks a rule in src/offenses.stet. Otherwise it's accepted as soon
-  as the board has what it relies on: the message that it cites, the earlier commits, or the request.
+  as the board has what it relies on: the message that it cites, the earlier commits, or the
+  request.
 - A board reports each of its commits once and in order, and one rejection for each board that it
   exposes, and no others.
 - When a ledger rejects a message, any earlier message or commit that it names is really in the
@@ -90,7 +91,8 @@ delayed, repeated or lost.
 
 Where the proofs stop:
 - They cover the boards and their counters, up to the events that a board hands to the simulator.
-  They don't say that a message ever arrives, that an honest board ever speaks, or that memory lasts.
+  They don't say that a message ever arrives, that an honest board ever speaks, or that memory
+  lasts.
 - The counters are honest by construction. There's no cryptography: the simulator remembers what
   each one stamped, and a lookup stands in for checking a signature.
 
@@ -104,7 +106,8 @@ Where the proofs stop:
 - Which reason a rejection gives, unless it's a hidden message, and the reports of messages that
   are held, accepted or dropped.
 - The timers, the network, the liars, the exit codes and all that's printed. test/*.out are whole
-  stories, so make them again with the commands in src/main.tests if a change is meant to alter them.
+  stories, so make them again with the commands in src/main.tests if a change is meant to alter
+  them.
 
 ## What's checked on every run
 The command compares the honest boards' commits with each other and with the requests, and checks
