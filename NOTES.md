@@ -1,21 +1,9 @@
 # Notes
 
 ## Open questions about the spec
-- **What happens to a board after it's caught lying?** The spec only says that the claim is
-  rejected. Here nothing that the board stamps from then on is processed, and the other two carry
-  on without it. There's no way to readmit it.
-- **Where do settings come from?** The spec doesn't say. Here an honest operator asks all three
-  boards for them, and the boards agree on their order, which needn't be the order of asking.
-- **Does the leader's proposal count as a vote?** Here it does. Otherwise one silent follower
-  could stop everything.
-- **What if a claim hides a message that nobody ever received?** The spec says both that it waits
-  for the lower number and that it's rejected. Here it waits for ever, so it's never accepted, but
-  its sender isn't exposed. It could be rejected at once if its account is too short for its number.
-- **May a lying leader keep putting one request off?** Here it may, since any commit restarts the
-  timer. The command asks for everything at once, so that request only comes last. With an endless
-  supply it could starve, unless the boards timed their oldest request instead.
-- **Should `--settings` have an upper limit?** Here it has none. Each setting takes about 7 KB, and
-  a count too large for memory ends the program.
+- **May an account start from a checkpoint?** The spec has a new leader account for its numbered
+  history, so here each change of leader lists every message since the start. A long schedule whose
+  outages unseat many leaders pays for that in time, memory and output.
 
 ## Rules that must always hold
 1. The two honest boards never commit different settings at one position, and a commit is never
@@ -28,12 +16,25 @@
 6. Only settings that the operator asked for are committed, each at most once.
 7. One liar can't stop the honest boards from committing every setting, or get one of them
    accused.
+8. No honest board commits a setting before every earlier request for that output, so every output
+   ends on the last level asked for it.
+9. No setting is committed before the tick at which it's asked for.
 
 ## Other rules that a user would notice
 - Message numbers, views and positions count from 0.
-- The operator asks for all the settings at tick 0. They're made up by the program, and their
-  outputs and levels repeat after 404 requests, though each still counts as a request of its own. So
-  the second for fan=40 is printed as `fan=40(2)`. None is for the brake, which `invent` proposes.
+- The operator is honest, and asks all three boards.
+- Without a schedule, all the settings are asked for at tick 0. They're made up by the program, and
+  their outputs and levels repeat after 404 requests. `--settings` has no upper limit.
+- `invent` proposes brake=100. If the schedule asks for that, it takes the highest level of the
+  brake that's never asked for, and failing that makes up an output, such as `brakea`.
+- In a schedule, blanks before the first word are ignored, even before a #. A comment can't follow
+  other words. Numbers are plain digits, and boards are capitals. An outage ends by tick 1,000,000.
+- A play's own outages, and those of `--chaos`, count from the first request. The schedule's are
+  printed after them, in the order of their lines.
+- Ticks and waits are printed without commas.
+- A request that reaches a board ahead of an earlier one for its output is set aside until that one
+  arrives. Till then the board acts as if it hadn't been asked.
+- The leader's proposal counts as one of the two votes.
 - A packet takes 1 to 3 ticks, or up to 8 with `--chaos`, and may arrive twice. One that's sent
   while its link is down leaves when the link comes back, so none is lost for good.
 - An honest board passes each new, genuine message on to the third board, under its first sender's
@@ -48,13 +49,16 @@
 - A story ends with each message that's still held, and what for, unless its sender was exposed.
 - A board is exposed once, for the first offense that comes to light. What it numbered before its
   offense still counts, since the other board may have committed on it.
-- Some lies need a second setting to propose. With too few, the output says that there was no
-  chance.
+- Nothing that an exposed board stamps after its offense is processed, and it's never readmitted.
+- A claim that hides a message which nobody ever received waits for ever, and exposes nobody.
+- Some lies need a second setting to be waiting, and `reorder` needs two for one output. Otherwise
+  the output says that there was no chance.
 - A run whose network gives the lie no opening is redrawn with the same liar. With `--chaos`, any
   leader that's in its way is cut off until it's replaced. Those outages are printed with the rest.
+  A longer schedule gets fewer redraws, so a rare opening late in it may be missed.
 - In `silence`, the liar stops where it should have sent a proposal.
 - If an invented or replayed setting displaces one that a new leader had to keep, it's rejected for
-  that.
+  that. `reorder` waits for a position where the leader has nothing to keep.
 - A request that's heard again has no effect.
 - In `hide` and `rewrite`, the liar is always B, even with `--chaos`, and an honest board has
   committed on its vote before it claims to lead.
