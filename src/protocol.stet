@@ -10,11 +10,30 @@ pub type Tick = Size  // Simulated time.
 
 pub const all_boards: [BoardId; board_count] = [0, 1, 2]
 
-pub type Output = fan | pump | valve | heater | brake
-pub type Percent = Int where 0 <= it <= 100
+pub const max_name_size = 16
 
-// `request` tells apart two requests of the operator's for the same level of the same output.
-pub data Setting { request: Size, output: Output, level: Percent }
+// The name is padded with zeros, so that a setting owns no memory and is cheap to copy.
+pub data Output { letters: [u8; max_name_size] }
+
+// Returns none unless the name is 1 to 16 letters, a to z.
+pub fn Output.named(name: [u8]) -> Output? {
+  if name.is_empty() or name.size > max_name_size { return none }
+  var letters: [u8; max_name_size] = [0; max_name_size]
+  for index, letter in name {
+    if letter is not 'a'..='z' { return none }
+    letters[index] = letter
+  }
+
+  Output { letters }
+}
+
+pub fn Output.name(self) -> Text { @letters[..@letters.find_or_end(0)].utf8_lossy() }
+
+pub type Percent = Int where 0 <= it <= 100
+pub type Turn = Size  // How many requests for the same output came earlier.
+
+// `repeats` counts the earlier requests for the same level of the same output.
+pub data Setting { output: Output, level: Percent, turn: Turn = 0, repeats: Size = 0 }
 
 pub data Ballot { position: Position, setting: Setting }
 

@@ -1,3 +1,4 @@
+import ./requests { output_named }
 import ./samples { a, c, fan, pump }
 
 test "a split or a stall would be reported" {
@@ -22,7 +23,7 @@ test "a split would be shown and spelled out" {
 }
 
 test "the columns widen to fit a long setting" {
-  late = Setting { request: 5000, output: :heater, level: 100 }
+  late = Setting { output: output_named("heater"), level: 100, turn: 1250, repeats: 12 }
   expect commit_table([a, c], [[late], [late]])
     == ["position  A               C", "0         heater=100(13)  heater=100(13)"]
 }

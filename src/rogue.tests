@@ -8,6 +8,7 @@ import ./liar { Move }
 import ./protocol {
   Act, Ballot, BoardId, Draft, Message, Setting, Statement, all_boards, others_than,
 }
+import ./requests { output_named }
 
 pub data Rogue {
   id: BoardId,
@@ -75,7 +76,7 @@ fn Rogue.wild_draft(edit self, cluster: Cluster, sent: [Message]) -> Draft {
 // What this cites may be unknown to the rogue's own ledger, or may not have been said yet.
 fn Rogue.wild_act(edit self, cluster: Cluster) -> Act {
   ledger = cluster.boards[@any_board()].ledger
-  unasked = Setting { request: Size.largest(), output: :valve, level: 0 }
+  unasked = Setting { output: output_named("valve"), level: 0, turn: Size.largest() }
   setting = ledger.asked.keys().get(@rng.between(0, ledger.asked.size)) else unasked
   cited_board = @any_board()
   log = ledger.logs[cited_board]

@@ -1,12 +1,13 @@
 // Shorthand for writing messages out by hand.
 import ./protocol { Act, Ballot, BoardId, Message, Number, Position, Setting, Statement, View }
+import ./requests { output_named }
 
 pub const a: BoardId = 0
 pub const b: BoardId = 1
 pub const c: BoardId = 2
 
-pub const fan = Setting { request: 0, output: :fan, level: 40 }
-pub const pump = Setting { request: 1, output: :pump, level: 77 }
+pub const fan = Setting { output: output_named("fan"), level: 40 }
+pub const pump = Setting { output: output_named("pump"), level: 77 }
 
 pub fn say(sender: BoardId, number: Number, view: View, act: Act) -> Message {
   Message { statement: Statement { sender, number, view, act } }

@@ -61,7 +61,7 @@ pub fn run_until_lie(plan: Plan, deadline: Tick) -> Outcome {
 }
 
 fn Simulation.new(plan: Plan) -> Simulation {
-  asked = List.filled_by(plan.setting_count, request => requests.setting_for(request))
+  asked = requests.made_up(plan.setting_count).map(request => request.setting)
   var network = Network.new(plan.conditions, random.stream(plan.seed, 0))
   for setting in asked {
     for id in all_boards { network.send_request(0, id, setting) }

@@ -24,7 +24,7 @@ fn expect_rules_kept(outcome: Outcome) {
   honest_boards = outcome.honest_boards()
   first = outcome.cluster.boards[honest_boards[0]]
   agreed = first.ledger.committed
-  expect agreed.sorted_by(setting => setting.request) == outcome.asked
+  expect agreed.size == outcome.asked.size and Set.of(agreed) == Set.of(outcome.asked)
   for id in honest_boards {
     expect outcome.cluster.boards[id].ledger.committed == agreed
 

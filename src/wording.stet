@@ -22,9 +22,8 @@ pub fn labels(statements: [Statement]) -> Text { in_a_row(statements.map(label))
 
 // A second request for fan=40 is fan=40(2), so that it isn't mistaken for a replay of the first.
 pub fn of_setting(setting: Setting) -> Text {
-  text = "{setting.output.name}={setting.level}"
-  round = requests.round_of(setting)
-  if round == 1 { text } else { "{text}({round})" }
+  text = "{setting.output.name()}={setting.level}"
+  if setting.repeats == 0 { text } else { "{text}({setting.repeats + 1})" }
 }
 
 fn of_ballot(ballot: Ballot) -> Text {
@@ -82,8 +81,8 @@ pub fn of_offense(offense: Offense) -> Text {
 expect names([]) == "" and names([1]) == "B"
 expect names([0, 2]) == "A and C" and names([0, 1, 2]) == "A, B and C"
 
-expect of_setting(requests.setting_for(403)) == "heater=3"
-expect of_setting(requests.setting_for(404)) == "fan=40(2)"
+expect of_setting(requests.made_up(405)[403].setting) == "heater=3"
+expect of_setting(requests.made_up(405)[404].setting) == "fan=40(2)"
 
 // No play commits these two.
 expect of_offense(:wrong_role) == "mistakes who leads that view"
