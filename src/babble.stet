@@ -51,8 +51,8 @@ fn nonsense(board: Board, edit rng: random.Rng) -> Draft? {
 }
 
 pub fn any_request(board: Board, edit rng: random.Rng) -> Setting? {
-  asked = board.ledger.asked
-  if asked.is_empty() { none } else { asked.key_at(rng.below(asked.size)) }
+  asked = board.ledger.asked.released
+  if asked.is_empty() { none } else { asked.value_at(rng.below(asked.size)) }
 }
 
 fn any_number_of(board: Board, sender: BoardId, edit rng: random.Rng) -> Number {

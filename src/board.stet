@@ -57,8 +57,10 @@ pub type Board {
     }
   }
 
-  claim @served <= @ledger.asked.size
-  claim every index in 0..@served { @ledger.committed.has(@ledger.asked.keys()[index]) }
+  claim @served <= @ledger.asked.released.size
+  claim every index in 0..@served {
+    @ledger.committed.has(@ledger.asked.released.values()[index])
+  }
 
 pub type Event =
   | drops_forgery(Statement)
@@ -69,7 +71,8 @@ pub type Event =
 
 pub fn Board.new(id: BoardId) -> Board { Board { id } }
 
-// Returns the oldest setting that's asked for but not committed.
+// Returns the oldest setting that's asked for but not committed. Without `except`, its turn has
+// come.
 pub fn Board.oldest_pending(self, except: Setting? = none) -> Setting? {
   // No request is forgotten before it's committed, and none is kept afterward.
   claim if result is some(setting) { @is_pending(setting) and setting != except }
@@ -77,8 +80,8 @@ pub fn Board.oldest_pending(self, except: Setting? = none) -> Setting? {
     if @is_pending(setting) and setting != except { result is not none }
   }
 
-  for index in @served..@ledger.asked.size {
-    setting = @ledger.asked.key_at(index)
+  for index in @served..@ledger.asked.released.size {
+    setting = @ledger.asked.released.value_at(index)
     if setting != except and not @ledger.has_committed(setting) { return setting }
   }
 
@@ -284,7 +287,8 @@ fn Board.catch_up(edit self, edit events: List<Event>) {
 fn Board.skip_served(edit self) {
   claim identical(self, Board { ..old self, served: @served })
 
-  while @served < @ledger.asked.size and @ledger.has_committed(@ledger.asked.key_at(@served)) {
+  while @served < @ledger.asked.released.size
+      and @ledger.has_committed(@ledger.asked.released.value_at(@served)) {
     @served += 1
   }
 }

@@ -6,6 +6,7 @@ import ./agreement
 import ./board { Board, Event }
 import ./counters { Counters }
 import ./honest
+import ./inbox { Inbox }
 import ./ledger
 import ./offenses
 import ./protocol { BoardId, Draft, Message, Number, Position, Setting, board_count }
@@ -36,7 +37,7 @@ pub type Cluster {
   }
 
 pub fn Cluster.new() -> Cluster {
-  claim every id: BoardId { result.boards[id].ledger.asked.is_empty() }
+  claim every id: BoardId { identical(result.boards[id].ledger.asked, Inbox.new()) }
   claim every id: BoardId { result.boards[id].is_told_by([]) }
   claim every id: BoardId { result.is_honest(id) }
 

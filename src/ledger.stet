@@ -4,14 +4,14 @@
 // and each one only after whatever it cites. A rejected statement leaves a gap that can never be
 // filled, so nothing that its sender stamps afterward is accepted either.
 import ./agreement
+import ./inbox { Inbox, Place }
 import ./offenses
 import ./protocol {
   Ballot, BoardId, Draft, Logs, Message, Number, Position, Setting, Statement, View, leader_of,
 }
 
 pub type Ledger {
-  // What this board has heard from the operator, in order.
-  pub readonly asked: Set<Setting> = Set(),
+  pub readonly asked: Inbox = Inbox.new(),
   pub readonly logs: Logs = [[], [], []],
   pub readonly committed: List<Setting> = [],
   positions: Map<Setting, Position> = Map(),  // An index of `committed`.
@@ -40,10 +40,11 @@ pub type Ledger {
     }
   }
 
-spec fn may_commit(asked: Set<Setting>, committed: [Setting], ballot: Ballot) -> Bool {
+spec fn may_commit(asked: Inbox, committed: [Setting], ballot: Ballot) -> Bool {
   asked.has(ballot.setting)
     and ballot.position <= committed.size
     and not committed[..ballot.position].has(ballot.setting)
+    and offenses.is_in_turn(committed[..ballot.position], ballot.setting)
 }
 
 pub type Verdict = accept | already_accepted | wait(Missing) | reject(Offense)
@@ -61,9 +62,10 @@ pub type Offense =
   | garbles_account         // Its account has them all, but out of order or with others.
   | overrides(Statement)    // As a new leader, it had to keep the setting of that vote.
   | replays(Position)       // The setting is already committed there.
+  | overtakes(Setting)      // That's the earliest request for the output that it passes over.
 
 pub spec fn Ledger.must_reject(self, message: Message) -> Bool {
-  offenses.is_offense(@logs, @committed, message)
+  offenses.is_offense(@logs, @asked, @committed, message)
 }
 
 // The first thing that the statement relies on and that this ledger doesn't have yet.
@@ -117,11 +119,11 @@ pub fn Ledger.new() -> Ledger { Ledger {} }
 pub fn Ledger.hear_request(edit self, setting: Setting) {
   claim @adds_request_to(old self, setting)
 
-  @asked.add(setting)
+  @asked.hear(setting)
 }
 
 pub spec fn Ledger.adds_request_to(self, earlier: Ledger, setting: Setting) -> Bool {
-  @asked.keys() == earlier.asked.keys() + if earlier.asked.has(setting) { [] } else { [setting] }
+  @asked.adds_to(earlier.asked, setting)
 }
 
 pub fn Ledger.has_committed(self, setting: Setting) -> Bool {
@@ -202,7 +204,7 @@ pub fn Ledger.process(edit self, message: Message) -> Verdict {
 pub fn Ledger.judge(self, message: Message) -> Verdict {
   claim @is_fair(message, result)
   claim if result is :reject(charge) {
-    offenses.has_evidence(@logs, @committed, message.statement, charge)
+    offenses.has_evidence(@logs, @asked, @committed, message.statement, charge)
   }
 
   claim if result is :accept { agreement.is_supported(@logs, message.statement) }
@@ -276,7 +278,20 @@ fn Ledger.judge_proposal(self, statement: Statement, ballot: Ballot, mandate: Nu
     return :reject(:replays(position))
   }
 
-  :accept
+  if @earliest_overtaken(ballot) is some(earlier) { :reject(:overtakes(earlier)) } else { :accept }
+}
+
+// This goes by the commits before the ballot's position, so a board that's further on says the
+// same.
+fn Ledger.earliest_overtaken(self, ballot: Ballot) -> Setting? {
+  var earliest: Setting? = none
+  for turn in reverse 0..ballot.setting.turn {
+    earlier = @asked.released[Place { output: ballot.setting.output, turn }]
+    if @positions.get(earlier) is some(position) and position < ballot.position { break }
+    earliest = earlier
+  }
+
+  earliest
 }
 
 fn Ledger.judge_vote(self, statement: Statement, ballot: Ballot, proposal: Number) -> Verdict {

@@ -1,8 +1,9 @@
-import ./samples { a, b, c, fan, proposal, pump, say, vote, with_account }
+import ./samples { a, b, c, fan, fan_off, fan_up, proposal, pump, say, vote, with_account }
 
-// A ledger that has heard both requests, and accepted these messages.
+// A ledger that has heard all the requests, and accepted these messages.
 fn ledger_after(messages: [Message]) -> Ledger {
-  var ledger = Ledger { asked: Set.of([fan, pump]) }
+  var ledger = Ledger.new()
+  for setting in [fan_off, fan, pump, fan_up] { ledger.hear_request(setting) }
   for message in messages { expect ledger.process(message) == :accept }
   ledger
 }
@@ -58,6 +59,35 @@ test "a vote has to match the proposal in view, position and setting" {
 test "a committed setting can't be proposed at a later position" {
   expect ledger_after([fan_proposed(), fan_voted()]).judge(say(a, 1, 0, proposal(1, fan)))
     == :reject(:replays(0))
+}
+
+test "a proposal that's out of turn is rejected, for the earliest setting that it overtook" {
+  expect ledger_after([]).judge(say(a, 0, 0, proposal(0, each(fan_up, fan_off))))
+    == :reject(:overtakes(fan))
+
+  ledger = ledger_after([fan_proposed(), fan_voted()])
+  expect ledger.judge(say(a, 1, 0, proposal(1, fan_off))) == :reject(:overtakes(fan_up))
+  expect ledger.judge(say(a, 1, 0, proposal(1, each(fan_up, pump)))) == :accept
+}
+
+test "a proposal is out of turn even if what it overtook has been committed since" {
+  ledger = ledger_after([
+    c_joined(),
+    say(b, 0, 1, :lead(c, 0)),
+    say(b, 1, 1, proposal(0, fan, 0)),
+    say(c, 1, 1, vote(0, fan, 1)),
+  ])
+
+  expect ledger.judge(say(a, 0, 0, proposal(0, fan_up))) == :reject(:overtakes(fan))
+}
+
+test "a board that has heard only the later request doesn't accept a proposal of it" {
+  var ledger = Ledger.new()
+  ledger.hear_request(fan_up)
+  early = say(a, 0, 0, proposal(0, fan_up))
+  expect ledger.judge(early) == :wait(:request(fan_up))
+  ledger.hear_request(fan)
+  expect ledger.judge(early) == :reject(:overtakes(fan))
 }
 
 fn c_joined() -> Message { say(c, 0, 1, :join) }

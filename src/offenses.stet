@@ -1,23 +1,27 @@
 // Which messages a ledger has to reject, stated apart from the code that judges them. None of this
 // is built.
 import ./agreement
+import ./inbox { Inbox }
 import ./ledger { Offense }
-import ./protocol { Logs, Message, Setting, Statement, leader_of }
+import ./protocol { Logs, Message, Output, Setting, Statement, leader_of }
 
 // The message's turn has come, and it breaks a rule in a way that no later arrival could excuse.
-pub spec fn is_offense(logs: Logs, committed: [Setting], message: Message) -> Bool {
+pub spec fn is_offense(logs: Logs, asked: Inbox, committed: [Setting], message: Message) -> Bool {
   statement = message.statement
   history = logs[statement.sender]
   statement.number == history.size
     and (not accounts_for(message, history)
       or (history.last() is some(last) and not agreement.precedes(last, statement))
       or not (agreement.is_supported(logs, statement) or awaits_citation(logs, statement))
-      or is_replay(committed, statement))
+      or is_replay(committed, statement)
+      or is_overtaking(asked, committed, statement))
 }
 
-// The message or position that a charge names is real, and is at odds with the rejected statement.
+// The message, position or request that a charge names is real, and is at odds with the rejected
+// statement.
 pub spec fn has_evidence(
   logs: Logs,
+  asked: Inbox,
   committed: [Setting],
   rejected: Statement,
   charge: Offense,
@@ -36,6 +40,13 @@ pub spec fn has_evidence(
     :replays(position) => rejected.act is :propose(ballot, _)
       and position < ballot.position
       and committed.get(position) == ballot.setting
+    :overtakes(earlier) => rejected.act is :propose(ballot, _)
+      and ballot.position <= committed.size
+      and earlier.output == ballot.setting.output
+      and earlier.turn < ballot.setting.turn
+      and asked.has(earlier)
+      and not committed[..ballot.position].has(earlier)
+      and is_in_turn(committed[..ballot.position], earlier)
     :hides(hidden) => every earlier in hidden { logs[rejected.sender].has(earlier) }
     :wrong_role | :false_citation | :garbles_account => true  // These name nothing.
   }
@@ -72,6 +83,22 @@ pub spec fn is_replay(committed: [Setting], statement: Statement) -> Bool {
   statement.act is :propose(ballot, _)
     and ballot.position <= committed.size
     and committed[..ballot.position].has(ballot.setting)
+}
+
+// Every earlier turn of the setting's output is among these commits.
+pub spec fn is_in_turn(committed: [Setting], setting: Setting) -> Bool {
+  every turn in 0..setting.turn { has_turn(committed, setting.output, turn) }
+}
+
+pub spec fn has_turn(committed: [Setting], output: Output, turn: Int) -> Bool {
+  any setting in committed { setting.output == output and setting.turn == turn }
+}
+
+pub spec fn is_overtaking(asked: Inbox, committed: [Setting], statement: Statement) -> Bool {
+  statement.act is :propose(ballot, _)
+    and ballot.position <= committed.size
+    and asked.has(ballot.setting)
+    and not is_in_turn(committed[..ballot.position], ballot.setting)
 }
 
 // If one lawful set of logs holds a statement, another can't find it out of order or unsupported.

@@ -1,18 +1,23 @@
 // Tells the story of a run, and says whether the honest boards ended up agreeing.
 import ./board { Board }
 import ./plays { Play }
-import ./protocol { BoardId, Message, Setting, all_boards, board_count }
+import ./protocol { BoardId, Message, Output, Setting, all_boards, board_count }
 import ./simulation { Entry, Outcome, Plan }
 import ./wording
 
-pub type Finding = agreed | split | stalled
+pub type Finding = agreed | split | stalled | disordered
 
 // This doesn't rely on the proof. It compares what the boards really committed.
 pub fn finding_for(asked: [Setting], commits: [List<Setting>]) -> Finding {
   longest = commits.max_by(committed => committed.size) else panic("some board is honest")
   if commits.any(committed => committed != longest[..committed.size]) { return :split }
   wanted = Set.of(asked)
-  if commits.all(committed => Set.of(committed).has_all(wanted)) { :agreed } else { :stalled }
+  if commits.any(committed => not Set.of(committed).has_all(wanted)) { return :stalled }
+  if by_output(longest) == by_output(asked) { :agreed } else { :disordered }
+}
+
+fn by_output(settings: [Setting]) -> Map<Output, List<Setting>> {
+  settings.group_by(setting => setting.output)
 }
 
 pub data Report { text: Text, finding: Finding }
@@ -56,6 +61,7 @@ fn verdict_line(finding: Finding, honest_boards: [BoardId], setting_count: Size)
     :agreed => "{who} agree on {setting_count.with_noun("setting", "settings")}."
     :split => "FAILED: {who} committed different settings at one position."
     :stalled => "FAILED: {who} didn't commit every setting."
+    :disordered => "FAILED: {who} didn't commit an output's settings in the order asked."
   }
 }
 

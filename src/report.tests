@@ -1,5 +1,5 @@
 import ./requests { output_named }
-import ./samples { a, c, fan, pump }
+import ./samples { a, c, fan, fan_up, pump }
 
 test "a split or a stall would be reported" {
   expect finding_for([fan, pump], [[pump, fan], [pump, fan]]) == :agreed
@@ -11,6 +11,13 @@ test "a split or a stall would be reported" {
   // The right number of commits isn't enough.
   expect finding_for([fan, pump], [[fan, fan], [fan, fan]]) == :stalled
   expect finding_for([fan], [[pump], [pump]]) == :stalled
+}
+
+test "one output's settings out of order would be reported" {
+  expect finding_for([fan, pump, fan_up], [[fan, fan_up, pump]]) == :agreed
+  expect finding_for([fan, pump, fan_up], [[fan_up, pump, fan]]) == :disordered
+  expect verdict_line(:disordered, [a, c], 3)
+    == "FAILED: A and C didn't commit an output's settings in the order asked."
 }
 
 // A cluster is proved never to split, so no run can show this.

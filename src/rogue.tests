@@ -76,8 +76,9 @@ fn Rogue.wild_draft(edit self, cluster: Cluster, sent: [Message]) -> Draft {
 // What this cites may be unknown to the rogue's own ledger, or may not have been said yet.
 fn Rogue.wild_act(edit self, cluster: Cluster) -> Act {
   ledger = cluster.boards[@any_board()].ledger
+  asked = ledger.asked.released.values()
   unasked = Setting { output: output_named("valve"), level: 0, turn: Size.largest() }
-  setting = ledger.asked.keys().get(@rng.between(0, ledger.asked.size)) else unasked
+  setting = asked.get(@rng.between(0, asked.size)) else unasked
   cited_board = @any_board()
   log = ledger.logs[cited_board]
   cited = @near(log.size - 1)

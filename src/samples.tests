@@ -7,6 +7,8 @@ pub const b: BoardId = 1
 pub const c: BoardId = 2
 
 pub const fan = Setting { output: output_named("fan"), level: 40 }
+pub const fan_up = Setting { ..fan, level: 87, turn: 1 }
+pub const fan_off = Setting { ..fan, level: 0, turn: 2 }
 pub const pump = Setting { output: output_named("pump"), level: 77 }
 
 pub fn say(sender: BoardId, number: Number, view: View, act: Act) -> Message {

@@ -24,7 +24,8 @@ fn expect_rules_kept(outcome: Outcome) {
   honest_boards = outcome.honest_boards()
   first = outcome.cluster.boards[honest_boards[0]]
   agreed = first.ledger.committed
-  expect agreed.size == outcome.asked.size and Set.of(agreed) == Set.of(outcome.asked)
+  expect agreed.group_by(setting => setting.output)
+    == outcome.asked.group_by(setting => setting.output)
   for id in honest_boards {
     expect outcome.cluster.boards[id].ledger.committed == agreed
 
@@ -181,6 +182,6 @@ test "rogues commit every offense, and talk on after their own ledgers refuse th
     if outcome.cluster.boards[(id + 1) % 3].ledger.logs[id].size >= 5 { survivors += 1 }
   }
 
-  expect offenses.size == 8
+  expect offenses.size == 9
   expect talkers >= 100 and survivors >= 100 and framers >= 100
 }

@@ -75,6 +75,7 @@ pub fn of_offense(offense: Offense) -> Text {
     :garbles_account => "has an account that's out of order or padded"
     :overrides(vote) => "overrides {of_statement(vote)}"
     :replays(position) => "replays the setting at position {position}"
+    :overtakes(earlier) => "overtakes {of_setting(earlier)}"
   }
 }
 
