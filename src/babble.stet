@@ -3,6 +3,7 @@
 import random
 import ./board { Board }
 import ./honest
+import ./ledger { Verdict }
 import ./protocol {
   Ballot, BoardId, Draft, Message, Number, Setting, Statement, leader_of, others_than,
 }
@@ -22,10 +23,12 @@ pub fn lawful_nonsense(board: Board, edit rng: random.Rng) -> Draft? {
 }
 
 // Whether the board's own ledger would accept this as its next message.
-pub fn is_lawful(board: Board, draft: Draft) -> Bool {
+pub fn is_lawful(board: Board, draft: Draft) -> Bool { verdict_on(board, draft) is :accept }
+
+pub fn verdict_on(board: Board, draft: Draft) -> Verdict {
   number = board.ledger.logs[board.id].size
   statement = Statement { sender: board.id, number, view: draft.view, act: draft.act }
-  board.ledger.judge(Message { statement, account: draft.account }) is :accept
+  board.ledger.judge(Message { statement, account: draft.account })
 }
 
 // Returns none if the operator hasn't asked for anything yet.

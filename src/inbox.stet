@@ -6,6 +6,8 @@ import ./protocol { Output, Setting }
 
 pub data Place { output: Output, turn: Int }
 
+pub fn Place.previous(self) -> Place { Place { ..self, turn: @turn - 1 } }
+
 pub fn place_of(setting: Setting) -> Place { Place { output: setting.output, turn: setting.turn } }
 
 pub type Inbox {
@@ -39,7 +41,7 @@ pub fn Inbox.hear(edit self, setting: Setting) {
 
   var place = place_of(setting)
   if @released.has(place) or @early.has(place) { return }
-  if place.turn > 0 and not @released.has(Place { ..place, turn: place.turn - 1 }) {
+  if place.turn > 0 and not @released.has(place.previous()) {
     @early[place] = setting
     return
   }

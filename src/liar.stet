@@ -21,6 +21,7 @@ pub type Liar {
   rng: random.Rng,
   is_erratic: Bool,
   pub readonly has_lied: Bool = false,
+  searched: Size = 0,  // How many of the oldest requests have nothing left to overtake.
 }
 
 // An erratic liar picks its moment at random, walks out on good leaders, and sends many of its
@@ -64,7 +65,7 @@ pub fn Liar.confidant(self) -> BoardId { (@id + 2) % 3 }
 fn Liar.broadcast(self, draft: Draft) -> Move { :stamp(draft, others_than(@id)) }
 
 // Returns none if this draft gives no chance for the lie.
-fn Liar.lie_in_place_of(self, draft: Draft, board: Board) -> List<Move>? {
+fn Liar.lie_in_place_of(edit self, draft: Draft, board: Board) -> List<Move>? {
   match @play {
     :honest | :hide | :rewrite | :babble => none
     :silence => if draft.act is :propose(_, _) { [] } else { none }
@@ -90,7 +91,29 @@ fn Liar.lie_in_place_of(self, draft: Draft, board: Board) -> List<Move>? {
       if draft.act is not :vote(_, _) { return none }
       [@broadcast(honest.join(board, draft.view + 1)), @broadcast(draft)]
     }
+    :reorder => {
+      hasty = try proposing(try @request_out_of_turn(board), draft)
+
+      // To displace a setting that it has to keep would be a different lie.
+      if babble.verdict_on(board, hasty) is not :reject(:overtakes(_)) { return none }
+      [@broadcast(hasty)]
+    }
   }
+}
+
+// Returns the oldest request that's waiting for an earlier one to be committed.
+fn Liar.request_out_of_turn(edit self, board: Board) -> Setting? {
+  asked = board.ledger.asked.released
+  while @searched < asked.size {
+    if asked.get(asked.key_at(@searched).previous()) is some(earlier)
+        and not board.ledger.has_committed(earlier) {
+      return asked.value_at(@searched)
+    }
+
+    @searched += 1
+  }
+
+  none
 }
 
 fn Liar.babble(edit self, board: Board) -> List<Move> {

@@ -5,13 +5,15 @@ import ./report { Report }
 import ./simulation
 import ./staging
 
+const usual_setting_count = 3
+
 // Simulates three boards that agree on output settings, while one of them lies.
 data Options {
-  play: Play?,         // the lie to play, or else each one in turn
-  settings: Size = 3,  // how many settings the operator asks for
-  seed: u64 = 1,       // chooses the network's delays
-  chaos: Bool,         // let the seed choose the liar, its timing and the network's outages too
-  verbose: Bool,       // print every message
+  play: Play?,      // the lie to play, or else each one in turn
+  settings: Size?,  // how many settings to make up (3 by default, or 5 for reorder)
+  seed: u64 = 1,    // chooses the network's delays
+  chaos: Bool,      // let the seed choose the liar, its timing and the network's outages too
+  verbose: Bool,    // print every message
 }
 
 Options is cli.Cli {
@@ -19,10 +21,11 @@ Options is cli.Cli {
 }
 
 fn perform(play: Play, options: Options) -> Report {
+  count = options.settings else max(usual_setting_count, plays.settings_needed(play))
   plan = if options.chaos {
-    staging.chaotic_plan_for(play, options.settings, options.seed)
+    staging.chaotic_plan_for(play, count, options.seed)
   } else {
-    staging.plan_for(play, options.settings, options.seed)
+    staging.plan_for(play, count, options.seed)
   }
 
   report.of(play, plan, simulation.run(plan), options.verbose)
@@ -31,11 +34,20 @@ fn perform(play: Play, options: Options) -> Report {
 fn main() -> u8 {
   options = cli.read<Options>("boards", prints_help: false) catch e {
     if e.reason is not :help { return cli.report(e) }
-    return finish(e.help.map(line => "{line}\n").join(""), 0)
+    return finish(e.help.map(line => "{line}\n").join("") + list_of_plays(), 0)
   }
 
   chosen = Play.all.filter(play => options.play is none or options.play == play)
   publish(chosen.map(play => perform(play, options)))
+}
+
+fn list_of_plays() -> Text {
+  var text = "plays:\n"
+  for play in Play.all {
+    text += "  {play.name.pad_end(18)}{report.plot(play, play.liar)}\n"
+  }
+
+  text
 }
 
 // Prints the reports, and returns the exit code.

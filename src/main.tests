@@ -61,8 +61,9 @@ test "with no play named, each is put on and its lie is told" with scenarios {
     run = run_command("")
     expect run.exit_code == 0
     for play in Play.all { expect run.stdout.count("== {play.name}: ") == 1 }
-    expect run.stdout.count(" agree on 3 settings.\n") == Play.all.size
-    expect run.stdout.count("\nExposed by ") == 6
+    expect run.stdout.count(" agree on 3 settings.\n") == Play.all.size - 1
+    expect run.stdout.count(" agree on 5 settings.\n\n== babble: ") == 1
+    expect run.stdout.count("\nExposed by ") == 7
     expect not run.stdout.contains("no chance")
   })
 }
@@ -128,5 +129,12 @@ test "a story says why the invented setting was never accepted" with scenarios {
   with_tool(() => {
     story = run_command("invent --chaos -n 1 -s 18").stdout
     expect story.count("holds B#2 until the operator asks for brake=100") == 2
+  })
+}
+
+test "the help lists the plays" with scenarios {
+  with_tool(() => {
+    help = run_command("--help").stdout
+    for play in Play.all { expect help.contains("\n  {play.name} ") }
   })
 }

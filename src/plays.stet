@@ -13,6 +13,7 @@ pub table Play | liar: BoardId? | summary: Str {
   backdate     | 1              | "leaves a view, and then votes in it"
   hide         | 1              | "helps to commit a setting, then claims leadership and hides its vote"
   rewrite      | 1              | "helps to commit a setting, then takes over and proposes another"
+  reorder      | 0              | "proposes a setting ahead of an earlier one for the same output"
   babble       | 0              | "sends any random message that breaks no rule"
 }
 
@@ -23,7 +24,7 @@ pub fn Play.is_coup(self) -> Bool { self is :hide | :rewrite }
 // The first view in which this board has the role that the lie starts from.
 pub fn Play.first_view_for(self, liar: BoardId) -> View {
   match self {
-    :silence | :equivocate | :forge | :skip | :invent | :replay => liar
+    :silence | :equivocate | :forge | :skip | :invent | :replay | :reorder => liar
     :misvote | :backdate | :hide | :rewrite => if liar == leader_of(0) { 1 } else { 0 }
     :honest | :babble => 0
   }
@@ -31,7 +32,8 @@ pub fn Play.first_view_for(self, liar: BoardId) -> View {
 
 // With fewer settings than this, the lie can't be told.
 pub table settings_needed(play: Play) -> Size {
-  :honest => 0
+  :honest  => 0
   :silence or :invent or :backdate or :hide or :babble => 1
   :equivocate or :forge or :skip or :replay or :misvote or :rewrite => 2
+  :reorder => 5  // The fifth is the first to repeat an output.
 }

@@ -73,6 +73,13 @@ fn heading_is_true(play: Play, liar: BoardId, outcome: Outcome) -> Bool {
       and helpful_votes.any(
         vote => vote.ballot()?.position == ballot.position and vote.ballot() != ballot
       )
+    :reorder => said.last()?.act is some(:propose(ballot, _))
+      and outcome.asked.first_where(setting => {
+        setting.output == ballot.setting.output
+          and not ledger.committed[..ballot.position].has(setting)
+      }) is some(earliest)
+      and earliest != ballot.setting
+      and others_than(liar).all(id => charge_by(id, outcome) == :overtakes(earliest))
     :babble => not said.is_empty() and outcome.cluster.is_consistent(liar)
   }
 }
@@ -97,6 +104,7 @@ fn is_fitting_charge(play: Play, charge: Offense?) -> Bool {
     :backdate => charge is some(:goes_back(_))
     :hide => charge is some(:hides(_))
     :rewrite => charge is some(:overrides(_))
+    :reorder => charge is some(:overtakes(_))
   }
 }
 

@@ -24,8 +24,7 @@ pub data Report { text: Text, finding: Finding }
 
 pub fn of(play: Play, plan: Plan, outcome: Outcome, is_verbose: Bool) -> Report {
   liar = outcome.liar?.id
-  subject = liar.map(id => wording.name(id)) else "every board"
-  var lines: List<Text> = ["== {play.name}: {subject} {play.summary} =="]
+  var lines: List<Text> = ["== {play.name}: {plot(play, liar)} =="]
   for outage in plan.conditions.outages {
     ends = wording.names([outage.one, outage.other].sorted())
     lines.push("The link between {ends} is down from tick {outage.from} until tick {outage.until}.")
@@ -53,6 +52,11 @@ pub fn of(play: Play, plan: Plan, outcome: Outcome, is_verbose: Bool) -> Report 
   finding = finding_for(outcome.asked, commits)
   lines.push(verdict_line(finding, honest_boards, outcome.asked.size))
   Report { text: lines.join("\n") + "\n", finding }
+}
+
+pub fn plot(play: Play, liar: BoardId?) -> Text {
+  subject = liar.map(id => wording.name(id)) else "every board"
+  "{subject} {play.summary}"
 }
 
 fn verdict_line(finding: Finding, honest_boards: [BoardId], setting_count: Size) -> Text {

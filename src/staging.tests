@@ -70,7 +70,7 @@ test "nobody is exposed for a message that its own ledger accepted" (seed: u64) 
 
 test "with enough settings, every seed tells its lie" (seed: u64) {
   for play in Play.all.filter(play => play is not :honest) {
-    for count in plays.settings_needed(play)..=4 {
+    for count in plays.settings_needed(play)..=6 {
       expect simulation.run(plan_for(play, count, seed)).liar?.has_lied == true
     }
   }
@@ -78,7 +78,7 @@ test "with enough settings, every seed tells its lie" (seed: u64) {
 
 test "in chaos, every seed tells its lie, and each board gets to be the liar" {
   play = each(Play.all.filter(play => play is not :honest))
-  count: Size = each(plays.settings_needed(play), 3, 8)
+  count: Size = each(plays.settings_needed(play), max(plays.settings_needed(play), 3), 8)
   var lies = [0, 0, 0]
   for seed in u64(1)..=500 {
     outcome = simulation.run(chaotic_plan_for(play, count, seed))

@@ -263,6 +263,37 @@ position  A           C
 Exposed by A and C: B#2 overrides B#0 (vote for valve=13 at position 0, view 0).
 A and C agree on 3 settings.
 
+== reorder: A proposes a setting ahead of an earlier one for the same output ==
+tick
+   1  A sends A#0 (proposal of valve=13 at position 0, view 0)
+   2  C holds A#0 until the operator asks for valve=13
+   2  B commits valve=13 at position 0, on votes A#0 and B#0
+   3  A sends A#1 (proposal of fan=87 at position 1, view 0)
+   3  C commits valve=13 at position 0, on votes A#0 and C#0
+   5  C REJECTS A#1: it overtakes fan=40
+   5  C sends C#1 (move to view 1), accounting for C#0
+   6  B REJECTS A#1: it overtakes fan=40
+   6  B sends B#1 (move to view 1), accounting for B#0
+   7  B sends B#2 (claim to lead view 1, backed by C#1), accounting for B#0 and B#1
+  10  C commits fan=40 at position 1, on votes B#3 and C#2
+  11  B commits fan=40 at position 1, on votes B#3 and C#2
+  13  C commits pump=77 at position 2, on votes B#4 and C#3
+  14  B commits pump=77 at position 2, on votes B#4 and C#3
+  17  C commits heater=50 at position 3, on votes B#5 and C#4
+  20  B commits heater=50 at position 3, on votes B#5 and C#4
+  22  C commits fan=87 at position 4, on votes B#6 and C#5
+  25  B commits fan=87 at position 4, on votes B#6 and C#5
+
+position  B           C
+0         valve=13    valve=13
+1         fan=40      fan=40
+2         pump=77     pump=77
+3         heater=50   heater=50
+4         fan=87      fan=87
+
+Exposed by B and C: A#1 overtakes fan=40.
+B and C agree on 5 settings.
+
 == babble: A sends any random message that breaks no rule ==
 tick
    2  A sends A#0 (proposal of valve=13 at position 0, view 0)

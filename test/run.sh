@@ -23,7 +23,7 @@ done
 
 # Every play, over a long run and a bad network.
 "$PROGRAM" --chaos --settings 10000 > out
-[ "$(grep -c 'agree on 10,000 settings\.$' out)" = 12 ]
+[ "$(grep -c 'agree on 10,000 settings\.$' out)" = 13 ]
 [ "$(grep -c 'no chance' out)" = 0 ]
 
 # The exit code says whether the honest boards agreed.
