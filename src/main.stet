@@ -1,7 +1,7 @@
 import cli
 import io
 import ./plays { Play }
-import ./report { Report }
+import ./report { Report, Style }
 import ./simulation
 import ./staging
 
@@ -14,6 +14,7 @@ data Options {
   seed: u64 = 1,    // chooses the network's delays
   chaos: Bool,      // let the seed choose the liar, its timing and the network's outages too
   verbose: Bool,    // print every message
+  levels: Bool,     // print only the levels that each output went through
 }
 
 Options is cli.Cli {
@@ -28,7 +29,8 @@ fn perform(play: Play, options: Options) -> Report {
     staging.plan_for(play, count, options.seed)
   }
 
-  report.of(play, plan, simulation.run(plan), options.verbose)
+  style = Style { is_verbose: options.verbose, has_only_levels: options.levels }
+  report.of(play, plan, simulation.run(plan), style)
 }
 
 fn main() -> u8 {

@@ -79,7 +79,7 @@ fn main_with_a_stall() -> u8 {
   sound = staging.plan_for(:honest, 1, 1)
   var broken = copy sound
   broken.conditions.outages = [a, b].map(one => Outage { one, other: c, from: 0, until: 1_000_000 })
-  publish([sound, broken, sound].map(plan => report.of(:honest, plan, simulation.run(plan), false)))
+  publish([sound, broken, sound].map(plan => report.of(:honest, plan, simulation.run(plan))))
 }
 
 test "one run that stalls prints FAILED, and exits with 1" with scenarios {
@@ -136,5 +136,31 @@ test "the help lists the plays" with scenarios {
   with_tool(() => {
     help = run_command("--help").stdout
     for play in Play.all { expect help.contains("\n  {play.name} ") }
+  })
+}
+
+fn printing(lines: [Str]) -> CommandResult { CommandResult { stdout: lines.join("\n") + "\n" } }
+
+test "--levels shortens a play to each output's levels, even with --verbose" with scenarios {
+  with_tool(() => {
+    flags = each("--levels", "--levels -v")
+    expect run_command("honest -n 9 -s 3 {flags}") == printing([
+      "== honest: every board follows the rules ==",
+      "fan: 40, 87, 33",
+      "heater: 50, 97",
+      "pump: 77, 23",
+      "valve: 13, 60",
+      "A, B and C agree on 9 settings.",
+    ])
+
+    expect run_command("reorder -n 4 {flags}") == printing([
+      "== reorder: A proposes a setting ahead of an earlier one for the same output ==",
+      "fan: 40",
+      "heater: 50",
+      "pump: 77",
+      "valve: 13",
+      "A found no chance to tell this lie.",
+      "B and C agree on 4 settings.",
+    ])
   })
 }

@@ -110,7 +110,7 @@ fn is_fitting_charge(play: Play, charge: Offense?) -> Bool {
 
 fn is_true_report(play: Play, plan: Plan) -> Bool {
   outcome = simulation.run(plan)
-  text = report.of(play, plan, outcome, false).text
+  text = report.of(play, plan, outcome).text
   liar = plan.liar?.id else return text.starts_with("== honest: every board follows the rules ==\n")
   name = ["A", "B", "C"][liar]
   if not text.starts_with("== {play.name}: {name} {play.summary} ==\n") { return false }
@@ -179,7 +179,7 @@ test "every coup that the command stages has a commit to undo" {
 // What an exposed board says after its offense needs no explaining.
 fn explains_what_is_left(play: Play, plan: Plan) -> Bool {
   outcome = simulation.run(plan)
-  text = report.of(play, plan, outcome, false).text
+  text = report.of(play, plan, outcome).text
   for id in outcome.honest_boards() {
     board = outcome.cluster.boards[id]
     for entry in outcome.trace {

@@ -1,7 +1,7 @@
 // Tells the story of a run, and says whether the honest boards ended up agreeing.
 import ./board { Board }
 import ./plays { Play }
-import ./protocol { BoardId, Message, Output, Setting, all_boards, board_count }
+import ./protocol { BoardId, Message, Output, Percent, Setting, all_boards, board_count }
 import ./simulation { Entry, Outcome, Plan }
 import ./wording
 
@@ -22,9 +22,42 @@ fn by_output(settings: [Setting]) -> Map<Output, List<Setting>> {
 
 pub data Report { text: Text, finding: Finding }
 
-pub fn of(play: Play, plan: Plan, outcome: Outcome, is_verbose: Bool) -> Report {
+pub data Style {
+  is_verbose: Bool = false,
+  has_only_levels: Bool = false,  // This overrides the rest.
+}
+
+pub fn of(play: Play, plan: Plan, outcome: Outcome, style: Style = Style {}) -> Report {
+  honest_boards = outcome.honest_boards()
+  commits = honest_boards.map(id => copy outcome.cluster.boards[id].ledger.committed)
+  var lines: List<Text> = ["== {play.name}: {plot(play, outcome.liar?.id)} =="]
+  if style.has_only_levels {
+    for (output, levels) in levels_in(commits[0]) {
+      lines.push("{output}: {levels.map(level => "{level}").join(", ")}")
+    }
+  } else {
+    lines.append(story_of(plan, outcome, commits, style))
+  }
+
+  if outcome.liar is some(culprit) and not culprit.has_lied {
+    lines.push("{wording.name(culprit.id)} found no chance to tell this lie.")
+  }
+
+  finding = finding_for(outcome.asked, commits)
+  lines.push(verdict_line(finding, honest_boards, outcome.asked.size))
+  Report { text: lines.join("\n") + "\n", finding }
+}
+
+// Each output's name, in alphabetical order, with its levels in the order committed.
+fn levels_in(committed: [Setting]) -> List<(Text, List<Percent>)> {
+  by_output(committed)
+    .map((output, settings) => (output.name(), settings.map(setting => setting.level)))
+    .sorted()
+}
+
+fn story_of(plan: Plan, outcome: Outcome, commits: [List<Setting>], style: Style) -> List<Text> {
   liar = outcome.liar?.id
-  var lines: List<Text> = ["== {play.name}: {plot(play, liar)} =="]
+  var lines = List<Text>()
   for outage in plan.conditions.outages {
     ends = wording.names([outage.one, outage.other].sorted())
     lines.push("The link between {ends} is down from tick {outage.from} until tick {outage.until}.")
@@ -34,24 +67,17 @@ pub fn of(play: Play, plan: Plan, outcome: Outcome, is_verbose: Bool) -> Report 
   for entry in outcome.trace {
     // What the liar makes of its own lies isn't part of the story.
     if entry.board == liar and entry.happening is :notices(_) { continue }
-    if is_verbose or is_notable(entry, liar) { lines.push(entry_line(entry)) }
+    if style.is_verbose or is_notable(entry, liar) { lines.push(entry_line(entry)) }
   }
 
   honest_boards = outcome.honest_boards()
-  commits = honest_boards.map(id => copy outcome.cluster.boards[id].ledger.committed)
   lines.push("")
   lines.append(commit_table(honest_boards, commits))
   lines.push("")
 
   lines.append(exposures(outcome.trace, honest_boards))
   for id in honest_boards { lines.append(lasting_holds(outcome.cluster.boards[id])) }
-  if outcome.liar is some(culprit) and not culprit.has_lied {
-    lines.push("{wording.name(culprit.id)} found no chance to tell this lie.")
-  }
-
-  finding = finding_for(outcome.asked, commits)
-  lines.push(verdict_line(finding, honest_boards, outcome.asked.size))
-  Report { text: lines.join("\n") + "\n", finding }
+  lines
 }
 
 pub fn plot(play: Play, liar: BoardId?) -> Text {
