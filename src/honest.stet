@@ -109,9 +109,9 @@ fn propose(board: Board, view: View, mandate: Number?) -> Draft {
 }
 
 // Times the leader, from the board's last commit or change of view.
-pub type Timer { started: Tick = 0, view: View = 0, commits: Size = 0, failed_views: Size = 0 }
+pub type Timer { started: Tick, view: View = 0, commits: Size = 0, failed_views: Size = 0 }
 
-pub fn Timer.new() -> Timer { Timer {} }
+pub fn Timer.new(now: Tick = 0) -> Timer { Timer { started: now } }
 
 // Each view without a commit makes the next wait longer, so a slow network gets enough time in the
 // end.

@@ -2,6 +2,7 @@ import cli
 import io
 import ./plays { Play }
 import ./report { Report, Style }
+import ./schedule
 import ./simulation
 import ./staging
 
@@ -24,9 +25,9 @@ Options is cli.Cli {
 fn perform(play: Play, options: Options) -> Report {
   count = options.settings else max(usual_setting_count, plays.settings_needed(play))
   plan = if options.chaos {
-    staging.chaotic_plan_for(play, count, options.seed)
+    staging.chaotic_plan_for(play, schedule.made_up(count), options.seed)
   } else {
-    staging.plan_for(play, count, options.seed)
+    staging.plan_for(play, schedule.made_up(count), options.seed)
   }
 
   style = Style { is_verbose: options.verbose, has_only_levels: options.levels }

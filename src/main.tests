@@ -74,12 +74,16 @@ test "a lie that couldn't be told isn't passed off as survived" with scenarios {
   })
 }
 
-// No option can make a run fail, so this cuts C off for good in the second of three.
+// No option can make a run fail, so this stops the second of three while C is still cut off.
 fn main_with_a_stall() -> u8 {
-  sound = staging.plan_for(:honest, 1, 1)
+  sound = staging.plan_for(:honest, schedule.made_up(1), 1)
   var broken = copy sound
   broken.conditions.outages = [a, b].map(one => Outage { one, other: c, from: 0, until: 1_000_000 })
-  publish([sound, broken, sound].map(plan => report.of(:honest, plan, simulation.run(plan))))
+  publish(
+    [sound, broken, sound].map(
+      plan => report.of(:honest, plan, simulation.run_until_lie(plan, 1000))
+    )
+  )
 }
 
 test "one run that stalls prints FAILED, and exits with 1" with scenarios {

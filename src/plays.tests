@@ -3,6 +3,7 @@
 import ./ledger { Offense }
 import ./protocol { BoardId, Message, Statement, leader_of, others_than }
 import ./report
+import ./schedule
 import ./simulation { Outcome, Plan }
 import ./staging
 import ./wording
@@ -127,20 +128,25 @@ test "a play does what its heading says, or else says that there was no chance" 
   play = each(Play.all)
   count: Size = each(0, 1, 2, 3, 8)
   seeds = List.filled_by(500, index => u64(index + 1))
-  expect seeds.filter(seed => not is_true_report(play, staging.plan_for(play, count, seed))) == []
-  expect seeds.filter(seed => not is_true_report(play, staging.random_plan_for(play, count, seed)))
-    == []
-  expect seeds.filter(seed => not is_true_report(play, staging.chaotic_plan_for(play, count, seed)))
-    == []
+  expect seeds.filter(
+    seed => not is_true_report(play, staging.plan_for(play, schedule.made_up(count), seed))
+  ) == []
+  expect seeds.filter(
+    seed => not is_true_report(play, staging.random_plan_for(play, schedule.made_up(count), seed))
+  ) == []
+  expect seeds.filter(
+    seed => not is_true_report(play, staging.chaotic_plan_for(play, schedule.made_up(count), seed))
+  ) == []
 }
 
 // This one used to claim a view that it had left, and so never took over.
 test "a rewriter really takes over" {
-  expect is_true_report(:rewrite, staging.random_plan_for(:rewrite, 3, 2542))
+  expect is_true_report(:rewrite, staging.random_plan_for(:rewrite, schedule.made_up(3), 2542))
 }
 
 test "no two settings in a story look alike, whether asked for or made up by the liar" {
-  outcome = simulation.run(staging.plan_for(each(Play.all), each(Size(120), 1000), 1))
+  outcome =
+    simulation.run(staging.plan_for(each(Play.all), schedule.made_up(each(Size(120), 1000)), 1))
   var settings = Set.of(outcome.asked)
   for entry in outcome.trace {
     if entry.happening is :sends(message, _) and message.statement.ballot() is some(ballot) {
@@ -170,9 +176,10 @@ test "every coup that the command stages has a commit to undo" {
   count: Size = each(settings_needed(play), 8)
   seeds = List.filled_by(500, index => u64(index + 1))
   expect seeds.filter(seed => {
-    [staging.plan_for(play, count, seed), staging.chaotic_plan_for(play, count, seed)].any(
-      plan => not is_real_coup(simulation.run(plan))
-    )
+    [
+      staging.plan_for(play, schedule.made_up(count), seed),
+      staging.chaotic_plan_for(play, schedule.made_up(count), seed),
+    ].any(plan => not is_real_coup(simulation.run(plan)))
   }) == []
 }
 
@@ -198,6 +205,9 @@ test "a story gives the lasting reason for every message that's never accepted" 
   play = each(Play.all)
   seeds = List.filled_by(200, index => u64(index + 1))
   expect seeds.filter(
-    seed => not explains_what_is_left(play, staging.chaotic_plan_for(play, 3, seed))
+    seed => not explains_what_is_left(
+      play,
+      staging.chaotic_plan_for(play, schedule.made_up(3), seed),
+    )
   ) == []
 }

@@ -22,6 +22,9 @@ pub fn numbered(wishes: [Wish]) -> List<Request> {
   requests
 }
 
+// A play begins here, so a late first request only moves it along in time.
+pub fn first_tick(requests: [Request]) -> Tick { requests.first()?.tick else 0 }
+
 pub fn output_named(name: Str) -> Output { Output.named(name) else panic("not an output's name") }
 
 const usual_outputs: List<Output> =

@@ -9,14 +9,15 @@ import ./protocol {
   BoardId, Draft, Message, Setting, Statement, Tick, all_boards, board_count, others_than,
   third_board,
 }
-import ./requests
+import ./requests { Request }
 
-// A run that goes this long without a commit has shown a bug, and would otherwise never end.
+// A run that goes this long without a commit, after its last request and outage, has shown a bug,
+// and would otherwise never end.
 const stall_ticks = 100_000
 
 pub data Plan {
   seed: u64,
-  setting_count: Size,
+  requests: List<Request>,  // In the order asked.
   conditions: Conditions = Conditions {},
   liar: Liar? = none,
 }
@@ -33,13 +34,15 @@ pub data Outcome { asked: List<Setting>, cluster: Cluster, liar: Liar?, trace: L
 pub fn Outcome.honest_boards(self) -> List<BoardId> { all_boards.filter(id => @liar?.id != id) }
 
 type Simulation {
-  asked: List<Setting>,
+  requests: List<Request>,
+  asked_count: Size = 0,
   cluster: Cluster = Cluster.new(),
   network: Network,
   liar: Liar?,
-  timers: [Timer; board_count] = [Timer.new(), Timer.new(), Timer.new()],
-  now: Tick = 0,
+  timers: [Timer; board_count],
+  now: Tick,
   last_commit: Tick = 0,
+  calm_from: Tick,  // By this tick, everything has been asked for and every link is back.
   trace: List<Entry> = [],
 }
 
@@ -61,32 +64,52 @@ pub fn run_until_lie(plan: Plan, deadline: Tick) -> Outcome {
 }
 
 fn Simulation.new(plan: Plan) -> Simulation {
-  asked = requests.made_up(plan.setting_count).map(request => request.setting)
-  var network = Network.new(plan.conditions, random.stream(plan.seed, 0))
-  for setting in asked {
-    for id in all_boards { network.send_request(0, id, setting) }
+  start = requests.first_tick(plan.requests)
+  last_repair = plan.conditions.outages.map(outage => outage.until).max() else 0
+  var simulation = Simulation {
+    requests: plan.requests,
+    network: Network.new(plan.conditions, random.stream(plan.seed, 0)),
+    liar: plan.liar,
+    timers: [Timer.new(start); board_count],
+    now: start,
+    calm_from: max(plan.requests.last()?.tick else 0, last_repair),
   }
 
-  Simulation { asked, network, liar: plan.liar }
+  simulation.ask_for_what_is_due()
+  simulation
 }
 
 fn Simulation.into_outcome(take self) -> Outcome {
-  Outcome { asked: take @asked, cluster: take @cluster, liar: @liar, trace: take @trace }
+  asked = @requests.map(request => request.setting)
+  Outcome { asked, cluster: take @cluster, liar: @liar, trace: take @trace }
 }
 
 fn Simulation.is_liar(self, id: BoardId) -> Bool { @liar?.id == id }
 
 fn Simulation.is_over(self) -> Bool {
-  is_finished = @network.is_idle()
+  is_finished = @asked_count == @requests.size
+    and @network.is_idle()
     and all_boards.all(id => @is_liar(id) or not @cluster.boards[id].has_pending())
-  is_finished or @now - @last_commit > stall_ticks
+  is_finished or @now - max(@last_commit, @calm_from) > stall_ticks
 }
 
 fn Simulation.tick(edit self) {
-  @now += 1
-  for packet in @network.take_arrivals(@now) { @deliver(packet) }
+  @begin_tick()
   for id in all_boards {
     if @is_liar(id) { @speak_falsely(id) } else { @speak_honestly(id) }
+  }
+}
+
+fn Simulation.begin_tick(edit self) {
+  @now += 1
+  @ask_for_what_is_due()
+  for packet in @network.take_arrivals(@now) { @deliver(packet) }
+}
+
+fn Simulation.ask_for_what_is_due(edit self) {
+  while @requests.get(@asked_count) is some(request) and request.tick <= @now {
+    for id in all_boards { @network.send_request(@now, id, request.setting) }
+    @asked_count += 1
   }
 }
 

@@ -1,7 +1,9 @@
-import ./network { Outage }
+import ./network { Delay, Outage }
 import ./plays { Play }
 import ./protocol { Statement }
+import ./requests { Wish }
 import ./rogue { Rogue }
+import ./schedule { Schedule }
 import ./staging
 
 type Few = Int where 0 <= it <= 12
@@ -65,12 +67,17 @@ test "three honest boards commit everything, however bad the network" (
   max_delay: Slowness,
   cuts: List<Cut>,
 ) {
-  outcome = run(Plan { seed, setting_count, conditions: conditions_of(max_delay, cuts) })
+  outcome = run(Plan {
+    seed,
+    requests: requests.made_up(setting_count),
+    conditions: conditions_of(max_delay, cuts),
+  })
+
   expect_rules_kept(outcome)
 }
 
 test "on a sound network, the first leader is never replaced" (seed: u64, setting_count: Few) {
-  outcome = run(Plan { seed, setting_count })
+  outcome = run(Plan { seed, requests: requests.made_up(setting_count) })
   for board in outcome.cluster.boards { expect honest.view_of(board, board.id) == 0 }
 }
 
@@ -86,7 +93,7 @@ test "the rules hold whichever board tells whichever lie, however bad the networ
   conditions = conditions_of(max_delay, cuts)
   expect_rules_kept(run(Plan {
     seed,
-    setting_count,
+    requests: requests.made_up(setting_count),
     conditions,
     liar: Liar.new(liar, play, random.new(seed), is_erratic),
   }))
@@ -96,8 +103,8 @@ test "the rules hold in chaos, and every kind of lie gets told" {
   for play in Play.all {
     var lie_count = 0
     for seed in 0..200 {
-      expect_rules_kept(run(staging.chaotic_plan_for(play, 6, u64(seed))))
-      outcome = run(staging.random_plan_for(play, 6, u64(seed)))
+      expect_rules_kept(run(staging.chaotic_plan_for(play, schedule.made_up(6), u64(seed))))
+      outcome = run(staging.random_plan_for(play, schedule.made_up(6), u64(seed)))
       expect_rules_kept(outcome)
       if outcome.liar?.has_lied == true { lie_count += 1 }
     }
@@ -111,7 +118,7 @@ test "a babbling first leader is survived" {
   liar = Liar.new(0, :babble, random.new(30))
   expect_rules_kept(run(Plan {
     seed: 30,
-    setting_count: 2,
+    requests: requests.made_up(2),
     conditions: conditions_of(1, []),
     liar,
   }))
@@ -122,7 +129,13 @@ fn run_against_rogue(seed: u64, setting_count: Size, conditions: Conditions) -> 
   var rng = random.stream(seed, 1)
   id = all_boards[rng.below(3)]
   var rogue = Rogue { id, recklessness: [0.0, 0.02, 0.1, 0.5][rng.below(4)], rng }
-  plan = Plan { seed, setting_count, conditions, liar: Liar.new(id, :honest, rng) }
+  plan = Plan {
+    seed,
+    requests: requests.made_up(setting_count),
+    conditions,
+    liar: Liar.new(id, :honest, rng),
+  }
+
   var simulation = Simulation.new(plan)
   while others_than(id)
       .any(other => simulation.cluster.boards[other].ledger.committed.size < setting_count) {
@@ -142,8 +155,7 @@ fn run_against_rogue(seed: u64, setting_count: Size, conditions: Conditions) -> 
 }
 
 fn Simulation.tick_without(edit self, liar: BoardId) {
-  @now += 1
-  for packet in @network.take_arrivals(@now) { @deliver(packet) }
+  @begin_tick()
   for id in others_than(liar) { @speak_honestly(id) }
 }
 
@@ -184,4 +196,49 @@ test "rogues commit every offense, and talk on after their own ledgers refuse th
 
   expect offenses.size == 9
   expect talkers >= 100 and survivors >= 100 and framers >= 100
+}
+
+// It has bursts, repeats, quiet spells and outages, some of them `spread` ticks long.
+fn random_schedule(seed: u64, spread: Size) -> Schedule {
+  var rng = random.new(seed), wishes = List<Wish>(), outages = List<Outage>(), tick: Tick = 0
+  for _ in 0..rng.below(13) {
+    tick += rng.below([1, 3, 30, spread][rng.below(4)])
+    output = requests.output_named(["fan", "fan", "pump", "brake"][rng.below(4)])
+    wishes.push(Wish { tick, output, level: 50 * rng.below(3) })
+    if rng.chance(0.7) { continue }
+    one = all_boards[rng.below(3)]
+    from = tick + rng.below(10)
+    until = from + 1 + rng.below([50, spread][rng.below(2)])
+    outages.push(Outage { one, other: (one + 1) % 3, from, until })
+  }
+
+  Schedule { requests: requests.numbered(wishes), outages }
+}
+
+fn expect_schedule_kept(plan: Plan) {
+  outcome = run(plan)
+  expect_rules_kept(outcome)
+  asked_at = Map.of(plan.requests, request => (request.setting, request.tick))
+  for entry in outcome.trace {
+    if entry.happening is :notices(:commits(vote)) and vote.ballot() is some(ballot) {
+      expect entry.tick > asked_at[ballot.setting]
+    }
+  }
+}
+
+test "on any schedule the rules hold, and nothing is committed before it's asked for" (seed: u64) {
+  for play in Play.all {
+    expect_schedule_kept(staging.random_plan_for(play, random_schedule(seed, 600), seed))
+  }
+}
+
+test "a run outlasts the longest quiet spell, and the longest outage" {
+  text = each("0 a=1\n1000000 a=0", "0 a=1\n0 down A C until 1000000\n0 down B C until 1000000")
+  expect_schedule_kept(staging.plan_for(:honest, schedule.parse(text), 1))
+}
+
+test "having nothing to commit never unseats an honest leader" (seed: u64) {
+  conditions = Conditions { max_delay: each(Delay(1), 3, 8) }
+  outcome = run(Plan { seed, requests: random_schedule(seed, 600).requests, conditions })
+  for board in outcome.cluster.boards { expect honest.view_of(board, board.id) == 0 }
 }

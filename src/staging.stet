@@ -5,6 +5,8 @@ import ./liar { Liar }
 import ./network { Conditions, Outage }
 import ./plays { Play }
 import ./protocol { BoardId, View, all_boards, leader_of, others_than }
+import ./requests
+import ./schedule { Schedule }
 import ./simulation { Plan }
 
 // A few are usually enough. If they all fail, the report says that the liar found no chance.
@@ -13,26 +15,45 @@ const max_rehearsals = 500
 // By now the last outage is long over, and the boards have settled on a leader.
 const rehearsal_ticks = 10 * honest.patience
 
+// The liar and the network, apart from any schedule. Its ticks count from the first request.
+data Stage { seed: u64, conditions: Conditions = Conditions {}, liar: Liar? = none }
+
+fn Stage.with_schedule(take self, schedule: Schedule) -> Plan {
+  start = requests.first_tick(schedule.requests)
+  for edit outage in @conditions.outages {
+    outage.from += start
+    outage.until += start
+  }
+
+  @conditions.outages.extend(schedule.outages)
+  Plan { seed: @seed, requests: schedule.requests, conditions: @conditions, liar: @liar }
+}
+
 // The play's usual liar, on a network that's as sound as the play allows.
-pub fn plan_for(play: Play, setting_count: Size, seed: u64) -> Plan {
-  first = usual_plan_for(play, setting_count, seed)
-  rehearse(play, first, next_seed => usual_plan_for(play, setting_count, next_seed))
+pub fn plan_for(play: Play, schedule: Schedule, seed: u64) -> Plan {
+  first = usual_stage(play, seed).with_schedule(schedule)
+  rehearse(play, first, next_seed => usual_stage(play, next_seed).with_schedule(schedule))
 }
 
 // Here the seed also chooses which board lies, how slow the links are, and when they go down.
-pub fn chaotic_plan_for(play: Play, setting_count: Size, seed: u64) -> Plan {
-  first = random_plan_for(play, setting_count, seed)
+pub fn chaotic_plan_for(play: Play, schedule: Schedule, seed: u64) -> Plan {
+  first = random_plan_for(play, schedule, seed)
   liar = first.liar?.id else return first
   rehearse(play, first, next_seed => {
-    var plan = random_plan_for(play, setting_count, next_seed, liar)
-    for view in 0..play.first_view_for(liar) { cut_off_leader(edit plan.conditions, view) }
-    plan
+    var stage = random_stage(play, next_seed, liar)
+    for view in 0..play.first_view_for(liar) { cut_off_leader(edit stage.conditions, view) }
+    stage.with_schedule(schedule)
   })
+}
+
+// This is chaos without a rehearsal.
+pub fn random_plan_for(play: Play, schedule: Schedule, seed: u64) -> Plan {
+  random_stage(play, seed).with_schedule(schedule)
 }
 
 // A network may leave no chance for the lie, so this draws others until a rehearsal shows one.
 fn rehearse(play: Play, take plan: Plan, redraw: fn(u64) -> Plan) -> Plan {
-  if plan.liar is none or plan.setting_count < plays.settings_needed(play) { return plan }
+  if plan.liar is none or plan.requests.size < plays.settings_needed(play) { return plan }
   var rng = random.stream(plan.seed, 3)
   for _ in 0..max_rehearsals {
     if shows_lie(play, plan) { break }
@@ -43,7 +64,7 @@ fn rehearse(play: Play, take plan: Plan, redraw: fn(u64) -> Plan) -> Plan {
 }
 
 fn shows_lie(play: Play, plan: Plan) -> Bool {
-  outcome = simulation.run_until_lie(plan, rehearsal_ticks)
+  outcome = simulation.run_until_lie(plan, requests.first_tick(plan.requests) + rehearsal_ticks)
   liar = outcome.liar else panic("only a lie is rehearsed")
 
   // A coup is meant to undo a commit, and the liar can't tell whether its vote got through.
@@ -56,8 +77,8 @@ fn shows_lie(play: Play, plan: Plan) -> Bool {
   liar.has_lied and (has_helped or not play.is_coup())
 }
 
-fn usual_plan_for(play: Play, setting_count: Size, seed: u64) -> Plan {
-  id = play.liar else return Plan { seed, setting_count }
+fn usual_stage(play: Play, seed: u64) -> Stage {
+  id = play.liar else return Stage { seed }
   liar = Liar.new(id, play, random.stream(seed, 1))
   var conditions = Conditions {}
   if play.is_coup() {
@@ -66,7 +87,7 @@ fn usual_plan_for(play: Play, setting_count: Size, seed: u64) -> Plan {
     conditions.outages.push(Outage { one: liar.confidant(), other: liar.victim(), from: 0, until })
   }
 
-  Plan { seed, setting_count, conditions, liar }
+  Stage { seed, conditions, liar }
 }
 
 // Takes the leader's links down until the others have given up on its view, and each earlier one.
@@ -83,21 +104,21 @@ fn cut_off_leader(edit conditions: Conditions, view: View) {
 }
 
 // The seed chooses the liar too, unless one is given.
-pub fn random_plan_for(play: Play, setting_count: Size, seed: u64, liar: BoardId? = none) -> Plan {
+fn random_stage(play: Play, seed: u64, liar: BoardId? = none) -> Stage {
   var rng = random.stream(seed, 2)
-  var plan = usual_plan_for(play, setting_count, seed)
-  plan.conditions.max_delay = rng.between(1, 8)
+  var stage = usual_stage(play, seed)
+  stage.conditions.max_delay = rng.between(1, 8)
   for _ in 0..rng.between(1, 4) {
     one = all_boards[rng.below(all_boards.size)]
     other = others_than(one)[rng.below(2)]
     from = rng.below(3 * honest.patience)
     until = from + rng.between(1, 3 * honest.patience)
-    plan.conditions.outages.push(Outage { one, other, from, until })
+    stage.conditions.outages.push(Outage { one, other, from, until })
   }
 
   // Only the next in line to lead can stage a coup.
-  usual_liar = play.liar else return plan
+  usual_liar = play.liar else return stage
   id = if play.is_coup() { usual_liar } else { liar else all_boards[rng.below(all_boards.size)] }
-  plan.liar = Liar.new(id, play, random.stream(seed, 1), is_erratic: true)
-  plan
+  stage.liar = Liar.new(id, play, random.stream(seed, 1), is_erratic: true)
+  stage
 }

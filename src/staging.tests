@@ -5,7 +5,9 @@ import ./protocol { BoardId }
 import ./samples { a, b, c }
 import ./simulation { Outcome }
 
-fn perform(play: Play, seed: u64) -> Outcome { simulation.run(plan_for(play, 3, seed)) }
+fn perform(play: Play, seed: u64) -> Outcome {
+  simulation.run(plan_for(play, schedule.made_up(3), seed))
+}
 
 fn noticed(outcome: Outcome, id: BoardId, is_wanted: fn(Event) -> Bool) -> Bool {
   outcome.trace.any(
@@ -71,7 +73,7 @@ test "nobody is exposed for a message that its own ledger accepted" (seed: u64) 
 test "with enough settings, every seed tells its lie" (seed: u64) {
   for play in Play.all.filter(play => play is not :honest) {
     for count in plays.settings_needed(play)..=6 {
-      expect simulation.run(plan_for(play, count, seed)).liar?.has_lied == true
+      expect simulation.run(plan_for(play, schedule.made_up(count), seed)).liar?.has_lied == true
     }
   }
 }
@@ -81,7 +83,7 @@ test "in chaos, every seed tells its lie, and each board gets to be the liar" {
   count: Size = each(plays.settings_needed(play), max(plays.settings_needed(play), 3), 8)
   var lies = [0, 0, 0]
   for seed in u64(1)..=500 {
-    outcome = simulation.run(chaotic_plan_for(play, count, seed))
+    outcome = simulation.run(chaotic_plan_for(play, schedule.made_up(count), seed))
     if outcome.liar is some(liar) and liar.has_lied { lies[liar.id] += 1 }
   }
 
@@ -92,7 +94,8 @@ test "in chaos, every seed tells its lie, and each board gets to be the liar" {
 test "no lie could have been told with fewer settings than it's said to need" (seed: u64) {
   for play in Play.all {
     for count in 0..plays.settings_needed(play) {
-      expect simulation.run(random_plan_for(play, count, seed)).liar?.has_lied == false
+      expect simulation.run(random_plan_for(play, schedule.made_up(count), seed)).liar?.has_lied
+        == false
     }
   }
 }
