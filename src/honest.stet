@@ -109,7 +109,13 @@ fn propose(board: Board, view: View, mandate: Number?) -> Draft {
 }
 
 // Times the leader, from the board's last commit or change of view.
-pub type Timer { started: Tick, view: View = 0, commits: Size = 0, failed_views: Size = 0 }
+pub type Timer {
+  started: Tick,
+  view: View = 0,
+  commits: Size = 0,
+  failed_views: Size = 0,
+  pub readonly deadline: Tick? = none,
+}
 
 pub fn Timer.new(now: Tick = 0) -> Timer { Timer { started: now } }
 
@@ -126,5 +132,7 @@ pub fn Timer.is_overdue(edit self, board: Board, now: Tick) -> Bool {
 
   is_awaiting_leader = view <= shared_view(board) and board.has_pending()
   if not is_awaiting_leader { @started = now }
-  now - @started >= patience * (@failed_views + 1)
+  deadline = @started + patience * (@failed_views + 1)
+  @deadline = if is_awaiting_leader { deadline } else { none }
+  now >= deadline
 }

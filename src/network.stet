@@ -52,4 +52,6 @@ fn Network.schedule(edit self, departure: Tick, take packet: Packet) {
 // Removes the packets that arrive at this tick, and returns them.
 pub fn Network.take_arrivals(edit self, now: Tick) -> List<Packet> { @due.swap_remove(now) else [] }
 
+pub fn Network.next_arrival(self) -> Tick? { @due.keys().min() }
+
 pub fn Network.is_idle(self) -> Bool { @due.is_empty() }

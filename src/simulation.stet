@@ -15,6 +15,10 @@ import ./requests { Request }
 // and would otherwise never end.
 const stall_ticks = 100_000
 
+// If the boards have only the clock to wait for, and for longer than this, the wait is skipped. A
+// liar that acts at random loses its turns in that time.
+const long_lull = 10 * honest.patience
+
 pub data Plan {
   seed: u64,
   requests: List<Request>,  // In the order asked.
@@ -94,10 +98,34 @@ fn Simulation.is_over(self) -> Bool {
 }
 
 fn Simulation.tick(edit self) {
+  @skip_lull()
   @begin_tick()
   for id in all_boards {
     if @is_liar(id) { @speak_falsely(id) } else { @speak_honestly(id) }
   }
+}
+
+fn Simulation.skip_lull(edit self) {
+  next = @next_event() else return
+
+  // The lull's last tick is still run, since an idle board's timer restarts on each tick.
+  if next - @now > long_lull { @now = next - 2 }
+}
+
+// The next tick at which a request is asked, a packet arrives or a timer runs out.
+fn Simulation.next_event(self) -> Tick? {
+  var next: Tick? = none
+  for event in [
+    @requests.get(@asked_count)?.tick,
+    @network.next_arrival(),
+    @timers[0].deadline,
+    @timers[1].deadline,
+    @timers[2].deadline,
+  ] {
+    if event is some(tick) and tick > @now { next = min(tick, next else tick) }
+  }
+
+  next
 }
 
 fn Simulation.begin_tick(edit self) {

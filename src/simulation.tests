@@ -227,8 +227,9 @@ fn expect_schedule_kept(plan: Plan) {
 }
 
 test "on any schedule the rules hold, and nothing is committed before it's asked for" (seed: u64) {
+  job = random_schedule(seed, each(Size(600), 300_000))
   for play in Play.all {
-    expect_schedule_kept(staging.random_plan_for(play, random_schedule(seed, 600), seed))
+    expect_schedule_kept(staging.random_plan_for(play, job, seed))
   }
 }
 
@@ -241,4 +242,21 @@ test "having nothing to commit never unseats an honest leader" (seed: u64) {
   conditions = Conditions { max_delay: each(Delay(1), 3, 8) }
   outcome = run(Plan { seed, requests: random_schedule(seed, 600).requests, conditions })
   for board in outcome.cluster.boards { expect honest.view_of(board, board.id) == 0 }
+}
+
+test "skipping lulls changes nothing, unless the liar acts at random" (play: Play, seed: u64) {
+  plan = staging.plan_for(
+    if play is :babble { :honest } else { play },
+    random_schedule(seed, 1000),
+    seed,
+  )
+  var slow = Simulation.new(plan)
+  while not slow.is_over() {
+    slow.begin_tick()
+    for id in all_boards {
+      if slow.is_liar(id) { slow.speak_falsely(id) } else { slow.speak_honestly(id) }
+    }
+  }
+
+  expect run(plan).trace == slow.trace
 }
