@@ -6,7 +6,7 @@ import ./board { Board }
 import ./honest
 import ./plays { Play }
 import ./protocol { Ballot, BoardId, Draft, Message, Setting, Statement, leader_of, others_than }
-import ./requests
+import ./requests { Request }
 
 // A babbler stops after this many messages, to keep the story readable.
 const max_babble = 20
@@ -30,11 +30,12 @@ pub fn Liar.new(id: BoardId, play: Play, rng: random.Rng, is_erratic: Bool = fal
   Liar { id, play, rng, is_erratic }
 }
 
-// Returns what the liar does where an honest board would send `proper`.
-pub fn Liar.moves(edit self, board: Board, proper: Draft?) -> List<Move> {
-  if not @is_erratic { return @planned_moves(board, proper) }
+// Returns what the liar does where an honest board would send `proper`. It only looks at the whole
+// job to invent a setting.
+pub fn Liar.moves(edit self, board: Board, proper: Draft?, job: [Request]) -> List<Move> {
+  if not @is_erratic { return @planned_moves(board, proper, job) }
   draft = if @rng.chance(0.03) { honest.next_draft(board, true) } else { proper }
-  var moves = @planned_moves(board, draft)
+  var moves = @planned_moves(board, draft, job)
   for edit move in moves {
     if edit move is :stamp(_, audience) and audience.size > 1 and @rng.chance(0.5) {
       _ = audience.remove(@rng.below(audience.size))
@@ -44,13 +45,13 @@ pub fn Liar.moves(edit self, board: Board, proper: Draft?) -> List<Move> {
   moves
 }
 
-fn Liar.planned_moves(edit self, board: Board, proper: Draft?) -> List<Move> {
+fn Liar.planned_moves(edit self, board: Board, proper: Draft?, job: [Request]) -> List<Move> {
   if @play is :babble { return @babble(board) }
   if @play.is_coup() and not @has_lied { return @plot_coup(board, proper) }
   draft = proper else return []
   if @has_lied and @play is :silence { return [] }
   hesitates = @is_erratic and @rng.chance(0.5)
-  if not @has_lied and not hesitates and @lie_in_place_of(draft, board) is some(moves) {
+  if not @has_lied and not hesitates and @lie_in_place_of(draft, board, job) is some(moves) {
     @has_lied = true
     return moves
   }
@@ -65,7 +66,7 @@ pub fn Liar.confidant(self) -> BoardId { (@id + 2) % 3 }
 fn Liar.broadcast(self, draft: Draft) -> Move { :stamp(draft, others_than(@id)) }
 
 // Returns none if this draft gives no chance for the lie.
-fn Liar.lie_in_place_of(edit self, draft: Draft, board: Board) -> List<Move>? {
+fn Liar.lie_in_place_of(edit self, draft: Draft, board: Board, job: [Request]) -> List<Move>? {
   match @play {
     :honest | :hide | :rewrite | :babble => none
     :silence => if draft.act is :propose(_, _) { [] } else { none }
@@ -80,7 +81,10 @@ fn Liar.lie_in_place_of(edit self, draft: Draft, board: Board) -> List<Move>? {
       [:stamp(draft, [@confidant()]), :forge(Message { statement }, @victim())]
     }
     :skip => [:stamp(draft, []), @broadcast(try rival_proposal(draft, board))]
-    :invent => [@broadcast(try proposing(requests.unasked, draft))]
+    :invent => {
+      if draft.act is not :propose(_, _) { return none }
+      [@broadcast(try proposing(requests.unasked(job), draft))]
+    }
     :replay => [@broadcast(try proposing(try board.ledger.committed.first(), draft))]
     :misvote => {
       :vote(ballot, proposal) = draft.act else return none

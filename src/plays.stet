@@ -1,5 +1,6 @@
 // The plays that the command can put on. In each but the first, one board tells one kind of lie.
 import ./protocol { BoardId, View, leader_of }
+import ./requests { Request }
 
 pub table Play | liar: BoardId? | summary: Str {
   honest       | none           | "follows the rules"
@@ -30,7 +31,13 @@ pub fn Play.first_view_for(self, liar: BoardId) -> View {
   }
 }
 
-// With fewer settings than this, the lie can't be told.
+// Whether some network might let the lie be told.
+pub fn Play.has_enough(self, job: [Request]) -> Bool {
+  if self is :reorder { return job.any(request => request.setting.turn > 0) }
+  job.size >= settings_needed(self)
+}
+
+// With fewer made-up settings than this, the lie can't be told.
 pub table settings_needed(play: Play) -> Size {
   :honest  => 0
   :silence or :invent or :backdate or :hide or :babble => 1

@@ -3,6 +3,7 @@
 import ./ledger { Offense }
 import ./protocol { BoardId, Message, Statement, leader_of, others_than }
 import ./report
+import ./samples { random_schedule }
 import ./schedule
 import ./simulation { Outcome, Plan }
 import ./staging
@@ -137,6 +138,15 @@ test "a play does what its heading says, or else says that there was no chance" 
   expect seeds.filter(
     seed => not is_true_report(play, staging.chaotic_plan_for(play, schedule.made_up(count), seed))
   ) == []
+}
+
+test "on any schedule too, a play does what its heading says or says that there was no chance" {
+  play = each(Play.all)
+  for seed in u64(1)..=40 {
+    job = random_schedule(seed, 300_000)
+    expect is_true_report(play, staging.plan_for(play, job, seed))
+    expect is_true_report(play, staging.chaotic_plan_for(play, job, seed))
+  }
 }
 
 // This one used to claim a view that it had left, and so never took over.

@@ -32,8 +32,6 @@ const usual_outputs: List<Output> =
 
 const level_count = 101
 
-pub const unasked = Setting { output: output_named("brake"), level: 100 }
-
 // Asks at tick 0 for each level of each output once, in a scrambled order, and then starts over.
 pub fn made_up(count: Size) -> List<Request> {
   numbered(List.filled_by(count, index => Wish {
@@ -41,6 +39,45 @@ pub fn made_up(count: Size) -> List<Request> {
     output: usual_outputs[index % usual_outputs.size],
     level: (40 + 37 * index) % level_count,
   }))
+}
+
+// Returns brake=100, or if that's asked for, a lower level, and then one of brakea, brakeb and so
+// on.
+pub fn unasked(requests: [Request]) -> Setting {
+  claim every request in requests {
+    request.setting.output != result.output or request.setting.level != result.level
+  }
+
+  asked = Set.of(requests.map(request => (request.setting.output, request.setting.level)))
+  var attempt: Size = 0
+  loop {
+    output = output_named("brake{suffix(attempt / level_count)}")
+    level: Percent = 100 - attempt % level_count
+    if not asked.has((output, level)) { return Setting { output, level } }
+    attempt += 1
+  }
+}
+
+// Each number has its own: nothing, then a to z, and then longer ones.
+fn suffix(number: Size) -> Text {
+  var letters = "", left = number
+  while left > 0 {
+    letters.push('a' + u8((left - 1) % 26))
+    left = (left - 1) / 26
+  }
+
+  letters
+}
+
+test "something is left to invent, however much is asked for" {
+  var wishes = List<Wish>(), invented = List<Text>()
+  for _ in 0..102 {
+    setting = unasked(numbered(wishes))
+    wishes.push(Wish { tick: 0, output: setting.output, level: setting.level })
+    invented.push("{setting.output.name()}={setting.level}")
+  }
+
+  expect invented is ["brake=100", "brake=99", .., "brake=0", "brakea=100"]
 }
 
 expect made_up(9).map(request => request.setting.turn) == [0, 0, 0, 0, 1, 1, 1, 1, 2]

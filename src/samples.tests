@@ -1,6 +1,11 @@
-// Shorthand for writing messages out by hand.
-import ./protocol { Act, Ballot, BoardId, Message, Number, Position, Setting, Statement, View }
-import ./requests { output_named }
+// Shorthand for writing messages out by hand, and schedules drawn at random.
+import random
+import ./network { Outage }
+import ./protocol {
+  Act, Ballot, BoardId, Message, Number, Position, Setting, Statement, Tick, View, all_boards,
+}
+import ./requests { Wish, output_named }
+import ./schedule { Schedule }
 
 pub const a: BoardId = 0
 pub const b: BoardId = 1
@@ -25,4 +30,21 @@ pub fn vote(position: Position, setting: Setting, cited: Number) -> Act {
 
 pub fn with_account(message: Message, account: [Message]) -> Message {
   Message { statement: message.statement, account: account.map(earlier => earlier.statement) }
+}
+
+// It has bursts, repeats, quiet spells and outages, some of them `spread` ticks long.
+pub fn random_schedule(seed: u64, spread: Size) -> Schedule {
+  var rng = random.new(seed), wishes = List<Wish>(), outages = List<Outage>(), tick: Tick = 0
+  for _ in 0..rng.below(13) {
+    tick += rng.below([1, 3, 30, spread][rng.below(4)])
+    output = output_named(["fan", "fan", "pump", "brake"][rng.below(4)])
+    wishes.push(Wish { tick, output, level: 50 * rng.below(3) })
+    if rng.chance(0.7) { continue }
+    one = all_boards[rng.below(3)]
+    from = tick + rng.below(10)
+    until = from + 1 + rng.below([50, spread][rng.below(2)])
+    outages.push(Outage { one, other: (one + 1) % 3, from, until })
+  }
+
+  Schedule { requests: requests.numbered(wishes), outages }
 }

@@ -188,7 +188,7 @@ fn Simulation.speak_falsely(edit self, id: BoardId) {
     is_overdue = @is_overdue(id)
     proper = honest.next_draft(@cluster.boards[id], is_overdue)
     edit liar = @liar else panic("only a liar speaks falsely")
-    moves = liar.moves(@cluster.boards[id], proper)
+    moves = liar.moves(@cluster.boards[id], proper, @requests)
     if moves.is_empty() { return }
     for move in moves { @make_move(id, move) }
   }

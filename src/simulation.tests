@@ -1,9 +1,9 @@
 import ./network { Delay, Outage }
 import ./plays { Play }
 import ./protocol { Statement }
-import ./requests { Wish }
 import ./rogue { Rogue }
-import ./schedule { Schedule }
+import ./samples { random_schedule }
+import ./schedule
 import ./staging
 
 type Few = Int where 0 <= it <= 12
@@ -196,23 +196,6 @@ test "rogues commit every offense, and talk on after their own ledgers refuse th
 
   expect offenses.size == 9
   expect talkers >= 100 and survivors >= 100 and framers >= 100
-}
-
-// It has bursts, repeats, quiet spells and outages, some of them `spread` ticks long.
-fn random_schedule(seed: u64, spread: Size) -> Schedule {
-  var rng = random.new(seed), wishes = List<Wish>(), outages = List<Outage>(), tick: Tick = 0
-  for _ in 0..rng.below(13) {
-    tick += rng.below([1, 3, 30, spread][rng.below(4)])
-    output = requests.output_named(["fan", "fan", "pump", "brake"][rng.below(4)])
-    wishes.push(Wish { tick, output, level: 50 * rng.below(3) })
-    if rng.chance(0.7) { continue }
-    one = all_boards[rng.below(3)]
-    from = tick + rng.below(10)
-    until = from + 1 + rng.below([50, spread][rng.below(2)])
-    outages.push(Outage { one, other: (one + 1) % 3, from, until })
-  }
-
-  Schedule { requests: requests.numbered(wishes), outages }
 }
 
 fn expect_schedule_kept(plan: Plan) {

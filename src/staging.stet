@@ -4,7 +4,7 @@ import ./honest
 import ./liar { Liar }
 import ./network { Conditions, Outage }
 import ./plays { Play }
-import ./protocol { BoardId, View, all_boards, leader_of, others_than }
+import ./protocol { BoardId, Tick, View, all_boards, leader_of, others_than }
 import ./requests
 import ./schedule { Schedule }
 import ./simulation { Plan }
@@ -12,8 +12,13 @@ import ./simulation { Plan }
 // A few are usually enough. If they all fail, the report says that the liar found no chance.
 const max_rehearsals = 500
 
-// By now the last outage is long over, and the boards have settled on a leader.
-const rehearsal_ticks = 10 * honest.patience
+// To save time, a long schedule gets only as many rehearsals as make up this many of its lines. Its
+// opening is quick, so that's tried a few times anyway.
+const rehearsal_budget = 20_000
+const min_openings = 30
+
+// This long after the first request, the play's own outages are over and a leader is settled on.
+const opening_ticks = 10 * honest.patience
 
 // The liar and the network, apart from any schedule. Its ticks count from the first request.
 data Stage { seed: u64, conditions: Conditions = Conditions {}, liar: Liar? = none }
@@ -53,18 +58,32 @@ pub fn random_plan_for(play: Play, schedule: Schedule, seed: u64) -> Plan {
 
 // A network may leave no chance for the lie, so this draws others until a rehearsal shows one.
 fn rehearse(play: Play, take plan: Plan, redraw: fn(u64) -> Plan) -> Plan {
-  if plan.liar is none or plan.requests.size < plays.settings_needed(play) { return plan }
-  var rng = random.stream(plan.seed, 3)
-  for _ in 0..max_rehearsals {
-    if shows_lie(play, plan) { break }
-    plan = redraw(rng.next())
+  liar = plan.liar?.id else return plan
+  if not play.has_enough(plan.requests) { return plan }
+
+  // Most chances come at the opening. A late one takes a rehearsal of the whole schedule.
+  size = plan.requests.size + plan.conditions.outages.size
+  opening =
+    (requests.first_tick(plan.requests) + opening_ticks, max(rehearsal_budget / size, min_openings))
+  whole = (Tick.largest(), max(rehearsal_budget / size, 1))
+  for (deadline, count) in [opening, whole] {
+    var rng = random.stream(plan.seed, 3)
+    for attempt in 0..min(count, max_rehearsals) {
+      drawn = if attempt == 0 { copy plan } else { redraw(rng.next()) }
+      if shows_lie(play, drawn, deadline) { return drawn }
+    }
+  }
+
+  // A coup is called off, or it might go ahead with no commit to undo.
+  if play.is_coup() {
+    plan.liar = Liar.new(liar, :honest, random.stream(plan.seed, 1))
   }
 
   plan
 }
 
-fn shows_lie(play: Play, plan: Plan) -> Bool {
-  outcome = simulation.run_until_lie(plan, requests.first_tick(plan.requests) + rehearsal_ticks)
+fn shows_lie(play: Play, plan: Plan, deadline: Tick) -> Bool {
+  outcome = simulation.run_until_lie(plan, deadline)
   liar = outcome.liar else panic("only a lie is rehearsed")
 
   // A coup is meant to undo a commit, and the liar can't tell whether its vote got through.

@@ -99,3 +99,31 @@ test "no lie could have been told with fewer settings than it's said to need" (s
     }
   }
 }
+
+fn tells_lie(play: Play, text: Str, seed: u64) -> Bool {
+  job = schedule.parse(text)
+  [plan_for(play, job, seed), chaotic_plan_for(play, job, seed)].all(
+    plan => simulation.run(plan).liar?.has_lied == true
+  )
+}
+
+test "a late first request never costs a play its chance, even with only one output" (seed: u64) {
+  tick = each(19, 500, 1_000_000)
+  for play in Play.all.filter(play => play is not :honest) {
+    expect tells_lie(play, "{tick} brake=100\n{tick} brake=0", seed)
+  }
+}
+
+test "a chance is found long after the first request" {
+  play = each(Play.equivocate, :forge, :skip, :replay, :misvote, :rewrite, :reorder)
+  for seed in u64(1)..=10 {
+    expect tells_lie(play, "0 fan=1\n9000 fan=2\n9000 fan=3", seed)
+  }
+}
+
+// B can't vote before tick 2.
+test "a coup is called off if the liar's vote can't help to commit anything" {
+  job = schedule.parse("0 fan=1\n2 down A B until 900\n2 down B C until 900")
+  outcome = simulation.run(plan_for(:hide, job, u64(each(1..=10))))
+  expect outcome.liar?.has_lied == false
+}
