@@ -2,7 +2,7 @@ import cli
 import io
 import ./plays { Play }
 import ./report { Report, Style }
-import ./schedule
+import ./schedule { InvalidLine, Schedule }
 import ./simulation
 import ./staging
 
@@ -12,25 +12,39 @@ const usual_setting_count = 3
 data Options {
   play: Play?,      // the lie to play, or else each one in turn
   settings: Size?,  // how many settings to make up (3 by default, or 5 for reorder)
-  seed: u64 = 1,    // chooses the network's delays
-  chaos: Bool,      // let the seed choose the liar, its timing and the network's outages too
-  verbose: Bool,    // print every message
-  levels: Bool,     // print only the levels that each output went through
-}
+  // ask for these instead, with lines like "0 fan=40" and "10 down A C until 60"
+  schedule: cli.File?,
+  seed: u64 = 1,  // chooses the network's delays
+  chaos: Bool,    // let the seed choose the liar, its timing and the network's outages too
+  verbose: Bool,  // print every message
+  levels: Bool,   // print only the levels that each output went through
+} where settings is none or schedule is none, "--schedule can't be used with --settings"
 
 Options is cli.Cli {
-  play as "PLAY", settings as "-n --settings N", seed as "-s --seed N", verbose as "-v --verbose"
+  play as "PLAY",
+  settings as "-n --settings N",
+  schedule as "--schedule FILE",
+  seed as "-s --seed N",
+  verbose as "-v --verbose"
 }
 
-fn perform(play: Play, options: Options) -> Report {
+fn read_schedule(path: Path?) -> Schedule? { schedule.parse(io.read(try path)) }
+
+fn perform(play: Play, given: Schedule?, options: Options) -> Report {
   count = options.settings else max(usual_setting_count, plays.settings_needed(play))
+  job = given else schedule.made_up(count)
   plan = if options.chaos {
-    staging.chaotic_plan_for(play, schedule.made_up(count), options.seed)
+    staging.chaotic_plan_for(play, job, options.seed)
   } else {
-    staging.plan_for(play, schedule.made_up(count), options.seed)
+    staging.plan_for(play, job, options.seed)
   }
 
-  style = Style { is_verbose: options.verbose, has_only_levels: options.levels }
+  style = Style {
+    is_verbose: options.verbose,
+    shows_schedule: given is not none,
+    has_only_levels: options.levels,
+  }
+
   report.of(play, plan, simulation.run(plan), style)
 }
 
@@ -40,8 +54,16 @@ fn main() -> u8 {
     return finish(e.help.map(line => "{line}\n").join("") + list_of_plays(), 0)
   }
 
+  job = read_schedule(options.schedule?.path()) catch e {
+    return match e {
+      InvalidLine(line) =>
+        io.report(2, "boards: line {line.number} of the schedule isn't a valid request or outage")
+      io.Error(reason) => io.report(2, "boards: {reason}")
+    }
+  }
+
   chosen = Play.all.filter(play => options.play is none or options.play == play)
-  publish(chosen.map(play => perform(play, options)))
+  publish(chosen.map(play => perform(play, job, options)))
 }
 
 fn list_of_plays() -> Text {

@@ -1,5 +1,5 @@
 // These tests run the real main on a simulated machine.
-import server/scenarios { CommandResult, run_command, start_command }
+import server/scenarios { CommandResult, run_command, start_command, write_file }
 import ./network { Outage }
 import ./samples { a, b, c }
 
@@ -166,5 +166,75 @@ test "--levels shortens a play to each output's levels, even with --verbose" wit
       "A found no chance to tell this lie.",
       "B and C agree on 4 settings.",
     ])
+  })
+}
+
+fn run_job(arguments: Str, job: Str) -> CommandResult {
+  write_file("job.txt", job)
+  run_command("{arguments} --schedule job.txt")
+}
+
+test "a schedule's levels come in the order asked, whatever the play" with scenarios {
+  with_tool(() => {
+    kiln = "# A kiln.\r\n150 heater=0\r\n\r\n0 heater=100\r\n0\tfan=40\r\n0  fan=87\r\n"
+      + "10 down A C until 60\r\n1 fan=40\r\n20 damper=5"
+    expect run_job("honest --chaos -s 7 --levels -v", kiln) == printing([
+      "== honest: every board follows the rules ==",
+      "damper: 5",
+      "fan: 40, 87, 40",
+      "heater: 100, 0",
+      "A, B and C agree on 6 settings.",
+    ])
+
+    expect run_job("reorder --levels", "0 heater=100\n0 heater=60\n0 heater=0\n") == printing([
+      "== reorder: A proposes a setting ahead of an earlier one for the same output ==",
+      "heater: 100, 60, 0",
+      "B and C agree on 3 settings.",
+    ])
+
+    late = "500 valve=100\n500 pump=60\n200000 pump=0\n200000 valve=0\n"
+    expect run_job("hide --levels", late) == printing([
+      "== hide: B helps to commit a setting, then claims leadership and hides its vote ==",
+      "pump: 60, 0",
+      "valve: 100, 0",
+      "A and C agree on 4 settings.",
+    ])
+
+    brakes = "0 brake=100\n0 brake=0\n5 down B C until 150000\n"
+    expect run_job("invent --levels", brakes) == printing([
+      "== invent: A proposes a setting that nobody asked for ==",
+      "brake: 100, 0",
+      "B and C agree on 2 settings.",
+    ])
+  })
+}
+
+test "a wrong line, an unreadable schedule or one with -n exits with 2" with scenarios {
+  with_tool(() => {
+    expect run_job("", "# Too hot.\n0 fan=40\n5 heater=101\n9 down A A until 20\n")
+      == CommandResult {
+        exit_code: 2,
+        stderr: "boards: line 3 of the schedule isn't a valid request or outage\n",
+      }
+
+    for run in [run_job("honest -n 3", "0 fan=40\n"), run_command("--schedule missing.txt")] {
+      expect run.exit_code == 2 and run.stdout == "" and run.stderr != ""
+    }
+  })
+}
+
+test "a schedule with no requests has no final levels and no longest wait" with scenarios {
+  with_tool(() => { expect run_job("", "# Nothing.\n") == run_command("-n 0") })
+}
+
+const kiln_job: [u8] = embed "../test/kiln.txt"
+const kiln_story: [u8] = embed "../test/kiln.out"
+
+test "the story of a schedule" with scenarios {
+  with_tool(() => {
+    expect run_job("reorder", kiln_job.utf8_lossy())
+      == CommandResult { stdout: kiln_story.utf8_lossy() }
+    expect run_job("reorder", "7 pump=1\n7 fan=2").stdout
+      .contains("A found no chance to tell this lie.\nFinal levels: fan=2, pump=1.\nLongest wait: ")
   })
 }

@@ -1,7 +1,8 @@
 // Tells the story of a run, and says whether the honest boards ended up agreeing.
 import ./board { Board }
 import ./plays { Play }
-import ./protocol { BoardId, Message, Output, Percent, Setting, all_boards, board_count }
+import ./protocol { BoardId, Message, Output, Percent, Setting, Tick, all_boards, board_count }
+import ./requests { Request }
 import ./simulation { Entry, Outcome, Plan }
 import ./wording
 
@@ -24,6 +25,7 @@ pub data Report { text: Text, finding: Finding }
 
 pub data Style {
   is_verbose: Bool = false,
+  shows_schedule: Bool = false,   // Each request, the final levels and the longest wait.
   has_only_levels: Bool = false,  // This overrides the rest.
 }
 
@@ -43,6 +45,14 @@ pub fn of(play: Play, plan: Plan, outcome: Outcome, style: Style = Style {}) -> 
     lines.push("{wording.name(culprit.id)} found no chance to tell this lie.")
   }
 
+  if style.shows_schedule
+      and not style.has_only_levels
+      and longest_wait(plan.requests, outcome) is some((setting, wait)) {
+    finals = levels_in(commits[0]).map(((output, levels)) => "{output}={levels[levels.size - 1]}")
+    lines.push("Final levels: {finals.join(", ")}.")
+    lines.push("Longest wait: {wait} ticks, for {wording.of_setting(setting)}.")
+  }
+
   finding = finding_for(outcome.asked, commits)
   lines.push(verdict_line(finding, honest_boards, outcome.asked.size))
   Report { text: lines.join("\n") + "\n", finding }
@@ -55,6 +65,27 @@ fn levels_in(committed: [Setting]) -> List<(Text, List<Percent>)> {
     .sorted()
 }
 
+// A wait runs from the asking to the last honest board's commit. A tie goes to the earliest asked.
+fn longest_wait(requests: [Request], outcome: Outcome) -> (Setting, Int)? {
+  var committed_at = Map<Setting, Tick>()
+  for entry in outcome.trace {
+    if entry.board != outcome.liar?.id
+        and entry.happening is :notices(:commits(vote))
+        and vote.ballot() is some(ballot) {
+      committed_at[ballot.setting] = entry.tick
+    }
+  }
+
+  var longest: (Setting, Int)? = none
+  for request in requests {
+    tick = committed_at.get(request.setting) else continue  // The verdict reports a stall.
+    wait = tick - request.tick
+    if longest is not some((_, most)) or wait > most { longest = (request.setting, wait) }
+  }
+
+  longest
+}
+
 fn story_of(plan: Plan, outcome: Outcome, commits: [List<Setting>], style: Style) -> List<Text> {
   liar = outcome.liar?.id
   var lines = List<Text>()
@@ -64,7 +95,15 @@ fn story_of(plan: Plan, outcome: Outcome, commits: [List<Setting>], style: Style
   }
 
   lines.push("tick")
+  var untold = if style.shows_schedule { plan.requests[..] } else { plan.requests[..0] }
   for entry in outcome.trace {
+    while untold.first() is some(request) and request.tick <= entry.tick {
+      lines.push(
+        line_at(request.tick, "The operator asks for {wording.of_setting(request.setting)}")
+      )
+      untold = untold[1..]
+    }
+
     // What the liar makes of its own lies isn't part of the story.
     if entry.board == liar and entry.happening is :notices(_) { continue }
     if style.is_verbose or is_notable(entry, liar) { lines.push(entry_line(entry)) }
@@ -111,8 +150,10 @@ fn entry_line(entry: Entry) -> Text {
     :notices(event) => wording.of_event(event)
   }
 
-  "{"{entry.tick}".pad_start(4)}  {wording.name(entry.board)} {story}"
+  line_at(entry.tick, "{wording.name(entry.board)} {story}")
 }
+
+fn line_at(tick: Tick, story: Str) -> Text { "{"{tick}".pad_start(4)}  {story}" }
 
 fn sending(message: Message, audience: [BoardId]) -> Text {
   var story = "sends {wording.of_statement(message.statement)}"

@@ -1,5 +1,9 @@
+import random
+import ./liar { Liar }
+import ./network { Conditions }
 import ./requests { output_named }
 import ./samples { a, c, fan, fan_up, pump }
+import ./schedule
 
 test "a split or a stall would be reported" {
   expect finding_for([fan, pump], [[pump, fan], [pump, fan]]) == :agreed
@@ -33,4 +37,27 @@ test "the columns widen to fit a long setting" {
   late = Setting { output: output_named("heater"), level: 100, turn: 1250, repeats: 12 }
   expect commit_table([a, c], [[late], [late]])
     == ["position  A               C", "0         heater=100(13)  heater=100(13)"]
+}
+
+// The two lines before the verdict, when every packet takes one tick.
+fn summary_of(text: Str, liar: Liar? = none) -> Text {
+  job = schedule.parse(text)
+  conditions = Conditions { max_delay: 1, outages: job.outages }
+  plan = Plan { seed: 1, requests: job.requests, conditions, liar }
+  story = of(:honest, plan, simulation.run(plan), Style { shows_schedule: true }).text
+  story.lines().last_items(3)[..2].join(" ")
+}
+
+test "the longest wait goes to the earliest asked of a tie" {
+  expect summary_of("50 fan=2\n10 pump=1\n90 fan=3")
+    == "Final levels: fan=3, pump=1. Longest wait: 3 ticks, for pump=1."
+  expect summary_of("0 fan=2\n0 fan=2")
+    == "Final levels: fan=2. Longest wait: 5 ticks, for fan=2(2)."
+}
+
+test "a wait lasts until the last honest board commits" {
+  text = "5 fan=2\n0 down A C until 2000\n0 down B C until 2000"
+  expect summary_of(text).ends_with("wait: 1996 ticks, for fan=2.")
+  expect summary_of(text, Liar.new(c, :honest, random.new(1)))
+    .ends_with("wait: 3 ticks, for fan=2.")
 }
