@@ -31,3 +31,12 @@ test "messages are reordered and repeated, but none is lost" {
   expect network.is_idle()
   expect Set.of(numbers).size == 100 and numbers.size > 100 and not numbers.is_sorted()
 }
+
+type Short = Int where 0 <= it <= 20
+
+test "a message leaves at the first tick that no outage covers" (spans: List<(Short, Short)>) {
+  outages = spans.map(((from, length)) => Outage { one: c, other: a, from, until: from + length })
+  var departure = 10
+  while outages.any(outage => outage.from <= departure < outage.until) { departure += 1 }
+  expect arrival(a, c, outages) == departure + 1
+}
