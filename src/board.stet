@@ -4,7 +4,9 @@ import ./agreement
 import ./counters { Counters }
 import ./ledger { Ledger, Missing, Offense }
 import ./offenses
-import ./protocol { Ballot, BoardId, Logs, Message, Number, Setting, Statement, board_count }
+import ./protocol {
+  Ballot, BoardId, Logs, Message, Number, Setting, Statement, all_boards, board_count,
+}
 
 pub type Board {
   pub readonly id: BoardId,
@@ -192,13 +194,23 @@ spec fn Board.has_rejected(self, statement: Statement, offense: Offense) -> Bool
 
 pub fn Board.hear_request(edit self, setting: Setting, edit events: List<Event>) {
   claim @ledger.adds_request_to(old @ledger, setting)
-  claim @is_caught_up()
+  claim if (old self).is_caught_up() { @is_caught_up() }
   claim identical(@received, old @received)
   claim @grew_from(old self), @keeps_audits_of(old self)
   claim keeps_story_true(old self, old events, self, events)
 
   @ledger.hear_request(setting)
-  @catch_up(edit events)
+
+  // No other message can have been waiting for a request.
+  if all_boards.any(sender => @holds_asked_proposal(sender)) { @catch_up(edit events) }
+}
+
+// Whether the sender's next message proposes something that has been asked for.
+fn Board.holds_asked_proposal(self, sender: BoardId) -> Bool {
+  not @is_barred[sender]
+    and @received[sender].get(@ledger.logs[sender].size) is some(message)
+    and message.statement.act is :propose(ballot, _)
+    and @ledger.asked.has(ballot.setting)
 }
 
 // Returns whether the message is genuine and new, in which case an honest board passes it on.
@@ -236,7 +248,9 @@ pub fn Board.receive(
   sender = statement.sender
   if @is_exposed[sender] or @received[sender].has(statement.number) { return false }
   @received[sender][statement.number] = message
-  @catch_up(edit events)
+
+  // Judging a held claim again means reading its whole account, so it's only done for a reason.
+  if statement.number == @ledger.logs[sender].size { @catch_up(edit events) }
   @audit(sender, edit events)
   if not @is_exposed[sender] and @ledger.judge(message) is :wait(missing) {
     events.push(:holds(statement, missing))

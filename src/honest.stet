@@ -100,7 +100,7 @@ fn propose(board: Board, view: View, mandate: Number?) -> Draft {
   setting = board.oldest_pending() else panic("a leader only proposes while a request is pending")
   var ballot = Ballot { position, setting }
   if mandate is some(number) {
-    accounts = ledger.accounts_behind(board.ledger.logs, view, number)
+    accounts = board.ledger.accounts_behind(view, number, position)
       else panic("the mandate is this board's own claim")
     ballot = ledger.latest_vote(accounts, position)?.ballot() else ballot
   }

@@ -7,7 +7,8 @@ import ./agreement
 import ./inbox { Inbox, Place }
 import ./offenses
 import ./protocol {
-  Ballot, BoardId, Draft, Logs, Message, Number, Position, Setting, Statement, View, leader_of,
+  Ballot, BoardId, Draft, Logs, Message, Number, Position, Setting, Statement, View, board_count,
+  leader_of,
 }
 
 pub type Ledger {
@@ -15,6 +16,8 @@ pub type Ledger {
   pub readonly logs: Logs = [[], [], []],
   pub readonly committed: List<Setting> = [],
   positions: Map<Setting, Position> = Map(),  // An index of `committed`.
+  // How long each log was when each position opened. No vote there comes any earlier.
+  openings: List<[Number; board_count]> = [[0, 0, 0]],
 }
   claim agreement.is_lawful(@logs)
   claim every position, setting in @committed {
@@ -195,6 +198,7 @@ pub fn Ledger.process(edit self, message: Message) -> Verdict {
   if statement.act is :vote(ballot, _) and ballot.position == @committed.size {
     @committed.push(ballot.setting)
     @positions[ballot.setting] = ballot.position
+    @openings.push([@logs[0].size, @logs[1].size, @logs[2].size])
   }
 
   :accept
@@ -239,7 +243,8 @@ pub fn hidden_by(message: Message, history: [Statement]) -> List<Statement> {
   claim offenses.hides_just(message, history, result)
 
   if message.statement.act is not :lead(_, _) | :join or message.account == history { return [] }
-  history.filter(earlier => not message.account.has(earlier))
+  listed = Set.of(message.account)
+  history.filter(earlier => not listed.has(earlier))
 }
 
 // A board has to move forward with each statement: from view to view, and within one from joining
@@ -263,7 +268,8 @@ fn Ledger.judge_proposal(self, statement: Statement, ballot: Ballot, mandate: Nu
   if statement.sender != leader_of(statement.view) { return :reject(:wrong_role) }
   if statement.view > 0 and mandate is none { return :reject(:false_citation) }
   if mandate is some(number) {
-    accounts = accounts_behind(@logs, statement.view, number) else return :reject(:false_citation)
+    accounts =
+      @accounts_behind(statement.view, number, ballot.position) else return :reject(:false_citation)
     if latest_vote(accounts, ballot.position) is some(vote) and vote.ballot() != ballot {
       proof agreement.latest_vote_binds(@logs, accounts, vote, ballot)
       return :reject(:overrides(vote))
@@ -314,14 +320,22 @@ fn Ledger.judge_claim(self, statement: Statement, backer: BoardId, backing: Numb
   }
 }
 
-// Returns all that a view's leader and its backer had said when they came to that view, or none if
-// `mandate` isn't the number of the leader's claim.
-pub fn accounts_behind(logs: Logs, view: View, mandate: Number) -> List<Statement>? {
-  history = logs[leader_of(view)]
-  cited = try history.get(mandate)
+// Returns what a view's leader and its backer had said when they came to that view, or none if
+// `mandate` isn't the number of the leader's claim. What's too old to be a vote at the position is
+// left out, so that a long history doesn't slow down every later proposal.
+pub fn Ledger.accounts_behind(
+  self,
+  view: View,
+  mandate: Number,
+  position: Position,
+) -> List<Statement>? {
+  leader = leader_of(view)
+  cited = try @logs[leader].get(mandate)
   :lead(backer, backing) = cited.act else return none
   if cited.view != view { return none }
-  history[..mandate] + logs[backer][..backing]
+  opening = @openings.get(position) else return []
+  @logs[leader][min(opening[leader], mandate)..mandate]
+    + @logs[backer][min(opening[backer], backing)..backing]
 }
 
 // Returns the vote that a new leader is bound by at this position. Any two boards include one that

@@ -129,7 +129,7 @@ fn Liar.babble(edit self, board: Board) -> List<Move> {
 
 // Keeps the victim in the dark until the liar has voted once, and then lies in wait.
 fn Liar.plot_coup(edit self, board: Board, proper: Draft?) -> List<Move> {
-  if board.ledger.logs[@id].last_where(said => said.act is :vote(_, _)) is some(vote) {
+  if board.ledger.logs[@id].last() is some(vote) and vote.act is :vote(_, _) {
     moves = @seize_power(board, vote) else return []
     @has_lied = true
     return moves
