@@ -28,7 +28,7 @@ pub fn is_lawful(board: Board, draft: Draft) -> Bool { verdict_on(board, draft) 
 pub fn verdict_on(board: Board, draft: Draft) -> Verdict {
   number = board.ledger.logs[board.id].size
   statement = Statement { sender: board.id, number, view: draft.view, act: draft.act }
-  board.ledger.judge(Message { statement, account: draft.account })
+  board.ledger.judge(Message { statement, account: Frozen.of(draft.account) })
 }
 
 // Returns none if the operator hasn't asked for anything yet.

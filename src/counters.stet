@@ -20,7 +20,7 @@ pub fn Counters.new() -> Counters { Counters {} }
 
 // Gives a draft the sender's next number.
 pub fn Counters.stamp(edit self, sender: BoardId, take draft: Draft) -> Message {
-  claim result.statement.sender == sender, result.account == draft.account
+  claim result.statement.sender == sender, result.account.value == draft.account
   claim result.statement.view == draft.view, result.statement.act == draft.act
   claim result.statement.number == (old @stamped)[sender].size
   claim @stamped[sender] == (old @stamped)[sender] + [result]
@@ -29,7 +29,7 @@ pub fn Counters.stamp(edit self, sender: BoardId, take draft: Draft) -> Message 
 
   Draft { view, act, account } = take draft
   statement = Statement { sender, number: @stamped[sender].size, view, act }
-  message = Message { statement, account }
+  message = Message { statement, account: Frozen.of(account) }
   @stamped[sender].push(message)
   message
 }
@@ -67,5 +67,5 @@ test "a stamp covers the whole message" {
   expect not counters.vouch_for(Message { statement: Statement { ..statement, view: 2 } })
   expect not counters.vouch_for(Message { statement: Statement { ..statement, sender: 1 } })
   expect not counters.vouch_for(Message { statement: Statement { ..statement, number: 1 } })
-  expect not counters.vouch_for(Message { statement, account: [statement] })
+  expect not counters.vouch_for(Message { statement, account: Frozen.of([statement]) })
 }

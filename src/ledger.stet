@@ -114,7 +114,7 @@ pub spec fn Ledger.accepts_as_much_as(self, earlier: Ledger) -> Bool {
 // If the sender's counter gave this draft the number whose turn has come, it would be accepted.
 pub spec fn Ledger.would_accept(self, sender: BoardId, draft: Draft) -> Bool {
   statement = Statement { sender, number: @logs[sender].size, view: draft.view, act: draft.act }
-  @accepts(Message { statement, account: draft.account })
+  @accepts(Message { statement, account: Frozen.of(draft.account) })
 }
 
 pub fn Ledger.new() -> Ledger { Ledger {} }
@@ -220,7 +220,7 @@ pub fn Ledger.judge(self, message: Message) -> Verdict {
   history = @logs[statement.sender]
   if statement.number < history.size { return :already_accepted }
   if statement.number > history.size { return :wait(:message(statement.sender, history.size)) }
-  if statement.act is :lead(_, _) | :join and message.account != history {
+  if statement.act is :lead(_, _) | :join and message.account.value != history {
     hidden = hidden_by(message, history)
     return :reject(if hidden.is_empty() { :garbles_account } else { :hides(hidden) })
   }
@@ -242,7 +242,10 @@ pub fn Ledger.judge(self, message: Message) -> Verdict {
 pub fn hidden_by(message: Message, history: [Statement]) -> List<Statement> {
   claim offenses.hides_just(message, history, result)
 
-  if message.statement.act is not :lead(_, _) | :join or message.account == history { return [] }
+  if message.statement.act is not :lead(_, _) | :join or message.account.value == history {
+    return []
+  }
+
   listed = Set.of(message.account)
   history.filter(earlier => not listed.has(earlier))
 }

@@ -53,7 +53,7 @@ pub spec fn has_evidence(
 }
 
 pub spec fn accounts_for(message: Message, history: [Statement]) -> Bool {
-  if message.statement.act is :join | :lead(_, _) { message.account == history } else { true }
+  if message.statement.act is :join | :lead(_, _) { message.account.value == history } else { true }
 }
 
 pub spec fn hides_any(message: Message, history: [Statement]) -> Bool {

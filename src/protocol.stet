@@ -66,7 +66,8 @@ pub type Logs = [List<Statement>; board_count]
 
 // With a `join` or a `lead`, the account has to list all of the sender's earlier statements.
 // Anyone can build a Message, so it means nothing until the counters vouch for it.
-pub data Message { statement: Statement, account: List<Statement> = [] }
+// Its copies share the account, which may be long.
+pub data Message { statement: Statement, account: Frozen<List<Statement>> = Frozen.of([]) }
 
 // A message that has yet to be stamped.
 pub data Draft { view: View, act: Act, account: List<Statement> = [] }

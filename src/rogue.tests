@@ -51,7 +51,7 @@ pub fn Rogue.next_move(edit self, cluster: Cluster, sent: [Message]) -> Move? {
 // This may put words in an honest board's mouth, or make its account seem to hide something.
 fn Rogue.tampered(edit self, take message: Message, cluster: Cluster) -> Message {
   match @rng.below(4) {
-    0 => message.account.clear()
+    0 => message.account = Frozen.of([])
     1 => message.statement.number += 1
     2 => message.statement.sender = @any_board()
     else => message.statement.act = @wild_act(cluster)

@@ -29,7 +29,10 @@ pub fn vote(position: Position, setting: Setting, cited: Number) -> Act {
 }
 
 pub fn with_account(message: Message, account: [Message]) -> Message {
-  Message { statement: message.statement, account: account.map(earlier => earlier.statement) }
+  Message {
+    statement: message.statement,
+    account: Frozen.of(account.map(earlier => earlier.statement)),
+  }
 }
 
 // It has bursts, repeats, quiet spells and outages, some of them `spread` ticks long.
