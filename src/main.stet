@@ -45,7 +45,7 @@ fn perform(play: Play, given: Schedule?, options: Options) -> Report {
     has_only_levels: options.levels,
   }
 
-  report.of(play, plan, simulation.run(plan), style)
+  report.of(play, plan, simulation.run(plan, records_accepts: options.verbose), style)
 }
 
 fn main() -> u8 {

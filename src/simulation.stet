@@ -48,10 +48,13 @@ type Simulation {
   last_commit: Tick = 0,
   calm_from: Tick,  // By this tick, everything has been asked for and every link is back.
   trace: List<Entry> = [],
+  records_accepts: Bool = true,
 }
 
-pub fn run(plan: Plan) -> Outcome {
+// Over half of a full trace says that a message was accepted, which only a verbose story needs.
+pub fn run(plan: Plan, records_accepts: Bool = true) -> Outcome {
   var simulation = Simulation.new(plan)
+  simulation.records_accepts = records_accepts
   while not simulation.is_over() { simulation.tick() }
   simulation.into_outcome()
 }
@@ -165,7 +168,7 @@ fn Simulation.deliver(edit self, packet: Packet) {
 fn Simulation.notice(edit self, id: BoardId, events: [Event]) {
   for event in events {
     if event is :commits(_) { @last_commit = @now }
-    @record(id, :notices(event))
+    if @records_accepts or event is not :accepts(_) { @record(id, :notices(event)) }
   }
 }
 
