@@ -225,6 +225,23 @@ spec fn vote_for(logs: Logs, ballot: Ballot) -> Statement? {
   (logs[0] + logs[1] + logs[2]).first_where(vote => vote.act is :vote(cast, _) and cast == ballot)
 }
 
+pub proof fn decision_has_two_votes(logs: Logs, ballot: Ballot) {
+  require is_lawful(logs), is_decided(logs, ballot)
+
+  claim any follower: BoardId {
+    any second in logs[follower] {
+      second.ballot() == ballot
+        and follower != leader_of(second.view)
+        and any first in logs[leader_of(second.view)] {
+          first.ballot() == ballot and first.view == second.view
+        }
+    }
+  }
+
+  vote = vote_for(logs, ballot) else return
+  every_vote_has_a_proposal(logs, vote, ballot)
+}
+
 proof fn one_decision_per_position(logs: Logs, one: Ballot, other: Ballot) {
   require is_lawful(logs), is_decided(logs, one), is_decided(logs, other)
   require one.position == other.position

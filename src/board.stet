@@ -2,6 +2,7 @@
 // accept or reject it. One that hides a numbered message may be rejected sooner.
 import ./agreement
 import ./counters { Counters }
+import ./inbox
 import ./ledger { Ledger, Missing, Offense }
 import ./offenses
 import ./protocol {
@@ -82,8 +83,13 @@ pub fn Board.oldest_pending(self, except: Setting? = none) -> Setting? {
     if @is_pending(setting) and setting != except { result is not none }
   }
 
+  claim if result is some(setting) and except is none {
+    offenses.is_in_turn(@ledger.committed, setting)
+  }
+
   for index in @served..@ledger.asked.released.size {
     setting = @ledger.asked.released.value_at(index)
+    proof inbox.released_in_turn(@ledger.asked, index)
     if setting != except and not @ledger.has_committed(setting) { return setting }
   }
 

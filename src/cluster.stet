@@ -6,7 +6,7 @@ import ./agreement
 import ./board { Board, Event }
 import ./counters { Counters }
 import ./honest
-import ./inbox { Inbox }
+import ./inbox { Place }
 import ./ledger
 import ./offenses
 import ./protocol { BoardId, Draft, Message, Number, Position, Setting, board_count }
@@ -37,7 +37,10 @@ pub type Cluster {
   }
 
 pub fn Cluster.new() -> Cluster {
-  claim every id: BoardId { identical(result.boards[id].ledger.asked, Inbox.new()) }
+  claim every id: BoardId {
+    every place: Place { result.boards[id].ledger.asked.heard_at(place) is none }
+  }
+
   claim every id: BoardId { result.boards[id].is_told_by([]) }
   claim every id: BoardId { result.is_honest(id) }
 

@@ -2,6 +2,7 @@
 import ./agreement
 import ./board { Board }
 import ./ledger
+import ./offenses
 import ./protocol { Ballot, BoardId, Draft, Number, Tick, View, all_boards, leader_of }
 
 // How long a board gives a leader to get the next setting committed.
@@ -93,6 +94,7 @@ fn propose(board: Board, view: View, mandate: Number?) -> Draft {
     and cited == mandate
     and chosen.position == board.ledger.committed.size
     and board.is_pending(chosen.setting)
+    and offenses.is_in_turn(board.ledger.committed, chosen.setting)
     and (mandate is not some(number)
       or agreement.has_mandate(board.ledger.logs, view, number, chosen))
 

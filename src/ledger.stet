@@ -4,12 +4,13 @@
 // and each one only after whatever it cites. A rejected statement leaves a gap that can never be
 // filled, so nothing that its sender stamps afterward is accepted either.
 import ./agreement
-import ./inbox { Inbox, Place }
+import ./inbox { Inbox }
 import ./offenses
 import ./protocol {
   Ballot, BoardId, Draft, Logs, Message, Number, Position, Setting, Statement, View, board_count,
   leader_of,
 }
+import ./requests { Request }
 
 pub type Ledger {
   pub readonly asked: Inbox = Inbox.new(),
@@ -33,6 +34,23 @@ pub type Ledger {
   claim every board: BoardId {
     every statement in @logs[board] {
       if statement.act is :propose(ballot, _) { may_commit(@asked, @committed, ballot) }
+    }
+  }
+
+  // Each output's settings are committed turn by turn.
+  claim every position, setting in @committed {
+    offenses.is_in_turn(@committed[..position], setting)
+  }
+
+  claim @openings.size == @committed.size + 1
+  claim every opening in @openings {
+    every board: BoardId { opening[board] <= @logs[board].size }
+  }
+  claim every board: BoardId {
+    every number, statement in @logs[board] {
+      if statement.ballot() is some(ballot) {
+        ballot.position < @openings.size and @openings[ballot.position][board] <= number
+      }
     }
   }
 
@@ -266,7 +284,9 @@ fn step_of(statement: Statement) -> (Int, Int) {
 fn Ledger.judge_proposal(self, statement: Statement, ballot: Ballot, mandate: Number?) -> Verdict {
   proved require statement.act == :propose(ballot, mandate)
   claim (result is :reject(_))
-    == (not agreement.is_supported(@logs, statement) or offenses.is_replay(@committed, statement))
+    == (not agreement.is_supported(@logs, statement)
+      or offenses.is_replay(@committed, statement)
+      or offenses.is_overtaking(@asked, @committed, statement))
 
   if statement.sender != leader_of(statement.view) { return :reject(:wrong_role) }
   if statement.view > 0 and mandate is none { return :reject(:false_citation) }
@@ -293,9 +313,27 @@ fn Ledger.judge_proposal(self, statement: Statement, ballot: Ballot, mandate: Nu
 // This goes by the commits before the ballot's position, so a board that's further on says the
 // same.
 fn Ledger.earliest_overtaken(self, ballot: Ballot) -> Setting? {
+  spec before = @committed[..ballot.position]
+
+  proved require @asked.has(ballot.setting), ballot.position <= @committed.size
+  claim (result is none) == offenses.is_in_turn(before, ballot.setting)
+  claim if result is some(named) {
+    offenses.is_earliest_overtaken(@asked, before, named, ballot.setting)
+  }
+
   var earliest: Setting? = none
   for turn in reverse 0..ballot.setting.turn {
-    earlier = @asked.released[Place { output: ballot.setting.output, turn }]
+    invariant if earliest is some(named) {
+      @asked.has(named)
+        and named.output == ballot.setting.output
+        and named.turn == turn
+        and turn < ballot.setting.turn
+        and not before.has(named)
+    } else {
+      turn == ballot.setting.turn
+    }
+
+    earlier = @asked.earlier_than(ballot.setting, turn)
     if @positions.get(earlier) is some(position) and position < ballot.position { break }
     earliest = earlier
   }
@@ -371,6 +409,60 @@ pub proof fn ledgers_agree(ours: Ledger, theirs: Ledger, position: Position) {
   )
 }
 
+// The ledger has heard nothing but the requests of this job, in whatever order.
+pub spec fn Ledger.works_on(self, job: [Request]) -> Bool {
+  requests.is_numbered(job) and every setting: Setting {
+    if @asked.has(setting) { job.any(request => request.setting == setting) }
+  }
+}
+
+// No setting is committed before every earlier request for its output.
+pub proof fn commits_keep_order(
+  ledger: Ledger,
+  job: [Request],
+  earlier: Size,
+  later: Size,
+  position: Position,
+) {
+  require ledger.works_on(job), earlier < later < job.size
+  require job[earlier].setting.output == job[later].setting.output
+  require ledger.committed.get(position) == job[later].setting
+
+  claim ledger.committed[..position].has(job[earlier].setting)
+
+  wanted = job[earlier].setting
+  prove wanted.turn < job[later].setting.turn
+  prove offenses.has_turn(ledger.committed[..position], wanted.output, wanted.turn)
+  found = ledger.committed[..position].first_where(
+    setting => setting.output == wanted.output and setting.turn == wanted.turn
+  ) else return
+  prove ledger.asked.has(found)
+  index = job.find_where(request => request.setting == found) else return
+  prove index == earlier
+}
+
+// No output ends on a stale level: once its last request is committed, nothing sets it again.
+pub proof fn last_request_stands(
+  ledger: Ledger,
+  job: [Request],
+  last: Size,
+  position: Position,
+  afterward: Position,
+) {
+  require ledger.works_on(job), last < job.size, position < afterward < ledger.committed.size
+  require every request in job[last + 1..] { request.setting.output != job[last].setting.output }
+  require ledger.committed[position] == job[last].setting
+
+  claim ledger.committed[afterward].output != job[last].setting.output
+
+  stale = ledger.committed[afterward]
+  prove ledger.asked.has(stale)
+  index = job.find_where(request => request.setting == stale) else return
+  if index < last and stale.output == job[last].setting.output {
+    commits_keep_order(ledger, job, index, last, position)
+  }
+}
+
 // Behind each commit are votes for it by two different boards in one view.
 pub proof fn commit_has_two_votes(ledger: Ledger, position: Position) {
   require position < ledger.committed.size
@@ -385,6 +477,8 @@ pub proof fn commit_has_two_votes(ledger: Ledger, position: Position) {
         }
     }
   }
+
+  agreement.decision_has_two_votes(ledger.logs, ballot)
 }
 
 // A message that one ledger has accepted is no offense to any other.
@@ -402,6 +496,13 @@ pub proof fn verdicts_agree(ours: Ledger, theirs: Ledger, message: Message) {
   offenses.lawful_anywhere(ours.logs, theirs.logs, statement)
   :propose(ballot, _) = statement.act else return
   if ballot.position > theirs.committed.size { return }
-  replayed = theirs.committed[..ballot.position].find(ballot.setting) else return
-  ledgers_agree(ours, theirs, replayed)
+
+  // Both judge it by the same commits.
+  prove every position in 0..ballot.position {
+    ours.committed[position] == theirs.committed[position]
+  } by {
+    ledgers_agree(ours, theirs, position)
+  }
+
+  prove ours.committed[..ballot.position] == theirs.committed[..ballot.position]
 }

@@ -42,11 +42,7 @@ pub spec fn has_evidence(
       and committed.get(position) == ballot.setting
     :overtakes(earlier) => rejected.act is :propose(ballot, _)
       and ballot.position <= committed.size
-      and earlier.output == ballot.setting.output
-      and earlier.turn < ballot.setting.turn
-      and asked.has(earlier)
-      and not committed[..ballot.position].has(earlier)
-      and is_in_turn(committed[..ballot.position], earlier)
+      and is_earliest_overtaken(asked, committed[..ballot.position], earlier, ballot.setting)
     :hides(hidden) => every earlier in hidden { logs[rejected.sender].has(earlier) }
     :wrong_role | :false_citation | :garbles_account => true  // These name nothing.
   }
@@ -92,6 +88,19 @@ pub spec fn is_in_turn(committed: [Setting], setting: Setting) -> Bool {
 
 pub spec fn has_turn(committed: [Setting], output: Output, turn: Int) -> Bool {
   any setting in committed { setting.output == output and setting.turn == turn }
+}
+
+pub spec fn is_earliest_overtaken(
+  asked: Inbox,
+  committed: [Setting],
+  named: Setting,
+  hasty: Setting,
+) -> Bool {
+  asked.has(named)
+    and named.output == hasty.output
+    and named.turn < hasty.turn
+    and not committed.has(named)
+    and is_in_turn(committed, named)
 }
 
 pub spec fn is_overtaking(asked: Inbox, committed: [Setting], statement: Statement) -> Bool {

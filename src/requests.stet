@@ -6,11 +6,34 @@ pub data Wish { tick: Tick, output: Output, level: Percent }
 
 pub data Request { tick: Tick, setting: Setting }
 
+// Of two requests for one output, the later has the later turn.
+pub spec fn is_numbered(job: [Request]) -> Bool {
+  every later, second in job {
+    every first in job[..later] {
+      first.setting.output != second.setting.output or first.setting.turn < second.setting.turn
+    }
+  }
+}
+
+spec fn are_for(job: [Request], wishes: [Wish]) -> Bool {
+  job.size == wishes.size and every index, request in job {
+    wishes[index]
+      == Wish { tick: request.tick, output: request.setting.output, level: request.setting.level }
+  }
+}
+
 // The operator numbers each output's requests, so that a board can tell what order they were in.
 pub fn numbered(wishes: [Wish]) -> List<Request> {
+  claim is_numbered(result), are_for(result, wishes)
+
   var requests = List<Request>()
   var turns = Map<Output, Turn>(), counts = Map<(Output, Percent), Size>()
-  for wish in wishes {
+  for index, wish in wishes {
+    invariant is_numbered(requests), are_for(requests, wishes[..index])
+    invariant every request in requests {
+      request.setting.turn < (turns.get(request.setting.output) else 0)
+    }
+
     Wish { tick, output, level } = wish
     turn = turns.get(output) else 0
     repeats = counts.get((output, level)) else 0

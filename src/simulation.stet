@@ -138,6 +138,10 @@ fn Simulation.begin_tick(edit self) {
 }
 
 fn Simulation.ask_for_what_is_due(edit self) {
+  claim before Network.send_request(_, now, _, setting) {
+    now == old @now and (old @requests).any(due => due.setting == setting and due.tick <= now)
+  }
+
   while @requests.get(@asked_count) is some(request) and request.tick <= @now {
     for id in all_boards { @network.send_request(@now, id, request.setting) }
     @asked_count += 1
