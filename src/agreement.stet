@@ -238,6 +238,7 @@ pub proof fn decision_has_two_votes(logs: Logs, ballot: Ballot) {
     }
   }
 
+  // One is the follower's, and the other is the proposal that it cites.
   vote = vote_for(logs, ballot) else return
   every_vote_has_a_proposal(logs, vote, ballot)
 }

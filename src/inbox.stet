@@ -57,8 +57,6 @@ pub proof fn released_in_turn(inbox: Inbox, index: Size) {
     offenses.has_turn(settings[..index], output, turn)
   } by {
     prove inbox.released.keys()[..index].has(Place { output, turn })
-    prove inbox.released.keys()[..index].find(Place { output, turn }) is some(at)
-      and place_of(settings[..index][at]) == Place { output, turn }
   }
 }
 

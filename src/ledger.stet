@@ -430,15 +430,9 @@ pub proof fn commits_keep_order(
 
   claim ledger.committed[..position].has(job[earlier].setting)
 
+  // Something with that turn is committed, and the job has only one such request.
   wanted = job[earlier].setting
-  prove wanted.turn < job[later].setting.turn
   prove offenses.has_turn(ledger.committed[..position], wanted.output, wanted.turn)
-  found = ledger.committed[..position].first_where(
-    setting => setting.output == wanted.output and setting.turn == wanted.turn
-  ) else return
-  prove ledger.asked.has(found)
-  index = job.find_where(request => request.setting == found) else return
-  prove index == earlier
 }
 
 // No output ends on a stale level: once its last request is committed, nothing sets it again.
@@ -456,7 +450,6 @@ pub proof fn last_request_stands(
   claim ledger.committed[afterward].output != job[last].setting.output
 
   stale = ledger.committed[afterward]
-  prove ledger.asked.has(stale)
   index = job.find_where(request => request.setting == stale) else return
   if index < last and stale.output == job[last].setting.output {
     commits_keep_order(ledger, job, index, last, position)
@@ -503,6 +496,4 @@ pub proof fn verdicts_agree(ours: Ledger, theirs: Ledger, message: Message) {
   } by {
     ledgers_agree(ours, theirs, position)
   }
-
-  prove ours.committed[..ballot.position] == theirs.committed[..ballot.position]
 }

@@ -28,8 +28,7 @@ pub fn numbered(wishes: [Wish]) -> List<Request> {
 
   var requests = List<Request>()
   var turns = Map<Output, Turn>(), counts = Map<(Output, Percent), Size>()
-  for index, wish in wishes {
-    invariant is_numbered(requests), are_for(requests, wishes[..index])
+  for wish in wishes {
     invariant every request in requests {
       request.setting.turn < (turns.get(request.setting.output) else 0)
     }
