@@ -125,21 +125,16 @@ test "a babbling first leader is survived" {
 }
 
 // Like `run`, but a rogue speaks for the liar, until the honest boards have committed everything.
-fn run_against_rogue(seed: u64, setting_count: Size, conditions: Conditions) -> Outcome {
+fn run_against_rogue(seed: u64, job: [Request], conditions: Conditions) -> Outcome {
   var rng = random.stream(seed, 1)
   id = all_boards[rng.below(3)]
   var rogue = Rogue { id, recklessness: [0.0, 0.02, 0.1, 0.5][rng.below(4)], rng }
-  plan = Plan {
-    seed,
-    requests: requests.made_up(setting_count),
-    conditions,
-    liar: Liar.new(id, :honest, rng),
-  }
+  plan = Plan { seed, requests: job, conditions, liar: Liar.new(id, :honest, rng) }
 
   var simulation = Simulation.new(plan)
   while others_than(id)
-      .any(other => simulation.cluster.boards[other].ledger.committed.size < setting_count) {
-    // An outage ends by tick 510, so a longer wait than this is a stall.
+      .any(other => simulation.cluster.boards[other].ledger.committed.size < job.size) {
+    // Outages and requests end by tick 1,400, so a longer wait than this is a stall.
     expect simulation.now - simulation.last_commit < 2000
     simulation.tick_without(id)
 
@@ -171,14 +166,22 @@ test "a rogue that never stops lying can't stall the honest boards, or get one a
   max_delay: Lag,
   cuts: List<Cut>,
 ) {
-  expect_rules_kept(run_against_rogue(seed, setting_count, conditions_of(max_delay, cuts)))
+  expect_rules_kept(
+    run_against_rogue(seed, requests.made_up(setting_count), conditions_of(max_delay, cuts))
+  )
+}
+
+test "a schedule survives a rogue too" (seed: u64, max_delay: Lag) {
+  job = random_schedule(seed, 100)
+  conditions = Conditions { max_delay, outages: job.outages }
+  expect_rules_kept(run_against_rogue(seed, job.requests, conditions))
 }
 
 test "rogues commit every offense, and talk on after their own ledgers refuse them" {
   var offenses = Set<Text>(), talkers = 0, survivors = 0, framers = 0
   for seed in 0..1000 {
     cut = Cut { beside: all_boards[seed % 3], from: u8(seed % 20), length: u8(seed % 70) }
-    outcome = run_against_rogue(u64(seed), 6, conditions_of(1 + seed % 4, [cut]))
+    outcome = run_against_rogue(u64(seed), requests.made_up(6), conditions_of(1 + seed % 4, [cut]))
     expect_rules_kept(outcome)
     id = outcome.liar?.id else panic("there's a rogue")
     for entry in outcome.trace.filter(entry => entry.board != id) {
