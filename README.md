@@ -9,6 +9,7 @@ can't tell two boards different things under one number, or leave a message out 
     tmp/boards hide -n 1              # plays one, with one setting to commit
     tmp/boards equivocate --verbose   # shows every message
     tmp/boards --chaos --seed 7 -n 8  # the seed picks the liar, its timing and the outages
+    tmp/boards --schedule job.txt     # asks for your own settings, in place of made-up ones
 
 `hide -n 1` prints this, where B#0 is the message that B's counter numbered 0:
 
@@ -30,9 +31,35 @@ can't tell two boards different things under one number, or leave a message out 
     Exposed by A and C: B#1 hides B#0 (vote for fan=40 at position 0, view 0).
     A and C agree on 1 setting.
 
-The exit code is 0 if the honest boards committed every setting and agree, 1 if not, which would be
-a bug, 2 for a wrong option, 3 if output was lost, and 102 if memory was refused. Time and memory
-grow in step with the count of settings: a play of 100,000 takes about a second and up to 700 MB.
+The exit code is 0 if the honest boards committed every setting in order and agree, 1 if not, which
+would be a bug, 2 for a wrong option or schedule, 3 if output was lost, and 102 if memory was
+refused. Time and memory grow in step with the count of settings: a play of 100,000 takes a second
+or a few, and about 750 MB. Each change of leader adds to that, since it lists the whole history so
+far: about 25 MB at that size, so hundreds of them need gigabytes.
+
+## Your own schedule
+A schedule has a request or an outage on each line. This is test/kiln.txt:
+
+    # Warm up, ease off, then stop.
+    0 heater=100
+    0 heater=60
+    12 fan=40
+    150 heater=0
+    10 down B C until 60
+
+Ticks run from 0 to 1,000,000, an output's name is 1 to 16 letters from a to z, and a level is 0 to
+100. Requests are asked in order of tick, and then of line. `--schedule` works in any play, but not
+with `-n`. The story shows each request, and ends with the final levels and the longest wait.
+`--levels` shortens it, so that `reorder --schedule test/kiln.txt --levels` prints:
+
+    == reorder: A proposes a setting ahead of an earlier one for the same output ==
+    fan: 40
+    heater: 100, 60, 0
+    B and C agree on 4 settings.
+
+With or without a schedule, one output's settings are committed in the order asked. Different
+outputs may go in any order. So a lying leader can put one output off while others keep it busy,
+since any commit restarts the boards' timers.
 
 ## The plays
 | Play | The liar | The honest boards |
@@ -48,6 +75,7 @@ grow in step with the count of settings: a play of 100,000 takes about a second 
 | `backdate` | leaves a view, and then votes in it | reject the vote |
 | `hide` | claims leadership, and hides its vote | reject the claim, and name the vote |
 | `rewrite` | takes over, and proposes against its vote | reject the proposal |
+| `reorder` | proposes a setting ahead of an earlier one | reject it, and name what it overtook |
 | `babble` | sends random messages that break no rule | commit anyway |
 
 ## How it works
@@ -58,9 +86,12 @@ message that it has numbered. The next leader claims that view with its own acco
 another board's, and has to keep the latest vote that the two show at each position. Any two boards
 include one that voted for each commit, and its counter stops it from hiding that vote.
 
-In src/, `counters`, `ledger` and `board` are the rules for listening, and `honest` those for
-speaking. `agreement`, `offenses` and `cluster` have the proofs. The rest is the simulator and the
-command.
+The operator numbers each output's requests, so a board can put them back in order, and can tell
+when a proposal is out of turn.
+
+In src/, `counters`, `inbox`, `ledger` and `board` are the rules for listening, and `honest` those
+for speaking. `agreement`, `offenses` and `cluster` have most of the proofs. The rest is the
+simulator and the command.
 
 ## What's proved
 These hold for runs of any length, whatever a liar stamps or forges, and however messages are
@@ -75,6 +106,9 @@ delayed, repeated or lost.
   is accepted, its position is committed.
 - A board commits only settings that it was asked for, each at most once. No message from a board
   can stand in for the operator's request.
+- A board that hears only the operator's requests, in whatever order, never commits one before every
+  earlier request for that output. Once an output's last request is committed, nothing sets it
+  again.
 - A board keeps every genuine message from a sender that it hasn't exposed. Once a message's turn
   has come, it's rejected if it breaks a rule in src/offenses.stet. Otherwise it's accepted as soon
   as the board has what it relies on: the message that it cites, the earlier commits, or the
@@ -82,7 +116,7 @@ delayed, repeated or lost.
 - A board reports each of its commits once and in order, and one rejection for each board that it
   exposes, and no others.
 - When a ledger rejects a message, any earlier message or commit that it names is really in the
-  ledger.
+  ledger. If it's for overtaking, the request that it names is the earliest that was overtaken.
 - Each board is the leader of one of any three views in a row.
 - No board ever rejects an honest board's message, and an honest board accepts each of its own at
   once, and hands it to the simulator to send.
@@ -100,6 +134,10 @@ Where the proofs stop:
 - Progress: the honest boards commit every setting once the network recovers. That's tried against
   each play's liar, and against a rogue with no script, which breaks every rule, forges the others'
   messages and never falls silent.
+- Every output reaches its last level, which is tried on random schedules against the same liars.
+- No setting is committed before its tick. It's proved that the operator sends no request early, and
+  that a board commits only what it has heard. The network between them is only tested.
+- Reading a schedule, and sorting it by tick.
 - Each play does what its heading says, or says that it had no chance, and both honest boards expose
   the lies that the table says they reject. With enough settings the lie gets told, which is tried
   on random seeds, and with `--chaos` on seeds 1 to 500.
@@ -110,5 +148,5 @@ Where the proofs stop:
   them.
 
 ## What's checked on every run
-The command compares the honest boards' commits with each other and with the requests, and checks
-that an honest board accepts each of its own messages.
+The command compares the honest boards' commits with each other and with the requests, including
+each output's order, and checks that an honest board accepts each of its own messages.
