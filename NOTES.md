@@ -55,7 +55,8 @@
   the output says that there was no chance.
 - A run whose network gives the lie no opening is redrawn with the same liar. With `--chaos`, any
   leader that's in its way is cut off until it's replaced. Those outages are printed with the rest.
-  A longer schedule gets fewer redraws, so a rare opening late in it may be missed.
+  If that liar still has no early chance, the play's usual one is tried too. A longer schedule gets
+  fewer redraws, so a rare opening late in it may be missed.
 - In `silence`, the liar stops where it should have sent a proposal.
 - If an invented or replayed setting displaces one that a new leader had to keep, it's rejected for
   that. `reorder` waits for a position where the leader has nothing to keep.

@@ -37,14 +37,13 @@ fn Stage.with_schedule(take self, schedule: Schedule) -> Plan {
 // The play's usual liar, on a network that's as sound as the play allows.
 pub fn plan_for(play: Play, schedule: Schedule, seed: u64) -> Plan {
   first = usual_stage(play, seed).with_schedule(schedule)
-  rehearse(play, first, next_seed => usual_stage(play, next_seed).with_schedule(schedule))
+  rehearse(play, first, (next_seed, _) => usual_stage(play, next_seed).with_schedule(schedule))
 }
 
 // Here the seed also chooses which board lies, how slow the links are, and when they go down.
 pub fn chaotic_plan_for(play: Play, schedule: Schedule, seed: u64) -> Plan {
   first = random_plan_for(play, schedule, seed)
-  liar = first.liar?.id else return first
-  rehearse(play, first, next_seed => {
+  rehearse(play, first, (next_seed, liar) => {
     var stage = random_stage(play, next_seed, liar)
     for view in 0..play.first_view_for(liar) { cut_off_leader(edit stage.conditions, view) }
     stage.with_schedule(schedule)
@@ -57,20 +56,23 @@ pub fn random_plan_for(play: Play, schedule: Schedule, seed: u64) -> Plan {
 }
 
 // A network may leave no chance for the lie, so this draws others until a rehearsal shows one.
-fn rehearse(play: Play, take plan: Plan, redraw: fn(u64) -> Plan) -> Plan {
+fn rehearse(play: Play, take plan: Plan, redraw: fn(u64, BoardId) -> Plan) -> Plan {
   liar = plan.liar?.id else return plan
   if not play.has_enough(plan.requests) { return plan }
 
   // Most chances come at the opening. A late one takes a rehearsal of the whole schedule.
-  size = plan.requests.size + plan.conditions.outages.size
-  opening =
-    (requests.first_tick(plan.requests) + opening_ticks, max(rehearsal_budget / size, min_openings))
-  whole = (Tick.largest(), max(rehearsal_budget / size, 1))
-  for (deadline, count) in [opening, whole] {
+  affordable = rehearsal_budget / (plan.requests.size + plan.conditions.outages.size)
+  opening_end = requests.first_tick(plan.requests) + opening_ticks
+  for is_whole in [false, true] {
     var rng = random.stream(plan.seed, 3)
-    for attempt in 0..min(count, max_rehearsals) {
-      drawn = if attempt == 0 { copy plan } else { redraw(rng.next()) }
-      if shows_lie(play, drawn, deadline) { return drawn }
+    for attempt in 0..affordable.clamp(if is_whole { 1 } else { min_openings }, max_rehearsals) {
+      // A later leader may inherit the one setting that it could have lied about, so in the end the
+      // play's usual liar gets every other try.
+      cast = if is_whole and attempt % 2 == 1 { play.liar else liar } else { liar }
+      drawn = if attempt == 0 { copy plan } else { redraw(rng.next(), cast) }
+      if shows_lie(play, drawn, if is_whole { Tick.largest() } else { opening_end }) {
+        return drawn
+      }
     }
   }
 

@@ -114,6 +114,9 @@ test "a late first request never costs a play its chance, even with only one out
   }
 }
 
+// This seed picks C, which inherits A's proposal of the first setting, and so can't overtake it.
+expect tells_lie(:reorder, "19 brake=100\n19 brake=0", 51296)
+
 test "a chance is found long after the first request" {
   play = each(Play.equivocate, :forge, :skip, :replay, :misvote, :rewrite, :reorder)
   for seed in u64(1)..=10 {
