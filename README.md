@@ -75,7 +75,7 @@ since any commit restarts the boards' timers.
 | `backdate` | leaves a view, and then votes in it | reject the vote |
 | `hide` | claims leadership, and hides its vote | reject the claim, and name the vote |
 | `rewrite` | takes over, and proposes against its vote | reject the proposal |
-| `reorder` | proposes a setting ahead of an earlier one | reject it, and name what it overtook |
+| `reorder` | proposes a setting ahead of an earlier one | reject it, and name the earlier one |
 | `babble` | sends random messages that break no rule | commit anyway |
 
 ## How it works
@@ -112,7 +112,7 @@ delayed, repeated or lost.
 - A board keeps every genuine message from a sender that it hasn't exposed. Once a message's turn
   has come, it's rejected if it breaks a rule in src/offenses.stet. Otherwise it's accepted as soon
   as the board has what it relies on: the message that it cites, the earlier commits, or the
-  request.
+  request and those before it for its output.
 - A board reports each of its commits once and in order, and one rejection for each board that it
   exposes, and no others.
 - When a ledger rejects a message, any earlier message or commit that it names is really in the

@@ -19,7 +19,7 @@ perform() {
   job=$1
   shift
   for play in "$@"; do
-    "$PROGRAM" "$play" --schedule "$job" > out || { echo "$play on $job failed or was slow"; exit 1; }
+    "$PROGRAM" "$play" --schedule "$job" > out || { echo "$job: $play failed or was slow"; exit 1; }
     tail -n 1 out | grep -q 'agree on 100,000 settings\.$'
   done
 }
