@@ -1,9 +1,11 @@
 # Notes
 
 ## Open questions about the spec
-- **May an account start from a checkpoint?** The spec has a new leader account for its numbered
-  history, so here each change of leader lists every message since the start. A long schedule whose
-  outages unseat many leaders pays for that in time, memory and output.
+- **What should an urgent request do about earlier ones for its own output?** It can't go ahead of
+  them without breaking rule 8: `heater=0 urgent` would be undone by an older `heater=100`. So here
+  it takes them along, and they go just before it, ahead of the other ordinary requests. A long
+  backlog for that output still delays it, and the urgent requests behind it. Dropping the backlog
+  would be quicker, but would break rule 7.
 
 ## Rules that must always hold
 1. The two honest boards never commit different settings at one position, and a commit is never
@@ -14,10 +16,10 @@
    seen, it's rejected and the hidden message is named, unless its sender was already exposed.
 5. A setting is committed only on matching votes from two different boards.
 6. Only settings that the operator asked for are committed, each at most once.
-7. One liar can't stop the honest boards from committing every setting, or get one of them
-   accused.
-8. No honest board commits a setting before every earlier request for that output, so every output
-   ends on the last level asked for it.
+7. One liar can't stop the honest boards from committing every setting, urgent or not, or get one of
+   them accused.
+8. No honest board commits a setting, even an urgent one, before every earlier request for that
+   output, so every output ends on the last level asked for it.
 9. No setting is committed before the tick at which it's asked for.
 
 ## Other rules that a user would notice
@@ -34,6 +36,14 @@
 - Ticks and waits are printed without commas.
 - A request that reaches a board ahead of an earlier one for its output is set aside until that one
   arrives. Till then the board acts as if it hadn't been asked.
+- An honest leader proposes the urgent requests that have reached it ahead of the ordinary ones, and
+  each kind in the order that they reached it. One that was set aside counts from its release.
+- Urgency never withdraws a proposal, or displaces a setting that a new leader has to keep.
+- A leader that passes over an urgent request isn't exposed for that.
+- `urgent` is a request's third and last word, in lower case. Only the line that asks for a setting
+  shows the mark, and a repeat counts with or without it.
+- "Longest urgent wait" covers just the marked requests, and not those that they take along.
+- An account lists the whole history. There are no checkpoints.
 - The leader's proposal counts as one of the two votes.
 - A packet takes 1 to 3 ticks, or up to 8 with `--chaos`, and may arrive twice. One that's sent
   while its link is down leaves when the link comes back, so none is lost for good.
