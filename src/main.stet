@@ -12,7 +12,7 @@ const usual_setting_count = 3
 data Options {
   play: Play?,      // the lie to play, or else each one in turn
   settings: Size?,  // how many settings to make up (3 by default, or 5 for reorder)
-  // ask for these instead, with lines like "0 fan=40" and "10 down A C until 60"
+  // ask for these instead, as in "0 fan=40", "5 heater=0 urgent" or "10 down A C until 60"
   schedule: cli.File?,
   seed: u64 = 1,  // chooses the network's delays
   chaos: Bool,    // let the seed choose the liar, its timing and the network's outages too

@@ -238,3 +238,32 @@ test "the story of a schedule" with scenarios {
       .contains("A found no chance to tell this lie.\nFinal levels: fan=2, pump=1.\nLongest wait: ")
   })
 }
+
+test "the help shows the urgent mark" with scenarios {
+  with_tool(() => {
+    expect run_command("--help").stdout.contains("heater=0 urgent")
+  })
+}
+
+test "a misspelled or misplaced mark makes a wrong line" with scenarios {
+  with_tool(() => {
+    for (job, line) in [
+      ("0 fan=40 urgent\n5 heater=0 Urgent\n", 2),
+      ("0 fan=40 urgent\n# A fault.\n5 down A B until 9 urgent\n", 3),
+      ("0 fan=40 urgent\n1 pump=5\n2 valve=1 urgent\n3 heater=0 urgent urgent\n", 4),
+    ] {
+      expect run_job("honest", job) == CommandResult {
+        exit_code: 2,
+        stderr: "boards: line {line} of the schedule isn't a valid request or outage\n",
+      }
+    }
+  })
+}
+
+test "a story says which requests are urgent" with scenarios {
+  with_tool(() => {
+    story = run_job("honest", "0 fan=40\n100 fan=40 urgent\n").stdout
+    expect story.contains("\n   0  The operator asks for fan=40\n")
+    expect story.contains("\n 100  The operator urgently asks for fan=40(2)\n")
+  })
+}

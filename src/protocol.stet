@@ -32,8 +32,13 @@ pub fn Output.name(self) -> Text { @letters[..@letters.find_or_end(0)].utf8_loss
 pub type Percent = Int where 0 <= it <= 100
 pub type Turn = Size  // How many requests for the same output came earlier.
 
-// `repeats` counts the earlier requests for the same level of the same output.
-pub data Setting { output: Output, level: Percent, turn: Turn = 0, repeats: Size = 0 }
+pub data Setting {
+  output: Output,
+  level: Percent,
+  is_urgent: Bool = false,
+  turn: Turn = 0,
+  repeats: Size = 0,  // The earlier requests for this level of this output, urgent or not.
+}
 
 pub data Ballot { position: Position, setting: Setting }
 

@@ -98,9 +98,7 @@ fn story_of(plan: Plan, outcome: Outcome, commits: [List<Setting>], style: Style
   var untold = if style.shows_schedule { plan.requests[..] } else { plan.requests[..0] }
   for entry in outcome.trace {
     while untold.first() is some(request) and request.tick <= entry.tick {
-      lines.push(
-        line_at(request.tick, "The operator asks for {wording.of_setting(request.setting)}")
-      )
+      lines.push(request_line(request))
       untold = untold[1..]
     }
 
@@ -141,6 +139,11 @@ fn is_notable(entry: Entry, liar: BoardId?) -> Bool {
     :notices(:holds(statement, _)) => statement.sender == liar
     :notices(:accepts(_)) => false
   }
+}
+
+fn request_line(request: Request) -> Text {
+  asks = if request.setting.is_urgent { "urgently asks" } else { "asks" }
+  line_at(request.tick, "The operator {asks} for {wording.of_setting(request.setting)}")
 }
 
 fn entry_line(entry: Entry) -> Text {

@@ -2,7 +2,7 @@
 import ./protocol { Output, Percent, Setting, Tick, Turn }
 
 // A request that has yet to be given its turn.
-pub data Wish { tick: Tick, output: Output, level: Percent }
+pub data Wish { tick: Tick, output: Output, level: Percent, is_urgent: Bool = false }
 
 pub data Request { tick: Tick, setting: Setting }
 
@@ -17,8 +17,8 @@ pub spec fn is_numbered(job: [Request]) -> Bool {
 
 spec fn are_for(job: [Request], wishes: [Wish]) -> Bool {
   job.size == wishes.size and every index, request in job {
-    wishes[index]
-      == Wish { tick: request.tick, output: request.setting.output, level: request.setting.level }
+    Setting { output, level, is_urgent, .. } = request.setting
+    wishes[index] == Wish { tick: request.tick, output, level, is_urgent }
   }
 }
 
@@ -33,10 +33,10 @@ pub fn numbered(wishes: [Wish]) -> List<Request> {
       request.setting.turn < (turns.get(request.setting.output) else 0)
     }
 
-    Wish { tick, output, level } = wish
+    Wish { tick, output, level, is_urgent } = wish
     turn = turns.get(output) else 0
     repeats = counts.get((output, level)) else 0
-    requests.push(Request { tick, setting: Setting { output, level, turn, repeats } })
+    requests.push(Request { tick, setting: Setting { output, level, is_urgent, turn, repeats } })
     turns[output] = turn + 1
     counts[(output, level)] = repeats + 1
   }

@@ -34,14 +34,16 @@ pub fn parse(text: [u8]) -> Schedule {
   Schedule { requests: requests.numbered(wishes), outages }
 }
 
-// Reads a line such as "150 heater=0".
+// Reads a line such as "150 heater=0" or "150 heater=0 urgent".
 fn parse_wish(words: [[u8]]) -> Wish? {
-  [tick, setting] = words else return none
+  is_urgent = words is [_, _, "urgent"]
+  [tick, setting] = (if is_urgent { words[..2] } else { words }) else return none
   (name, some(level)) = setting.cut('=') else return none
   Wish {
     tick: try parse_tick(tick),
     output: try Output.named(name),
     level: try Percent.of(try level.parse_digits(10)),
+    is_urgent,
   }
 }
 

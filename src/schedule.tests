@@ -16,6 +16,13 @@ test "blanks, comments and CRLF are allowed" {
   expect parse(['#', 0xff]) == Schedule { requests: [] }
 }
 
+test "a request may be marked urgent, and repeats with or without the mark" {
+  text = "0 fan=40\n1 fan=40\turgent \r\n2 urgent=5\n3 fan=40\n4 urgent=5 urgent"
+  expect asked_in(text) == ["0 fan=40", "1 fan=40(2)", "2 urgent=5", "3 fan=40(3)", "4 urgent=5(2)"]
+  expect parse(text).requests.map(request => request.setting.is_urgent)
+    == [false, true, false, false, true]
+}
+
 test "each limit can be reached" {
   expect asked_in("1000000 abcdefghijklmnoz=100") == ["1000000 abcdefghijklmnoz=100"]
   expect parse("999999 down C A until 1000000").outages
@@ -46,6 +53,14 @@ test "the first wrong line is named" {
     "0 fan=1 # On.",
     "0 fan=1 pump=1",
     "0\rfan=1",
+    "0 urgent",
+    "0 urgent fan=1",
+    "0 fan=1urgent",
+    "0 fan=1 Urgent",
+    "0 fan=1 urgently",
+    "0 fan=1 urgent urgent",
+    "0 fan=1 urgent # Now.",
+    "0 fan=101 urgent",
     "9 down A A until 20",
     "9 down A B until 9",
     "9 down A B until 8",
@@ -57,6 +72,7 @@ test "the first wrong line is named" {
     "9 down A B until",
     "9 down A B until 1000001",
     "9 down A B until 20 30",
+    "9 down A B until 20 urgent",
   )
 
   expect parse("# Too hot.\n\n{wrong}\nnonsense") fails InvalidLine { number: 3 }
