@@ -260,10 +260,24 @@ test "a misspelled or misplaced mark makes a wrong line" with scenarios {
   })
 }
 
-test "a story says which requests are urgent" with scenarios {
+const urgent_repeat: [u8] = embed "../test/urgent_repeat.out"
+
+test "a story says which requests are urgent, and gives their longest wait" with scenarios {
   with_tool(() => {
-    story = run_job("honest", "0 fan=40\n100 fan=40 urgent\n").stdout
-    expect story.contains("\n   0  The operator asks for fan=40\n")
-    expect story.contains("\n 100  The operator urgently asks for fan=40(2)\n")
+    expect run_job("honest", "0 fan=40\n100 fan=40 urgent\n")
+      == CommandResult { stdout: urgent_repeat.utf8_lossy() }
+  })
+}
+
+test "--levels says nothing of urgency" with scenarios {
+  with_tool(() => {
+    job = "0 pump=60\n0 urgent=5\n0 heater=0 urgent\n0 pump=0"
+    expect run_job("invent --levels", job) == printing([
+      "== invent: A proposes a setting that nobody asked for ==",
+      "heater: 0",
+      "pump: 60, 0",
+      "urgent: 5",
+      "B and C agree on 4 settings.",
+    ])
   })
 }

@@ -25,7 +25,7 @@ pub data Report { text: Text, finding: Finding }
 
 pub data Style {
   is_verbose: Bool = false,
-  shows_schedule: Bool = false,   // Each request, the final levels and the longest wait.
+  shows_schedule: Bool = false,   // Each request, the final levels and the longest waits.
   has_only_levels: Bool = false,  // This overrides the rest.
 }
 
@@ -45,12 +45,8 @@ pub fn of(play: Play, plan: Plan, outcome: Outcome, style: Style = Style {}) -> 
     lines.push("{wording.name(culprit.id)} found no chance to tell this lie.")
   }
 
-  if style.shows_schedule
-      and not style.has_only_levels
-      and longest_wait(plan.requests, outcome) is some((setting, wait)) {
-    finals = levels_in(commits[0]).map(((output, levels)) => "{output}={levels[levels.size - 1]}")
-    lines.push("Final levels: {finals.join(", ")}.")
-    lines.push("Longest wait: {wait} ticks, for {wording.of_setting(setting)}.")
+  if style.shows_schedule and not style.has_only_levels {
+    lines.append(schedule_summary(commits[0], waits_in(plan.requests, outcome)))
   }
 
   finding = finding_for(outcome.asked, commits)
@@ -65,8 +61,22 @@ fn levels_in(committed: [Setting]) -> List<(Text, List<Percent>)> {
     .sorted()
 }
 
-// A wait runs from the asking to the last honest board's commit. A tie goes to the earliest asked.
-fn longest_wait(requests: [Request], outcome: Outcome) -> (Setting, Int)? {
+fn schedule_summary(committed: [Setting], waits: [Wait]) -> List<Text> {
+  overall = longest_wait(waits) else return []
+  finals = levels_in(committed).map(((output, levels)) => "{output}={levels[levels.size - 1]}")
+  var lines: List<Text> = ["Final levels: {finals.join(", ")}.", "Longest wait: {overall}."]
+  if longest_wait(waits.filter(wait => wait.setting.is_urgent)) is some(urgent) {
+    lines.push("Longest urgent wait: {urgent}.")
+  }
+
+  lines
+}
+
+// A wait runs from the asking to the last honest board's commit.
+data Wait { setting: Setting, ticks: Int }
+
+// Returns the waits in the order asked.
+fn waits_in(requests: [Request], outcome: Outcome) -> List<Wait> {
   var committed_at = Map<Setting, Tick>()
   for entry in outcome.trace {
     if entry.board != outcome.liar?.id
@@ -76,14 +86,16 @@ fn longest_wait(requests: [Request], outcome: Outcome) -> (Setting, Int)? {
     }
   }
 
-  var longest: (Setting, Int)? = none
-  for request in requests {
-    tick = committed_at.get(request.setting) else continue  // The verdict reports a stall.
-    wait = tick - request.tick
-    if longest is not some((_, most)) or wait > most { longest = (request.setting, wait) }
-  }
+  requests.filter_map(request => {
+    tick = try committed_at.get(request.setting)  // The verdict reports a stall.
+    Wait { setting: request.setting, ticks: tick - request.tick }
+  })
+}
 
-  longest
+// A tie goes to the earliest asked.
+fn longest_wait(waits: [Wait]) -> Text? {
+  longest = try waits.max_by(wait => wait.ticks)
+  "{longest.ticks} ticks, for {wording.of_setting(longest.setting)}"
 }
 
 fn story_of(plan: Plan, outcome: Outcome, commits: [List<Setting>], style: Style) -> List<Text> {

@@ -39,13 +39,16 @@ test "the columns widen to fit a long setting" {
     == ["position  A               C", "0         heater=100(13)  heater=100(13)"]
 }
 
-// The two lines before the verdict, when every packet takes one tick.
+// The lines from the final levels until the verdict, when every packet takes one tick.
 fn summary_of(text: Str, liar: Liar? = none) -> Text {
   job = schedule.parse(text)
   conditions = Conditions { max_delay: 1, outages: job.outages }
   plan = Plan { seed: 1, requests: job.requests, conditions, liar }
   story = of(:honest, plan, simulation.run(plan), Style { shows_schedule: true }).text
-  story.lines().last_items(3)[..2].join(" ")
+  lines = story.lines()
+  first =
+    lines.find_where(line => line.starts_with("Final levels: ")) else panic("it has a summary")
+  lines[first..lines.size - 1].join(" ")
 }
 
 test "the longest wait goes to the earliest asked of a tie" {
@@ -60,4 +63,12 @@ test "a wait lasts until the last honest board commits" {
   expect summary_of(text).ends_with("wait: 1996 ticks, for fan=2.")
   expect summary_of(text, Liar.new(c, :honest, random.new(1)))
     .ends_with("wait: 3 ticks, for fan=2.")
+}
+
+test "the longest urgent wait is measured the same way, over the urgent requests alone" {
+  expect summary_of("50 fan=2 urgent\n10 pump=1\n30 pump=1 urgent")
+    == "Final levels: fan=2, pump=1. Longest wait: 3 ticks, for pump=1. "
+      + "Longest urgent wait: 3 ticks, for pump=1(2)."
+  expect summary_of("0 fan=2 urgent\n0 fan=3 urgent\n9 pump=1")
+    .ends_with("Longest wait: 5 ticks, for fan=3. Longest urgent wait: 5 ticks, for fan=3.")
 }
