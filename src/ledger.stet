@@ -7,8 +7,8 @@ import ./agreement
 import ./inbox { Inbox }
 import ./offenses
 import ./protocol {
-  Ballot, BoardId, Draft, Logs, Message, Number, Position, Setting, Statement, View, board_count,
-  leader_of,
+  Ballot, BoardId, Draft, Logs, Message, Number, Position, Setting, Statement, Turn, View,
+  board_count, leader_of,
 }
 import ./requests { Request }
 
@@ -321,24 +321,26 @@ fn Ledger.earliest_overtaken(self, ballot: Ballot) -> Setting? {
     offenses.is_earliest_overtaken(@asked, before, named, ballot.setting)
   }
 
-  var earliest: Setting? = none
-  for turn in reverse 0..ballot.setting.turn {
-    invariant if earliest is some(named) {
-      @asked.has(named)
-        and named.output == ballot.setting.output
-        and named.turn == turn
-        and turn < ballot.setting.turn
-        and not before.has(named)
-    } else {
-      turn == ballot.setting.turn
-    }
+  // An output's turns are committed in order, so a long backlog can be bisected. The first probe is
+  // the turn just before, which settles it for a ballot that's in turn.
+  setting = ballot.setting
+  var low: Turn = 0, high = setting.turn
+  while low < high {
+    invariant low <= high <= setting.turn
+    invariant every turn in 0..low { offenses.has_turn(before, setting.output, turn) }
+    invariant high == setting.turn or not offenses.has_turn(before, setting.output, high)
+    decreases high - low
 
-    earlier = @asked.earlier_than(ballot.setting, turn)
-    if @positions.get(earlier) is some(position) and position < ballot.position { break }
-    earliest = earlier
+    probe = if high == setting.turn { high - 1 } else { (low + high) / 2 }
+    earlier = @asked.earlier_than(setting, probe)
+    if @positions.get(earlier) is some(position) and position < ballot.position {
+      low = probe + 1
+    } else {
+      high = probe
+    }
   }
 
-  earliest
+  if high < setting.turn { @asked.earlier_than(setting, high) } else { none }
 }
 
 fn Ledger.judge_vote(self, statement: Statement, ballot: Ballot, proposal: Number) -> Verdict {

@@ -70,6 +70,21 @@ test "a proposal that's out of turn is rejected, for the earliest setting that i
   expect ledger.judge(say(a, 1, 0, proposal(1, each(fan_up, pump)))) == :accept
 }
 
+test "the earliest overtaken setting is found anywhere in a long backlog" {
+  fans = List.filled_by(12, turn => Setting { ..fan, level: turn, turn })
+  var ledger = Ledger.new()
+  for setting in fans { ledger.hear_request(setting) }
+  for position, due in fans {
+    for hasty in fans[position + 1..] {
+      expect ledger.judge(say(a, position, 0, proposal(position, hasty)))
+        == :reject(:overtakes(due))
+    }
+
+    expect ledger.process(say(a, position, 0, proposal(position, due))) == :accept
+    expect ledger.process(say(b, position, 0, vote(position, due, position))) == :accept
+  }
+}
+
 test "a proposal is out of turn even if what it overtook has been committed since" {
   ledger = ledger_after([
     c_joined(),
