@@ -19,7 +19,8 @@ pub type Board {
   // The ledger has reached an offense. Until then, even an exposed sender's messages count, since
   // another board may have committed on them.
   is_barred: [Bool; board_count] = [false; board_count],
-  served: Size = 0,  // How many of the oldest requests are all committed.
+  served: Size = 0,         // How many of the oldest requests are all committed.
+  urgent_served: Size = 0,  // The same, counting an ordinary request as if it were.
 }
   claim every sender: BoardId {
     every number, message in @received[sender] {
@@ -94,6 +95,20 @@ pub fn Board.oldest_pending(self, except: Setting? = none) -> Setting? {
   }
 
   none
+}
+
+// Returns the oldest urgent setting that's asked for but not committed. Its turn may not have come.
+pub fn Board.oldest_urgent(self) -> Setting? {
+  for index in @urgent_served..@ledger.asked.released.size {
+    setting = @ledger.asked.released.value_at(index)
+    if @is_pending_urgently(setting) { return setting }
+  }
+
+  none
+}
+
+fn Board.is_pending_urgently(self, asked: Setting) -> Bool {
+  asked.is_urgent and not @ledger.has_committed(asked)
 }
 
 pub spec fn Board.is_pending(self, setting: Setting) -> Bool {
@@ -206,6 +221,7 @@ pub fn Board.hear_request(edit self, setting: Setting, edit events: List<Event>)
   claim keeps_story_true(old self, old events, self, events)
 
   @ledger.hear_request(setting)
+  @skip_urgent_served()
 
   // No other message can have been waiting for a request.
   if all_boards.any(sender => @holds_asked_proposal(sender)) { @catch_up(edit events) }
@@ -313,6 +329,15 @@ fn Board.skip_served(edit self) {
   }
 }
 
+fn Board.skip_urgent_served(edit self) {
+  claim identical(self, Board { ..old self, urgent_served: @urgent_served })
+
+  while @urgent_served < @ledger.asked.released.size
+      and not @is_pending_urgently(@ledger.asked.released.value_at(@urgent_served)) {
+    @urgent_served += 1
+  }
+}
+
 // No more messages than this can be accepted until another arrives.
 spec fn Board.backlog(self) -> Int { @backlog_of(0) + @backlog_of(1) + @backlog_of(2) }
 
@@ -354,6 +379,7 @@ fn Board.accept_next(edit self, sender: BoardId, edit events: List<Event>) -> Bo
   events.push(:accepts(message.statement))
   if @ledger.committed.size > position {
     @skip_served()
+    @skip_urgent_served()
     events.push(:commits(message.statement))
     prove every past: [Event] {
       if (old self).is_told_by(past + old events) { @is_told_by(past + events) }

@@ -3,7 +3,7 @@ import ./agreement
 import ./board { Board }
 import ./ledger
 import ./offenses
-import ./protocol { Ballot, BoardId, Draft, Number, Tick, View, all_boards, leader_of }
+import ./protocol { Ballot, BoardId, Draft, Number, Setting, Tick, View, all_boards, leader_of }
 
 // How long a board gives a leader to get the next setting committed.
 pub const patience = 20
@@ -78,7 +78,7 @@ pub fn claim_leadership(board: Board, view: View, backer: BoardId) -> Draft? {
   Draft { view, act: :lead(backer, backing), account: logs[board.id] }
 }
 
-// Proposes for the first open position: what's inherited there, or else the oldest request.
+// Proposes for the first open position: what's inherited there, or else what's first in line.
 fn propose(board: Board, view: View, mandate: Number?) -> Draft {
   proved require leader_of(view) == board.id, board.has_pending()
   proved require if mandate is some(number) {
@@ -99,7 +99,7 @@ fn propose(board: Board, view: View, mandate: Number?) -> Draft {
       or agreement.has_mandate(board.ledger.logs, view, number, chosen))
 
   position = board.ledger.committed.size
-  setting = board.oldest_pending() else panic("a leader only proposes while a request is pending")
+  setting = first_in_line(board) else panic("a leader only proposes while a request is pending")
   var ballot = Ballot { position, setting }
   if mandate is some(number) {
     accounts = board.ledger.accounts_behind(view, number, position)
@@ -108,6 +108,14 @@ fn propose(board: Board, view: View, mandate: Number?) -> Draft {
   }
 
   Draft { view, act: :propose(ballot, mandate) }
+}
+
+// Urgent requests go first. One can't overtake the earlier requests for its own output, or the
+// output would end on a stale level, so it takes those along.
+fn first_in_line(board: Board) -> Setting? {
+  urgent = board.oldest_urgent() else return board.oldest_pending()
+  hasty = Ballot { position: board.ledger.committed.size, setting: urgent }
+  board.ledger.earliest_overtaken(hasty) else urgent
 }
 
 // Times the leader, from the board's last commit or change of view.

@@ -1,14 +1,18 @@
 import ./board { Event }
 import ./cluster { Cluster }
-import ./samples { a, b, c, fan, proposal, pump }
+import ./samples { a, b, c, fan, fan_off, fan_up, heater_off, proposal, pump, urgently }
 
 fn cluster_asked_for_both() -> Cluster {
-  var cluster = Cluster.new(), events = List<Event>()
-  for id in all_boards {
-    for setting in [fan, pump] { cluster.ask(id, setting, edit events) }
-  }
-
+  var cluster = Cluster.new()
+  ask_all(edit cluster, [fan, pump])
   cluster
+}
+
+fn ask_all(edit cluster: Cluster, settings: [Setting]) {
+  var events = List<Event>()
+  for id in all_boards {
+    for setting in settings { cluster.ask(id, setting, edit events) }
+  }
 }
 
 fn broadcast(edit cluster: Cluster, sender: BoardId, draft: Draft) {
@@ -80,4 +84,50 @@ test "a request that's heard again after its commit doesn't make the leader repl
   settle(edit cluster, all_boards)
   cluster.ask(a, fan, edit events)
   expect next_draft(cluster.boards[a], false) is none
+}
+
+// What's committed if all these reach the boards, in this order, before the leader speaks.
+fn commits_after(arrivals: [Setting]) -> List<Setting> {
+  var cluster = Cluster.new()
+  ask_all(edit cluster, arrivals)
+  settle(edit cluster, all_boards)
+  cluster.boards[c].ledger.committed
+}
+
+test "urgent requests go first, and each kind in the order of arrival" {
+  expect commits_after([fan, heater_off, fan_up, urgently(pump)])
+    == [heater_off, urgently(pump), fan, fan_up]
+}
+
+test "an urgent request takes its output's earlier requests along, and no later ones" {
+  expect commits_after([pump, fan, urgently(fan_up), fan_off, heater_off])
+    == [fan, urgently(fan_up), heater_off, pump, fan_off]
+}
+
+test "an urgent request that's set aside counts from its release" {
+  expect commits_after([pump, urgently(fan_up), heater_off, fan])
+    == [heater_off, fan, urgently(fan_up), pump]
+}
+
+test "an urgent request displaces neither a proposal that's sent nor one that's inherited" {
+  var cluster = cluster_asked_for_both()
+  broadcast(edit cluster, a, Draft { view: 0, act: proposal(0, fan) })
+  ask_all(edit cluster, [heater_off])
+  expect next_draft(cluster.boards[a], false) is none
+  if each(false, true) {
+    for id in [a, b] { time_out(edit cluster, id) }
+  }
+
+  settle(edit cluster, all_boards)
+  expect cluster.boards[c].ledger.committed == [fan, heater_off, pump]
+}
+
+test "a leader that passes over an urgent request gets its vote, and isn't exposed" {
+  var cluster = Cluster.new()
+  ask_all(edit cluster, [heater_off, fan])
+  broadcast(edit cluster, a, Draft { view: 0, act: proposal(0, fan) })
+  settle(edit cluster, all_boards)
+  for board in cluster.boards {
+    expect board.ledger.committed == [fan, heater_off] and not board.is_exposed[a]
+  }
 }

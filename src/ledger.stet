@@ -312,7 +312,7 @@ fn Ledger.judge_proposal(self, statement: Statement, ballot: Ballot, mandate: Nu
 
 // This goes by the commits before the ballot's position, so a board that's further on says the
 // same.
-fn Ledger.earliest_overtaken(self, ballot: Ballot) -> Setting? {
+pub fn Ledger.earliest_overtaken(self, ballot: Ballot) -> Setting? {
   spec before = @committed[..ballot.position]
 
   proved require @asked.has(ballot.setting), ballot.position <= @committed.size

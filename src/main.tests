@@ -281,3 +281,25 @@ test "--levels says nothing of urgency" with scenarios {
     ])
   })
 }
+
+const urgent_story: [u8] = embed "../test/urgent.out"
+const urgent_silence: [u8] = embed "../test/urgent_silence.out"
+
+test "an urgent request jumps the queue, under the first leader or a new one" with scenarios {
+  with_tool(() => {
+    cut_off = "0 fan=40\n0 down A B until 10\n0 down A C until 10\n"
+      + "4 pump=10\n4 pump=20\n4 pump=30\n7 heater=0 urgent\n"
+    expect run_job("honest", cut_off) == CommandResult { stdout: urgent_story.utf8_lossy() }
+
+    two_urgent =
+      "0 pump=10\r\n0 pump=20\r\n5 valve=0\turgent\r\n10 heater=0  urgent \r\n12 valve=30\r\n"
+    expect run_job("silence", two_urgent) == CommandResult { stdout: urgent_silence.utf8_lossy() }
+  })
+}
+
+test "an urgent shutdown isn't undone by an older request, in any play" with scenarios {
+  with_tool(() => {
+    run = run_job("--levels", "0 fan=40\n0 heater=100\n0 heater=60\n1 heater=0 urgent\n")
+    expect run.exit_code == 0 and run.stdout.count("\nheater: 100, 60, 0\n") == Play.all.size
+  })
+}

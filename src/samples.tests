@@ -15,6 +15,9 @@ pub const fan = Setting { output: output_named("fan"), level: 40 }
 pub const fan_up = Setting { ..fan, level: 87, turn: 1 }
 pub const fan_off = Setting { ..fan, level: 0, turn: 2 }
 pub const pump = Setting { output: output_named("pump"), level: 77 }
+pub const heater_off = Setting { output: output_named("heater"), level: 0, is_urgent: true }
+
+pub fn urgently(setting: Setting) -> Setting { Setting { ..setting, is_urgent: true } }
 
 pub fn say(sender: BoardId, number: Number, view: View, act: Act) -> Message {
   Message { statement: Statement { sender, number, view, act } }
