@@ -1,6 +1,9 @@
+import random
 import ./board { Event }
 import ./cluster { Cluster }
-import ./samples { a, b, c, fan, fan_off, fan_up, heater_off, proposal, pump, urgently }
+import ./samples {
+  a, b, c, fan, fan_off, fan_up, heater_off, proposal, pump, random_schedule, urgently,
+}
 
 fn cluster_asked_for_both() -> Cluster {
   var cluster = Cluster.new()
@@ -129,5 +132,38 @@ test "a leader that passes over an urgent request gets its vote, and isn't expos
   settle(edit cluster, all_boards)
   for board in cluster.boards {
     expect board.ledger.committed == [fan, heater_off] and not board.is_exposed[a]
+  }
+}
+
+// A slow model of the leader's queue, which moves requests to an express lane as they come.
+data Lanes { express: List<Setting> = [], ordinary: List<Setting> = [] }
+
+fn Lanes.add(edit self, setting: Setting) {
+  @ordinary.push(setting)
+  if not setting.is_urgent { return }
+  @express.append(@ordinary.filter(waiting => waiting.output == setting.output))
+  @ordinary.retain(waiting => waiting.output != setting.output)
+}
+
+fn Lanes.next(edit self) -> Setting {
+  if @express.is_empty() { @ordinary.remove(0) } else { @express.remove(0) }
+}
+
+test "a leader's order matches the model's, with requests arriving between commits" (seed: u64) {
+  job = random_schedule(seed, 1, urgent_share: each(0.0, 0.2, 0.6, 1.0)).requests
+  var cluster = Cluster.new(), lanes = Lanes {}, rng = random.stream(seed, 1), asked_count = 0
+  for position in 0..job.size {
+    while asked_count < job.size and (asked_count == position or rng.chance(0.7)) {
+      ask_all(edit cluster, [job[asked_count].setting])
+      lanes.add(job[asked_count].setting)
+      asked_count += 1
+    }
+
+    for id in [a, b] {
+      draft = next_draft(cluster.boards[id], false) else panic("a request is waiting")
+      broadcast(edit cluster, id, draft)
+    }
+
+    expect cluster.boards[c].ledger.committed[position..] == [lanes.next()]
   }
 }

@@ -142,8 +142,9 @@ test "a play does what its heading says, or else says that there was no chance" 
 
 test "on any schedule too, a play does what its heading says or says that there was no chance" {
   play = each(Play.all)
+  urgent_share = each(0.0, 0.4)
   for seed in u64(1)..=40 {
-    job = random_schedule(seed, 300_000)
+    job = random_schedule(seed, 300_000, urgent_share)
     expect is_true_report(play, staging.plan_for(play, job, seed))
     expect is_true_report(play, staging.chaotic_plan_for(play, job, seed))
   }

@@ -39,12 +39,19 @@ pub fn with_account(message: Message, account: [Message]) -> Message {
 }
 
 // It has bursts, repeats, quiet spells and outages, some of them `spread` ticks long.
-pub fn random_schedule(seed: u64, spread: Size) -> Schedule {
+pub fn random_schedule(seed: u64, spread: Size, urgent_share: F64 = 0.0) -> Schedule {
   var rng = random.new(seed), wishes = List<Wish>(), outages = List<Outage>(), tick: Tick = 0
+  var marks = random.stream(seed, 9)
   for _ in 0..rng.below(13) {
     tick += rng.below([1, 3, 30, spread][rng.below(4)])
     output = output_named(["fan", "fan", "pump", "brake"][rng.below(4)])
-    wishes.push(Wish { tick, output, level: 50 * rng.below(3) })
+    wishes.push(Wish {
+      tick,
+      output,
+      level: 50 * rng.below(3),
+      is_urgent: marks.chance(urgent_share),
+    })
+
     if rng.chance(0.7) { continue }
     one = all_boards[rng.below(3)]
     from = tick + rng.below(10)

@@ -172,7 +172,7 @@ test "a rogue that never stops lying can't stall the honest boards, or get one a
 }
 
 test "a schedule survives a rogue too" (seed: u64, max_delay: Lag) {
-  job = random_schedule(seed, 100)
+  job = random_schedule(seed, 100, urgent_share: each(0.0, 0.4))
   conditions = Conditions { max_delay, outages: job.outages }
   expect_rules_kept(run_against_rogue(seed, job.requests, conditions))
 }
@@ -213,7 +213,7 @@ fn expect_schedule_kept(plan: Plan) {
 }
 
 test "on any schedule the rules hold, and nothing is committed before it's asked for" (seed: u64) {
-  job = random_schedule(seed, each(Size(600), 300_000))
+  job = random_schedule(seed, each(Size(600), 300_000), urgent_share: each(0.0, 0.4))
   for play in Play.all {
     expect_schedule_kept(staging.random_plan_for(play, job, seed))
   }
