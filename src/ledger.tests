@@ -71,7 +71,7 @@ test "a proposal that's out of turn is rejected, for the earliest setting that i
 }
 
 test "the earliest overtaken setting is found anywhere in a long backlog" {
-  fans = List.filled_by(12, turn => Setting { ..fan, level: turn, turn })
+  fans = List.filled_by(12, turn => Setting { ..fan, level: u8(turn), turn })
   var ledger = Ledger.new()
   for setting in fans { ledger.hear_request(setting) }
   for position, due in fans {

@@ -29,8 +29,8 @@ pub fn Output.named(name: [u8]) -> Output? {
 
 pub fn Output.name(self) -> Text { @letters[..@letters.find_or_end(0)].utf8_lossy() }
 
-pub type Percent = Int where 0 <= it <= 100
-pub type Turn = Size  // How many requests for the same output came earlier.
+pub type Percent = u8 where it <= 100  // A byte, so that the urgent mark fits in beside it.
+pub type Turn = Size                   // How many requests for the same output came earlier.
 
 pub data Setting {
   output: Output,

@@ -59,7 +59,7 @@ pub fn made_up(count: Size) -> List<Request> {
   numbered(List.filled_by(count, index => Wish {
     tick: 0,
     output: usual_outputs[index % usual_outputs.size],
-    level: (40 + 37 * index) % level_count,
+    level: u8((40 + 37 * index) % level_count),
   }))
 }
 
@@ -74,7 +74,7 @@ pub fn unasked(requests: [Request]) -> Setting {
   var attempt: Size = 0
   loop {
     output = output_named("brake{suffix(attempt / level_count)}")
-    level: Percent = 100 - attempt % level_count
+    level: Percent = u8(100 - attempt % level_count)
     if not asked.has((output, level)) { return Setting { output, level } }
     attempt += 1
   }

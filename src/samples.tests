@@ -48,7 +48,7 @@ pub fn random_schedule(seed: u64, spread: Size, urgent_share: F64 = 0.0) -> Sche
     wishes.push(Wish {
       tick,
       output,
-      level: 50 * rng.below(3),
+      level: u8(50 * rng.below(3)),
       is_urgent: marks.chance(urgent_share),
     })
 
