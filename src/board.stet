@@ -66,6 +66,12 @@ pub type Board {
     @ledger.committed.has(@ledger.asked.released.values()[index])
   }
 
+  claim @urgent_served <= @ledger.asked.released.size
+  claim every index in 0..@urgent_served {
+    setting = @ledger.asked.released.values()[index]
+    not setting.is_urgent or @ledger.committed.has(setting)
+  }
+
 pub type Event =
   | drops_forgery(Statement)
   | holds(Statement, Missing)
@@ -88,6 +94,8 @@ pub fn Board.oldest_pending(self, except: Setting? = none) -> Setting? {
     offenses.is_in_turn(@ledger.committed, setting)
   }
 
+  claim if result is some(setting) and except is none { @is_oldest_of_its_kind(setting) }
+
   for index in @served..@ledger.asked.released.size {
     setting = @ledger.asked.released.value_at(index)
     proof inbox.released_in_turn(@ledger.asked, index)
@@ -99,6 +107,12 @@ pub fn Board.oldest_pending(self, except: Setting? = none) -> Setting? {
 
 // Returns the oldest urgent setting that's asked for but not committed. Its turn may not have come.
 pub fn Board.oldest_urgent(self) -> Setting? {
+  claim if result is some(setting) {
+    setting.is_urgent and @is_pending(setting) and @is_oldest_of_its_kind(setting)
+  }
+
+  claim (result is not none) == @has_urgent()
+
   for index in @urgent_served..@ledger.asked.released.size {
     setting = @ledger.asked.released.value_at(index)
     if @is_pending_urgently(setting) { return setting }
@@ -113,6 +127,22 @@ fn Board.is_pending_urgently(self, asked: Setting) -> Bool {
 
 pub spec fn Board.is_pending(self, setting: Setting) -> Bool {
   @ledger.asked.has(setting) and not @ledger.committed.has(setting)
+}
+
+pub spec fn Board.has_urgent(self) -> Bool {
+  any setting in @ledger.asked.released.values() {
+    setting.is_urgent and not @ledger.committed.has(setting)
+  }
+}
+
+// The two kinds are urgent and ordinary. Each of this one's kind that came earlier is committed.
+pub spec fn Board.is_oldest_of_its_kind(self, setting: Setting) -> Bool {
+  asked = @ledger.asked.released.values()
+  any index in 0..asked.size {
+    asked[index] == setting and every earlier in 0..index {
+      asked[earlier].is_urgent != setting.is_urgent or @ledger.committed.has(asked[earlier])
+    }
+  }
 }
 
 pub fn Board.has_pending(self) -> Bool { @oldest_pending() is not none }

@@ -12,6 +12,7 @@ pub const patience = 20
 // before it's asked again.
 pub fn next_draft(board: Board, is_overdue: Bool) -> Draft? {
   claim if result is some(draft) { board.ledger.would_accept(board.id, draft) }
+  claim if result is some(draft) { keeps_to_queue(board, draft) }
 
   view = view_of(board, board.id)
   shared = shared_view(board)
@@ -56,6 +57,7 @@ fn lead(board: Board, view: View) -> Draft? {
   proved require view == view_of(board, board.id), leader_of(view) == board.id
   proved require board.has_pending()
   claim if result is some(draft) { board.ledger.would_accept(board.id, draft) }
+  claim if result is some(draft) { keeps_to_queue(board, draft) }
 
   latest = board.ledger.logs[board.id].last() else return propose(board, view, none)
   match latest.act {
@@ -89,7 +91,7 @@ fn propose(board: Board, view: View, mandate: Number?) -> Draft {
     view == 0
   }
 
-  claim result.view == view
+  claim result.view == view, keeps_to_queue(board, result)
   claim result.act is :propose(chosen, cited)
     and cited == mandate
     and chosen.position == board.ledger.committed.size
@@ -113,9 +115,45 @@ fn propose(board: Board, view: View, mandate: Number?) -> Draft {
 // Urgent requests go first. One can't overtake the earlier requests for its own output, or the
 // output would end on a stale level, so it takes those along.
 fn first_in_line(board: Board) -> Setting? {
+  claim (result is not none) == board.has_pending()
+  claim if result is some(setting) { is_first_in_line(board, setting) }
+
+  // No urgent request waits behind routine work, unless an urgent one needs that work done first.
+  claim if result is some(routine) and not routine.is_urgent and board.has_urgent() {
+    any urgent: Setting {
+      urgent.is_urgent
+        and board.is_pending(urgent)
+        and urgent.output == routine.output
+        and urgent.turn > routine.turn
+    }
+  }
+
   urgent = board.oldest_urgent() else return board.oldest_pending()
   hasty = Ballot { position: board.ledger.committed.size, setting: urgent }
   board.ledger.earliest_overtaken(hasty) else urgent
+}
+
+// It's the next setting for the output of the oldest urgent request, or if none is waiting, for
+// that of the oldest ordinary one.
+spec fn is_first_in_line(board: Board, setting: Setting) -> Bool {
+  board.is_pending(setting)
+    and offenses.is_in_turn(board.ledger.committed, setting)
+    and any head: Setting {
+      board.is_pending(head)
+        and head.is_urgent == board.has_urgent()
+        and board.is_oldest_of_its_kind(head)
+        and head.output == setting.output
+    }
+}
+
+// A proposal is for what's first in line, unless a new leader has inherited a vote at that
+// position.
+pub spec fn keeps_to_queue(board: Board, draft: Draft) -> Bool {
+  :propose(ballot, mandate) = draft.act else return true
+  is_first_in_line(board, ballot.setting)
+    or (mandate is not none and any voter: BoardId {
+      any vote in board.ledger.logs[voter] { vote.ballot() == ballot }
+    })
 }
 
 // Times the leader, from the board's last commit or change of view.
