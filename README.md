@@ -61,6 +61,20 @@ With or without a schedule, one output's settings are committed in the order ask
 outputs may go in any order. So a lying leader can put one output off while others keep it busy,
 since any commit restarts the boards' timers.
 
+### Urgent requests
+A request that ends with the word `urgent` jumps the queue:
+
+    10 heater=0 urgent
+
+An honest leader proposes the urgent requests that have reached it ahead of the ordinary ones, and
+each kind in the order that they reached it. The story says "The operator urgently asks for
+heater=0", and adds a line such as "Longest urgent wait: 8 ticks, for heater=0."
+
+An urgent request never overtakes an earlier one for its own output, which would then undo it. It
+takes those along, and they go just before it. So a long backlog for that output still delays it,
+and any urgent request behind it. A proposal that's already sent isn't withdrawn, and a leader that
+passes over an urgent request isn't exposed.
+
 ## The plays
 | Play | The liar | The honest boards |
 |-|-|-|
@@ -117,6 +131,9 @@ delayed, repeated or lost.
   exposes, and no others.
 - When a ledger rejects a message, any earlier message or commit that it names is really in the
   ledger. If it's for overtaking, the request that it names is the earliest that was overtaken.
+- While an urgent request is waiting, an honest leader proposes the oldest one, or the next request
+  that has to go before it for its output. Otherwise it proposes the oldest ordinary one. The only
+  exception is a new leader that repeats an earlier vote at that position.
 - Each board is the leader of one of any three views in a row.
 - No board ever rejects an honest board's message, and an honest board accepts each of its own at
   once, and hands it to the simulator to send.
@@ -134,10 +151,13 @@ Where the proofs stop:
 - Progress: the honest boards commit every setting once the network recovers. That's tried against
   each play's liar, and against a rogue with no script, which breaks every rule, forges the others'
   messages and never falls silent.
-- Every output reaches its last level, which is tried on random schedules against the same liars.
+- Every request is committed, urgent or not, and every output reaches its last level. That's tried
+  on random schedules against the same liars.
+- That a request's age goes by when it reached the board, or was released if it had to be set aside.
+  The proof of the leader's order starts from the board's list of requests.
 - No setting is committed before its tick. It's proved that the operator sends no request early, and
   that a board commits only what it has heard. The network between them is only tested.
-- Reading a schedule, and sorting it by tick.
+- Reading a schedule with its urgent marks, and sorting it by tick.
 - Each play does what its heading says, or says that it had no chance, and both honest boards expose
   the lies that the table says they reject. With enough settings the lie gets told, which is tried
   on random seeds, and with `--chaos` on seeds 1 to 500.
