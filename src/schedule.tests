@@ -37,6 +37,7 @@ test "the first wrong line is named" {
     "0 fan=",
     "0 =1",
     "0 fan=101",
+    "0 fan=256",
     "0 fan=-0",
     "0 fan=+1",
     "0 fan=1=1",
