@@ -153,8 +153,8 @@ Where the proofs stop:
   messages and never falls silent.
 - Every request is committed, urgent or not, and every output reaches its last level. That's tried
   on random schedules against the same liars.
-- That a request's age goes by when it reached the board, or was released if it had to be set aside.
-  The proof of the leader's order starts from the board's list of requests.
+- A board lists its requests in the order that they reached it, apart from those that it had to set
+  aside. The proof of the leader's order takes "oldest" from that list.
 - No setting is committed before its tick. It's proved that the operator sends no request early, and
   that a board commits only what it has heard. The network between them is only tested.
 - Reading a schedule with its urgent marks, and sorting it by tick.
