@@ -110,40 +110,49 @@ simulator and the command.
 ## What's proved
 These hold for runs of any length, whatever a liar stamps or forges, and however messages are
 delayed, repeated or lost.
+
+Commits:
 - No two boards commit different settings at one position, and no commit is taken back.
+- Each commit has matching votes from two different boards in one view. Once a board accepts a
+  follower's vote, it has committed that position.
+- A board commits only what it was asked for, and each request at most once. No message from a board
+  can stand in for the operator's request.
+- A board never commits a request before every earlier one for that output, in whatever order they
+  reach it. Once an output's last request is committed, nothing sets it again.
+
+Messages:
 - A counter gives out its numbers in order, and never vouches for two messages with one number.
 - A message isn't accepted until all its sender's lower numbers have been.
+- A board keeps every genuine message from a sender that it hasn't exposed. Once the lower numbers
+  are accepted, the message is rejected if it breaks a rule (src/offenses.stet lists them).
+  Otherwise it's accepted as soon as the board has what it relies on: the message that it cites, the
+  earlier commits, or the request and those before it for its output.
 - A leadership claim or a move to a new view that hides a numbered message is never accepted. A
-  board that has it exposes its sender as soon as it has seen the lower numbers, even if it can't
-  accept them. The rejection names every hidden message, and no others.
-- Each commit has matching votes from two different boards in one view, and once a follower's vote
-  is accepted, its position is committed.
-- A board commits only settings that it was asked for, each at most once. No message from a board
-  can stand in for the operator's request.
-- A board that hears only the operator's requests, in whatever order, never commits one before every
-  earlier request for that output. Once an output's last request is committed, nothing sets it
-  again.
-- A board keeps every genuine message from a sender that it hasn't exposed. Once a message's turn
-  has come, it's rejected if it breaks a rule in src/offenses.stet. Otherwise it's accepted as soon
-  as the board has what it relies on: the message that it cites, the earlier commits, or the
-  request and those before it for its output.
-- A board reports each of its commits once and in order, and one rejection for each board that it
-  exposes, and no others.
-- When a ledger rejects a message, any earlier message or commit that it names is really in the
-  ledger. If it's for overtaking, the request that it names is the earliest that was overtaken.
-- While an urgent request is waiting, an honest leader proposes the oldest one, or the next request
-  that has to go before it for its output. Otherwise it proposes the oldest ordinary one. The only
-  exception is a new leader that repeats an earlier vote at that position.
+  board rejects it as soon as it has seen the lower numbers, accepted or not, unless it has already
+  exposed the sender. The rejection names every hidden message, and no others.
+- Any earlier message or commit that a rejection names is real. If a proposal is rejected for
+  overtaking, the request that's named is the earliest that it overtook.
+- No board ever rejects an honest board's message. An honest board accepts each of its own at once,
+  and hands it to the simulator to send.
+
+Leaders:
 - Each board is the leader of one of any three views in a row.
-- No board ever rejects an honest board's message, and an honest board accepts each of its own at
-  once, and hands it to the simulator to send.
-- No message or request makes a board panic or loop forever. Nor does an honest board as it chooses
-  what to say, short of reaching view 2^56.
+- When an honest leader proposes, it picks the oldest urgent request that's waiting, or the next
+  request that has to go before that one for its output. If none is urgent, it picks the oldest
+  ordinary one. The only exception is a new leader that repeats an earlier vote at that position.
+
+Each board:
+- It reports each of its commits once and in order, one rejection for each board that it exposes,
+  and no other commit or rejection.
+- No message or request makes it panic or loop forever. Nor does choosing what to say, if it's
+  honest, short of reaching view 2^56.
 
 Where the proofs stop:
 - They cover the boards and their counters, up to the events that a board hands to the simulator.
-  They don't say that a message ever arrives, that an honest board ever speaks, or that memory
-  lasts.
+  Which request is earlier, and which is urgent, comes from reading the schedule, which is only
+  tested. So is the order of arrival, which says which is oldest.
+- They don't say that a message ever arrives, or that an honest board ever speaks. So they put no
+  limit on any request's wait, even an urgent one's. Nor do they limit a run's time or memory.
 - The counters are honest by construction. There's no cryptography: the simulator remembers what
   each one stamped, and a lookup stands in for checking a signature.
 
