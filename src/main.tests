@@ -303,3 +303,30 @@ test "an urgent shutdown isn't undone by an older request, in any play" with sce
     expect run.exit_code == 0 and run.stdout.count("\nheater: 100, 60, 0\n") == Play.all.size
   })
 }
+
+fn refusing_line(number: Int) -> CommandResult {
+  CommandResult {
+    exit_code: 2,
+    stderr: "boards: line {number} of the schedule isn't a valid request or outage\n",
+  }
+}
+
+test "a lone CR ends a line, and so a comment" with scenarios {
+  with_tool(() => {
+    expect run_job("honest --levels", "# kiln\r0 heater=100\r150 heater=0\r") == printing([
+      "== honest: every board follows the rules ==",
+      "heater: 100, 0",
+      "A, B and C agree on 2 settings.",
+    ])
+
+    mixed = "0 heater=100\n12 fan=40\r\r\n# then stop\r150 heater=0 urgent\r10 down B C until 60"
+    expect run_job("honest --levels", mixed) == printing([
+      "== honest: every board follows the rules ==",
+      "fan: 40",
+      "heater: 100, 0",
+      "A, B and C agree on 3 settings.",
+    ])
+
+    expect run_job("honest --levels", "0 fan=40\r\n\r\n\r# note\r5 fan=101\n") == refusing_line(5)
+  })
+}
