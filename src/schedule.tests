@@ -80,3 +80,67 @@ test "the first wrong line is named" {
 }
 
 expect parse(['0', ' ', 0xff, '=', '1']) fails InvalidLine { number: 1 }
+
+type EarlyTick = Int where 0 <= it < 1_000_000
+
+// What a line says. A comment's bytes are arbitrary, once any CR or LF is taken out.
+type Content =
+  | request(EarlyTick, Percent, is_urgent: Bool)
+  | outage(EarlyTick, BoardId)
+  | comment(List<u8>)
+  | blank
+
+table Ending | text: Str {
+  lf         | "\n"
+  cr_lf      | "\r\n"
+  cr         | "\r"
+}
+
+data Line { content: Content, ending: Ending }
+
+fn file_of(lines: [Line]) -> List<u8> {
+  var file = List<u8>()
+  for line in lines {
+    match line.content {
+      :request(tick, level, is_urgent) =>
+        file.extend("{tick} fan={level}{if is_urgent { " urgent" } else { "" }}")
+      :outage(from, link) => file.extend("{from} down {["A B", "B C", "C A"][link]} until 1000000")
+      :comment(bytes) => file.extend(concat(["#", bytes.filter(byte => byte is not '\r' | '\n')]))
+      // With nothing between them, a CR and an LF would be one ending.
+      :blank => if file.ends_with("\r") and line.ending is :lf { file.push(' ') }
+    }
+
+    file.extend(line.ending.text)
+  }
+
+  file
+}
+
+// What the lines ask for, worked out without reading any text.
+fn meaning_of(lines: [Line]) -> Schedule {
+  var wishes = List<Wish>(), outages = List<Outage>()
+  for line in lines {
+    match line.content {
+      :request(tick, level, is_urgent) =>
+        wishes.push(Wish { tick, output: requests.output_named("fan"), level, is_urgent })
+      :outage(from, one) =>
+        outages.push(Outage { one, other: (one + 1) % 3, from, until: 1_000_000 })
+      :comment(_) | :blank => {}
+    }
+  }
+
+  Schedule { requests: requests.numbered(wishes.sorted_by(wish => wish.tick)), outages }
+}
+
+test "all that a file says is read, and every line is counted" (lines: List<Line>) {
+  file = file_of(lines)
+  expect parse(file) == meaning_of(lines)
+  expect parse(file.trim_end()) == meaning_of(lines)
+  expect parse(concat([file, "nonsense"])) fails InvalidLine { number: lines.size + 1 }
+}
+
+test "nothing but CR and LF ends a line" {
+  other = each("\0", "\u{b}", "\u{c}", "\u{1a}", "\u{1e}", "\u{85}", "\u{2028}", "\u{2029}")
+  expect asked_in("# Off.{other}0 fan=1\n1 fan=2") == ["1 fan=2"]
+  expect parse("0 fan=1{other}1 fan=2") fails InvalidLine { number: 1 }
+}
