@@ -6,6 +6,7 @@ import ./wording
 
 const last_tick = 1_000_000
 const blanks = ascii_set(" \t")
+const line_ends = ascii_set("\r\n")
 
 pub data Schedule {
   requests: List<Request>,  // In the order asked.
@@ -16,10 +17,12 @@ pub fn made_up(count: Size) -> Schedule { Schedule { requests: requests.made_up(
 
 pub data InvalidLine { number: Int }
 
-pub fn parse(text: [u8]) -> Schedule {
+// A line ends at LF, at CR LF or at a lone CR.
+pub fn parse(file: [u8]) -> Schedule {
+  text = file.replace("\r\n", "\n")
   var wishes = List<Wish>(), outages = List<Outage>()
-  for index, line in text.split('\n').list() {
-    words = (line.strip_suffix("\r") else line).split_in(blanks).filter(word => not word.is_empty())
+  for index, line in text.split_in(line_ends) {
+    words = line.split_in(blanks).filter(word => not word.is_empty())
     if words.is_empty() or words[0].starts_with("#") { continue }
     if parse_wish(words) is some(wish) {
       wishes.push(wish)
