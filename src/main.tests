@@ -330,3 +330,16 @@ test "a lone CR ends a line, and so a comment" with scenarios {
     expect run_job("honest --levels", "0 fan=40\r\n\r\n\r# note\r5 fan=101\n") == refusing_line(5)
   })
 }
+
+test "a byte order mark is ignored at the start of a schedule, and only there" with scenarios {
+  with_tool(() => {
+    expect run_job("honest --levels", "\u{feff}0 fan=40\r\n5 fan=0\r\n") == printing([
+      "== honest: every board follows the rules ==",
+      "fan: 40, 0",
+      "A, B and C agree on 2 settings.",
+    ])
+
+    expect run_job("honest --levels", "\u{feff}# kiln\r\n0 fan=40\r\n\u{feff}5 fan=0\r\n")
+      == refusing_line(3)
+  })
+}
