@@ -144,3 +144,20 @@ test "nothing but CR and LF ends a line" {
   expect asked_in("# Off.{other}0 fan=1\n1 fan=2") == ["1 fan=2"]
   expect parse("0 fan=1{other}1 fan=2") fails InvalidLine { number: 1 }
 }
+
+const mark = "\u{feff}"
+
+test "a byte order mark at the start changes nothing, whatever follows" (lines: List<Line>) {
+  file = concat([mark, file_of(lines)])
+  expect parse(file) == meaning_of(lines)
+  expect parse(concat([file, "# {mark}"])) == meaning_of(lines)
+
+  // Any other makes a wrong line.
+  expect parse(concat([mark, file])) fails InvalidLine { number: 1 }
+  for wrong in ["{mark}", " {mark}", "{mark}# Off.", "{mark}0 fan=1", "0 fan=1{mark}"] {
+    expect parse(concat([file, wrong])) fails InvalidLine { number: lines.size + 1 }
+  }
+}
+
+expect parse(" {mark}0 fan=1") fails InvalidLine { number: 1 }
+expect parse("\n{mark}0 fan=1") fails InvalidLine { number: 2 }
