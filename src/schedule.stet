@@ -7,6 +7,7 @@ import ./wording
 const last_tick = 1_000_000
 const blanks = ascii_set(" \t")
 const line_ends = ascii_set("\r\n")
+const byte_order_mark = "\u{feff}"
 
 pub data Schedule {
   requests: List<Request>,  // In the order asked.
@@ -19,7 +20,7 @@ pub data InvalidLine { number: Int }
 
 // A line ends at LF, at CR LF or at a lone CR.
 pub fn parse(file: [u8]) -> Schedule {
-  text = file.replace("\r\n", "\n")
+  text = (file.strip_prefix(byte_order_mark) else file).replace("\r\n", "\n")
   var wishes = List<Wish>(), outages = List<Outage>()
   for index, line in text.split_in(line_ends) {
     words = line.split_in(blanks).filter(word => not word.is_empty())
