@@ -343,3 +343,12 @@ test "a byte order mark is ignored at the start of a schedule, and only there" w
       == refusing_line(3)
   })
 }
+
+test "a second --schedule is refused" with scenarios {
+  with_tool(() => {
+    write_file("job.txt", "0 heater=100\n150 heater=0\n")
+    write_file("outages.txt", "10 down B C until 60\n")
+    run = run_command("honest --schedule job.txt --schedule outages.txt")
+    expect run.exit_code == 2 and run.stdout == "" and run.stderr.contains("--schedule")
+  })
+}
