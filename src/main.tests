@@ -352,3 +352,32 @@ test "a second --schedule is refused" with scenarios {
     expect run.exit_code == 2 and run.stdout == "" and run.stderr.contains("--schedule")
   })
 }
+
+table Argument | text: Str            | is_schedule: Bool {
+  job          | "--schedule job.txt" | true
+  joined_job   | "--schedule=job.txt" | true
+  other_job    | "--schedule b.txt"   | true
+  seed         | "--seed 2"           | false
+  levels       | "--levels"           | false
+  chaos        | "--chaos"            | false
+}
+
+test "a run plays the one schedule that it's given, and refuses any more" (
+  arguments: List<Argument>,
+) with scenarios {
+  with_tool(() => {
+    for name in ["job.txt", "b.txt"] { write_file(name, "0 heater=100\n") }
+    run = run_command("honest {arguments.map(argument => argument.text).join(" ")}")
+    match arguments.count(argument => argument.is_schedule) {
+      0 => expect run.exit_code == 0 and run.stdout.ends_with(" agree on 3 settings.\n")
+      1 => expect run.exit_code == 0 and run.stdout.ends_with(" agree on 1 setting.\n")
+      else => expect run.exit_code == 2 and run.stdout == "" and run.stderr.contains("--schedule")
+    }
+  })
+}
+
+test "any other repeated option takes its last value" with scenarios {
+  with_tool(() => {
+    expect run_command("honest -n 5 -s 2 -v -n 1 -s 7 -v") == run_command("honest -n 1 -s 7 -v")
+  })
+}
