@@ -28,6 +28,17 @@ Options is cli.Cli {
   verbose as "-v --verbose"
 }
 
+// std/cli keeps the last value of a repeated option, which for --schedule would leave a file
+// unread. Once it has accepted the arguments, any that looks like that option is one.
+fn read_options() -> Options {
+  options = cli.read<Options>("boards", prints_help: false)
+  if Env.args().count(argument => argument.cut('=').0 == "--schedule") > 1 {
+    fail cli.invalid("boards", "--schedule can only be given once")
+  }
+
+  options
+}
+
 fn read_schedule(path: Path?) -> Schedule? { schedule.parse(io.read(try path)) }
 
 fn perform(play: Play, given: Schedule?, options: Options) -> Report {
@@ -49,7 +60,7 @@ fn perform(play: Play, given: Schedule?, options: Options) -> Report {
 }
 
 fn main() -> u8 {
-  options = cli.read<Options>("boards", prints_help: false) catch e {
+  options = read_options() catch e {
     if e.reason is not :help { return cli.report(e) }
     return finish(e.help.map(line => "{line}\n").join("") + list_of_plays(), 0)
   }
