@@ -381,3 +381,25 @@ test "any other repeated option takes its last value" with scenarios {
     expect run_command("honest -n 5 -s 2 -v -n 1 -s 7 -v") == run_command("honest -n 1 -s 7 -v")
   })
 }
+
+// Asks for this many settings of the fan, 10 ticks apart.
+fn fan_requests(count: Size) -> Text {
+  List.filled_by(count, index => "{index * 10} fan={index % 101}\n").join("")
+}
+
+fn fan_levels(count: Size) -> Text {
+  "fan: {List.filled_by(count, index => "{index % 101}").join(", ")}"
+}
+
+test "a forger is survived through one long outage and three short ones" with scenarios {
+  with_tool(() => {
+    outages = "100 down B C until 3000\n2000 down A B until 2130\n"
+      + "2000 down A C until 2050\n2180 down A C until 2320\n"
+    expect run_job("forge --levels", "0 pump=1\n{fan_requests(299)}{outages}") == printing([
+      "== forge: A uses one number for two proposals ==",
+      fan_levels(299),
+      "pump: 1",
+      "B and C agree on 300 settings.",
+    ])
+  })
+}

@@ -1,0 +1,25 @@
+#!/bin/sh
+# A play of 100,000 requests takes seconds, wherever its few outages fall.
+set -eu
+
+ulimit -t 20
+
+# Asks for this many settings of one output, 10 ticks apart.
+fans() {
+  awk -v count="$1" 'BEGIN { for (i = 0; i < count; i++) print i * 10, "fan=" i % 101 }'
+}
+
+perform() {
+  job=$1
+  shift
+  for play in "$@"; do
+    "$PROGRAM" "$play" --schedule "$job" > out || { echo "$job: $play failed or was slow"; exit 1; }
+    tail -n 1 out | grep -q 'agree on 100,000 settings\.$'
+  done
+}
+
+# A board catches up on a long history while it holds a claim to lead.
+{ echo '0 pump=1'; fans 99999; } > held_claim
+printf '%s\n' '100 down B C until 1000000' '999000 down A B until 999130' \
+  '999000 down A C until 999050' '999180 down A C until 999320' >> held_claim
+perform held_claim forge reorder
