@@ -1,5 +1,6 @@
 // How a board listens: it checks each message's stamp, and holds the message until the ledger can
 // accept or reject it. One that hides a numbered message may be rejected sooner.
+import cost
 import ./agreement
 import ./counters { Counters }
 import ./inbox
@@ -394,6 +395,11 @@ fn Board.accept_next(edit self, sender: BoardId, edit events: List<Event>) -> Bo
       @next_from(sender) is some(rejected) and @ledger.judge(rejected) == :reject(offense)
     }
   }
+
+  // Any arrival may have the board look at a held message again. If nothing comes of that, the work
+  // doesn't grow with the history.
+  spec view = (old self).next_from(sender)?.statement.view else 0
+  claim if not result and identical(self, old self) { cost.steps() <= protocol.work_limit(view) }
 
   if @is_barred[sender] { return false }
   message = @received[sender].get(@ledger.logs[sender].size) else return false
