@@ -13,7 +13,7 @@ pub spec fn is_lawful(logs: Logs) -> Bool {
   }
 }
 
-spec fn is_in_order(log: [Statement]) -> Bool {
+pub spec fn is_in_order(log: [Statement]) -> Bool {
   every later in 0..log.size {
     every earlier in 0..later { precedes(log[earlier], log[later]) }
   }

@@ -20,6 +20,8 @@ pub type Board {
   // The ledger has reached an offense. Until then, even an exposed sender's messages count, since
   // another board may have committed on them.
   is_barred: [Bool; board_count] = [false; board_count],
+  // The sender's next message is waiting, and its account has been found right.
+  is_holding: [Bool; board_count] = [false; board_count],
   served: Size = 0,         // How many of the oldest requests are all committed.
   urgent_served: Size = 0,  // The same, counting an ordinary request as if it were.
 }
@@ -59,6 +61,13 @@ pub type Board {
     if @is_exposed[sender] and not @is_barred[sender] {
       @received[sender].get(@audited[sender].size) is some(message)
         and offenses.hides_any(message, @audited[sender])
+    }
+  }
+
+  claim every sender: BoardId {
+    if @is_holding[sender] {
+      @received[sender].get(@ledger.logs[sender].size) is some(message)
+        and offenses.accounts_for(message, @ledger.logs[sender])
     }
   }
 
@@ -301,8 +310,6 @@ pub fn Board.receive(
   sender = statement.sender
   if @is_exposed[sender] or @received[sender].has(statement.number) { return false }
   @received[sender][statement.number] = message
-
-  // Judging a held claim again means reading its whole account, so it's only done for a reason.
   if statement.number == @ledger.logs[sender].size { @catch_up(edit events) }
   @audit(sender, edit events)
   if not @is_exposed[sender] and @ledger.judge(message) is :wait(missing) {
@@ -403,8 +410,10 @@ fn Board.accept_next(edit self, sender: BoardId, edit events: List<Event>) -> Bo
 
   if @is_barred[sender] { return false }
   message = @received[sender].get(@ledger.logs[sender].size) else return false
+  if @is_holding[sender] and @ledger.judge_statement(message.statement) is :wait(_) { return false }
   position = @ledger.committed.size
   verdict = @ledger.process(message)
+  @is_holding[sender] = verdict is :wait(_)
   if verdict is :reject(offense) {
     if not @is_exposed[sender] { events.push(:rejects(message.statement, offense)) }
     @is_exposed[sender] = true

@@ -104,9 +104,7 @@ fn propose(board: Board, view: View, mandate: Number?) -> Draft {
   setting = first_in_line(board) else panic("a leader only proposes while a request is pending")
   var ballot = Ballot { position, setting }
   if mandate is some(number) {
-    accounts = board.ledger.accounts_behind(view, number, position)
-      else panic("the mandate is this board's own claim")
-    ballot = ledger.latest_vote(accounts, position)?.ballot() else ballot
+    ballot = board.ledger.inherited_vote(view, number, position)?.ballot() else ballot
   }
 
   Draft { view, act: :propose(ballot, mandate) }

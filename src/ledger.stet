@@ -3,6 +3,7 @@
 // A ledger takes nothing on trust. It accepts a sender's statements in the order of their numbers,
 // and each one only after whatever it cites. A rejected statement leaves a gap that can never be
 // filled, so nothing that its sender stamps afterward is accepted either.
+import cost
 import ./agreement
 import ./inbox { Inbox }
 import ./offenses
@@ -243,7 +244,14 @@ pub fn Ledger.judge(self, message: Message) -> Verdict {
     return :reject(if hidden.is_empty() { :garbles_account } else { :hides(hidden) })
   }
 
-  if history.last() is some(last) {
+  @judge_statement(statement)
+}
+
+// Judges its sender's next statement as if the account were right, and so without reading it.
+pub fn Ledger.judge_statement(self, statement: Statement) -> Verdict {
+  claim cost.steps() <= 1800 * (statement.view + 1)
+
+  if @logs[statement.sender].last() is some(last) {
     if step_of(statement) == step_of(last) { return :reject(:repeats_step(last)) }
     if step_of(statement) < step_of(last) { return :reject(:goes_back(last)) }
   }
@@ -281,6 +289,18 @@ fn step_of(statement: Statement) -> (Int, Int) {
   (statement.view, stage)
 }
 
+// Returns the number of the statement that took this step.
+fn find_step(log: [Statement], step: (Int, Int)) -> Number? {
+  proved require agreement.is_in_order(log)
+  claim if result is some(number) { number < log.size and step_of(log[number]) == step }
+  claim if result is none {
+    every said in log { step_of(said) != step }
+  }
+
+  number = log.partition_point(said => step_of(said) < step)
+  if number < log.size and step_of(log[number]) == step { number } else { none }
+}
+
 fn Ledger.judge_proposal(self, statement: Statement, ballot: Ballot, mandate: Number?) -> Verdict {
   proved require statement.act == :propose(ballot, mandate)
   claim (result is :reject(_))
@@ -291,10 +311,15 @@ fn Ledger.judge_proposal(self, statement: Statement, ballot: Ballot, mandate: Nu
   if statement.sender != leader_of(statement.view) { return :reject(:wrong_role) }
   if statement.view > 0 and mandate is none { return :reject(:false_citation) }
   if mandate is some(number) {
-    accounts =
-      @accounts_behind(statement.view, number, ballot.position) else return :reject(:false_citation)
-    if latest_vote(accounts, ballot.position) is some(vote) and vote.ballot() != ballot {
-      proof agreement.latest_vote_binds(@logs, accounts, vote, ballot)
+    if not @is_mandate(statement.view, number) { return :reject(:false_citation) }
+    if @inherited_vote(statement.view, number, ballot.position) is some(vote)
+        and vote.ballot() != ballot {
+      proof agreement.latest_vote_binds(
+        @logs,
+        @accounts_behind(statement.view, number),
+        vote,
+        ballot,
+      )
       return :reject(:overrides(vote))
     }
   }
@@ -363,36 +388,64 @@ fn Ledger.judge_claim(self, statement: Statement, backer: BoardId, backing: Numb
   }
 }
 
-// Returns what a view's leader and its backer had said when they came to that view, or none if
-// `mandate` isn't the number of the leader's claim. What's too old to be a vote at the position is
-// left out, so that a long history doesn't slow down every later proposal.
-pub fn Ledger.accounts_behind(
-  self,
-  view: View,
-  mandate: Number,
-  position: Position,
-) -> List<Statement>? {
-  leader = leader_of(view)
-  cited = try @logs[leader].get(mandate)
-  :lead(backer, backing) = cited.act else return none
-  if cited.view != view { return none }
-  opening = @openings.get(position) else return []
-  @logs[leader][min(opening[leader], mandate)..mandate]
-    + @logs[backer][min(opening[backer], backing)..backing]
+// Whether that's the number of the leader's claim to the view.
+pub fn Ledger.is_mandate(self, view: View, number: Number) -> Bool {
+  @logs[leader_of(view)].get(number) is some(cited)
+    and cited.view == view
+    and cited.act is :lead(_, _)
+}
+
+// What a view's leader and its backer had said when they came to that view.
+pub spec fn Ledger.accounts_behind(self, view: View, mandate: Number) -> [Statement] {
+  log = @logs[leader_of(view)]
+  some(:lead(backer, backing)) = log.get(mandate)?.act else return []
+  log[..mandate] + @logs[backer][..backing]
 }
 
 // Returns the vote that a new leader is bound by at this position. Any two boards include one that
 // took part in each commit, so if a setting was committed there, the latest vote is for it.
-pub fn latest_vote(accounts: [Statement], position: Position) -> Statement? {
-  claim if result is some(latest) {
-    accounts.has(latest) and latest.ballot()?.position == position
+pub fn Ledger.inherited_vote(self, view: View, mandate: Number, position: Position) -> Statement? {
+  proved require @is_mandate(view, mandate)
+  claim is_latest_vote(@accounts_behind(view, mandate), position, result)
+  claim cost.steps() <= 900 * (view + 1)
+
+  leader = leader_of(view)
+  :lead(backer, backing) = @logs[leader][mandate].act else panic("a mandate is a claim to lead")
+  own = @vote_before(leader, mandate, position)
+  backers = @vote_before(backer, backing, position) else return own
+  if own is some(vote) and vote.view >= backers.view { vote } else { backers }
+}
+
+// Returns the sender's latest vote at the position, of those with a lower number than this.
+fn Ledger.vote_before(self, sender: BoardId, number: Number, position: Position) -> Statement? {
+  proved require number < @logs[sender].size
+  claim is_latest_vote(@logs[sender][..number], position, result)
+  claim cost.steps() <= 400 * (@logs[sender][number].view + 1)
+
+  // A log has at most one such vote in each view, and none from before the position opened.
+  log = @logs[sender]
+  opening = try @openings.get(position)
+  var end = number
+  while end > opening[sender] {
+    invariant end <= number
+    invariant every later in end..number { log[later].ballot()?.position != position }
+    invariant cost.steps()
+      <= 400 * (log[number].view - if end > 0 { log[end - 1].view } else { -1 })
+    decreases end
+
+    view = log[end - 1].view
+    if find_step(log[..end], (view, position)) is some(found) { return log[found] }
+    end = log[..end].partition_point(said => said.view < view)
   }
 
-  claim every vote in accounts {
-    if vote.ballot()?.position == position { result is some(latest) and latest.view >= vote.view }
-  }
+  none
+}
 
-  accounts.filter(statement => statement.ballot()?.position == position).max_by(vote => vote.view)
+spec fn is_latest_vote(account: [Statement], position: Position, found: Statement?) -> Bool {
+  latest = found else return every said in account { said.ballot()?.position != position }
+  account.has(latest) and latest.ballot()?.position == position and every vote in account {
+    if vote.ballot()?.position == position { vote.view <= latest.view }
+  }
 }
 
 // Two ledgers never commit different settings at one position, unless a counter gave one number to

@@ -166,6 +166,20 @@ test "a new leader is bound by the later of its own vote and its backer's" {
   expect ledger.judge(say(a, 2, 3, proposal(0, fan, 1))) == :reject(:overrides(proposed.statement))
 }
 
+test "if a new leader and its backer voted in one view, it's the leader's vote that's named" {
+  c_voted = say(c, 0, 0, vote(0, fan, 0))
+  ledger = ledger_after([
+    fan_proposed(),
+    fan_voted(),
+    c_voted,
+    with_account(say(c, 1, 1, :join), [c_voted]),
+    with_account(say(b, 1, 1, :lead(c, 1)), [fan_voted()]),
+  ])
+
+  expect ledger.judge(say(b, 2, 1, proposal(0, pump, 1)))
+    == :reject(:overrides(fan_voted().statement))
+}
+
 test "without an honest counter, one liar would split the other two" {
   ours = ledger_after([fan_proposed(), fan_voted()])
   theirs = ledger_after([say(a, 0, 0, proposal(0, pump)), say(c, 0, 0, vote(0, pump, 0))])
