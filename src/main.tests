@@ -403,3 +403,15 @@ test "a forger is survived through one long outage and three short ones" with sc
     ])
   })
 }
+
+test "three brief outages can leave a coup no chance" with scenarios {
+  with_tool(() => {
+    outages = "0 down A B until 25\n1500 down A B until 1550\n2500 down A C until 2600\n"
+    expect run_job("hide --levels", fan_requests(300) + outages) == printing([
+      "== hide: B helps to commit a setting, then claims leadership and hides its vote ==",
+      fan_levels(300),
+      "B found no chance to tell this lie.",
+      "A and C agree on 300 settings.",
+    ])
+  })
+}

@@ -23,3 +23,9 @@ perform() {
 printf '%s\n' '100 down B C until 1000000' '999000 down A B until 999130' \
   '999000 down A C until 999050' '999180 down A C until 999320' >> held_claim
 perform held_claim forge reorder
+
+# In the rehearsal, the liar waits through a long history for a coup that it can't stage.
+fans 100000 > lost_coup
+printf '%s\n' '0 down A B until 25' '500000 down A B until 500050' \
+  '501000 down A C until 501100' >> lost_coup
+perform lost_coup hide rewrite
