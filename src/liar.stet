@@ -1,5 +1,6 @@
 // The lying board. It behaves until it has a chance to tell its lie, and never passes on what
 // others send. It can ask its counter to stamp anything, but can't choose the number.
+import cost
 import random
 import ./babble
 import ./board { Board }
@@ -33,6 +34,11 @@ pub fn Liar.new(id: BoardId, play: Play, rng: random.Rng, is_erratic: Bool = fal
 // Returns what the liar does where an honest board would send `proper`. It only looks at the whole
 // job to invent a setting.
 pub fn Liar.moves(edit self, board: Board, proper: Draft?, job: [Request]) -> List<Move> {
+  // It may keep quiet for any number of ticks, though a babbler weighs many drafts in each.
+  claim if result.is_empty() {
+    cost.steps() <= 100 * protocol.work_limit(honest.latest_view(board))
+  }
+
   if not @is_erratic { return @planned_moves(board, proper, job) }
   draft = if @rng.chance(0.03) { honest.next_draft(board, true) } else { proper }
   var moves = @planned_moves(board, draft, job)
