@@ -4,9 +4,7 @@ import random
 import ./board { Board }
 import ./honest
 import ./ledger { Verdict }
-import ./protocol {
-  Ballot, BoardId, Draft, Message, Number, Setting, Statement, leader_of, others_than,
-}
+import ./protocol { Ballot, BoardId, Draft, Number, Setting, Statement, leader_of, others_than }
 
 const attempts = 20
 
@@ -28,7 +26,7 @@ pub fn is_lawful(board: Board, draft: Draft) -> Bool { verdict_on(board, draft) 
 pub fn verdict_on(board: Board, draft: Draft) -> Verdict {
   number = board.ledger.logs[board.id].size
   statement = Statement { sender: board.id, number, view: draft.view, act: draft.act }
-  board.ledger.judge(Message { statement, account: Frozen.of(draft.account) })
+  board.ledger.judge_statement(statement)
 }
 
 // Returns none if the operator hasn't asked for anything yet.
@@ -37,10 +35,9 @@ fn nonsense(board: Board, edit rng: random.Rng) -> Draft? {
   ballot = Ballot { position: rng.between(0, board.ledger.committed.size), setting }
   other = others_than(board.id)[rng.below(2)]
   view = honest.view_of(board, other)
-  account = board.ledger.logs[board.id]
   match rng.below(4) {
     0 => {
-      mandate = account.find_last_where(said => said.act is :lead(_, _))
+      mandate = board.ledger.logs[board.id].find_last_where(said => said.act is :lead(_, _))
       Draft { view, act: :propose(ballot, mandate) }
     }
     1 => {
@@ -48,8 +45,8 @@ fn nonsense(board: Board, edit rng: random.Rng) -> Draft? {
       proposed = board.ledger.logs[leader_of(view)].get(cited)?.ballot() else ballot
       Draft { view, act: :vote(proposed, cited) }
     }
-    2 => Draft { view, act: :lead(other, any_number_of(board, other, edit rng)), account }
-    else => Draft { view: view + rng.below(2), act: :join, account }
+    2 => Draft { view, act: :lead(other, any_number_of(board, other, edit rng)) }
+    else => Draft { view: view + rng.below(2), act: :join }
   }
 }
 

@@ -18,7 +18,7 @@ fn Board.events_for(edit self, message: Message, counters: Counters) -> List<Eve
 test "a message is held until the gap before it is filled" {
   var counters = Counters.new(), board = listener()
   first = counters.stamp(a, Draft { view: 0, act: proposal(0, fan) })
-  second = counters.stamp(a, Draft { view: 1, act: :join, account: [first.statement] })
+  second = counters.stamp(a, Draft { view: 1, act: :join }, [first.statement])
   expect board.events_for(second, counters) == [:holds(second.statement, :message(a, 0))]
   expect board.events_for(first, counters)
     == [:accepts(first.statement), :accepts(second.statement)]
@@ -64,8 +64,7 @@ test "a liar is exposed once, and not heard again" {
   var counters = Counters.new(), board = listener()
   first = counters.stamp(b, Draft { view: 1, act: :join })
   lie = counters.stamp(b, Draft { view: 1, act: :lead(c, 0) })
-  later =
-    counters.stamp(b, Draft { view: 2, act: :join, account: [first.statement, lie.statement] })
+  later = counters.stamp(b, Draft { view: 2, act: :join }, [first.statement, lie.statement])
   _ = board.events_for(lie, counters)
   expect board.events_for(first, counters)
     == [:accepts(first.statement), :rejects(lie.statement, :hides([first.statement]))]
@@ -80,7 +79,7 @@ test "one arrival releases a chain of messages from the other senders" {
   claimed = counters.stamp(b, Draft { view: 1, act: :lead(c, 0) })
   proposed = counters.stamp(b, Draft { view: 1, act: proposal(0, fan, 0) })
   voted = counters.stamp(a, Draft { view: 1, act: vote(0, fan, 1) })
-  usurping = counters.stamp(a, Draft { view: 2, act: :lead(b, 0), account: [voted.statement] })
+  usurping = counters.stamp(a, Draft { view: 2, act: :lead(b, 0) }, [voted.statement])
   for message in [usurping, voted, proposed, claimed] {
     expect board.events_for(message, counters) is [:holds(_, _)]
   }
@@ -118,6 +117,6 @@ test "a hidden vote still commits, even if its sender was exposed while it waite
 test "a full account isn't rejected for listing a message that still waits" {
   var counters = Counters.new(), board = listener()
   voted = counters.stamp(b, Draft { view: 0, act: vote(0, fan, 0) })
-  joined = counters.stamp(b, Draft { view: 1, act: :join, account: [voted.statement] })
+  joined = counters.stamp(b, Draft { view: 1, act: :join }, [voted.statement])
   for message in [voted, joined] { expect board.events_for(message, counters) is [:holds(_, _)] }
 }

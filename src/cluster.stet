@@ -9,7 +9,7 @@ import ./honest
 import ./inbox { Place }
 import ./ledger
 import ./offenses
-import ./protocol { BoardId, Draft, Message, Number, Position, Setting, board_count }
+import ./protocol { BoardId, Draft, Message, Number, Position, Setting, Statement, board_count }
 
 pub type Cluster {
   counters: Counters,
@@ -212,7 +212,8 @@ pub fn Cluster.speak(
     == if result is some(sent) { had_stamped + [sent] } else { had_stamped }
 
   proof honest_sender_is_ready(self, id)
-  message = @counters.stamp(id, try honest.next_draft(@boards[id], is_overdue))
+  draft = try honest.next_draft(@boards[id], is_overdue)
+  message = @counters.stamp(id, draft, @boards[id].ledger.account_for(id, draft))
   prove every other: BoardId { @boards[other].has_only_stamped(@counters) }
   _ = @boards[id].receive(message, @counters, edit events)
   message
@@ -229,7 +230,12 @@ proof fn honest_sender_is_ready(cluster: Cluster, id: BoardId) {
 }
 
 // Stamps whatever a liar likes.
-pub fn Cluster.stamp(edit self, sender: BoardId, take draft: Draft) -> Message {
+pub fn Cluster.stamp(
+  edit self,
+  sender: BoardId,
+  draft: Draft,
+  take account: List<Statement> = [],
+) -> Message {
   claim every id: BoardId {
     @is_honest(id) == (id != sender and (old self).is_honest(id))
   }
@@ -237,7 +243,7 @@ pub fn Cluster.stamp(edit self, sender: BoardId, take draft: Draft) -> Message {
   claim identical(@boards, old @boards)
 
   @liars = proof_only(@liars + [sender])
-  @counters.stamp(sender, draft)
+  @counters.stamp(sender, draft, account)
 }
 
 // This is the operator's line, and the only way to add to what a board was asked for.

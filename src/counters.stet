@@ -19,15 +19,20 @@ pub type Counters { pub readonly stamped: [List<Message>; board_count] = [[], []
 pub fn Counters.new() -> Counters { Counters {} }
 
 // Gives a draft the sender's next number.
-pub fn Counters.stamp(edit self, sender: BoardId, take draft: Draft) -> Message {
-  claim result.statement.sender == sender, result.account.value == draft.account
+pub fn Counters.stamp(
+  edit self,
+  sender: BoardId,
+  draft: Draft,
+  take account: List<Statement> = [],
+) -> Message {
+  claim result.statement.sender == sender, result.account.value == old account
   claim result.statement.view == draft.view, result.statement.act == draft.act
   claim result.statement.number == (old @stamped)[sender].size
   claim @stamped[sender] == (old @stamped)[sender] + [result]
   claim every other: BoardId { other == sender or @stamped[other] == (old @stamped)[other] }
   claim @vouch_for(result)
 
-  Draft { view, act, account } = take draft
+  Draft { view, act } = draft
   statement = Statement { sender, number: @stamped[sender].size, view, act }
   message = Message { statement, account: Frozen.of(account) }
   @stamped[sender].push(message)

@@ -18,13 +18,13 @@ pub fn next_draft(board: Board, is_overdue: Bool) -> Draft? {
 
   view = view_of(board, board.id)
   shared = shared_view(board)
-  if view < shared { return join(board, shared) }
+  if view < shared { return join(shared) }
 
   // A board that left by itself waits for another to follow, or they might never meet in one view.
   if view > shared or not board.has_pending() { return none }
 
   leader = leader_of(view)
-  if is_overdue or board.is_exposed[leader] { return join(board, view_after(view)) }
+  if is_overdue or board.is_exposed[leader] { return join(view_after(view)) }
   if leader == board.id { lead(board, view) } else { follow(board, view) }
 }
 
@@ -44,9 +44,7 @@ pub spec fn latest_view(board: Board) -> View {
 // The latest view that two boards have reached. One liar can't raise it by itself.
 fn shared_view(board: Board) -> View { all_boards.map(id => view_of(board, id)).sorted()[1] }
 
-pub fn join(board: Board, view: View) -> Draft {
-  Draft { view, act: :join, account: board.ledger.logs[board.id] }
-}
+pub fn join(view: View) -> Draft { Draft { view, act: :join } }
 
 fn follow(board: Board, view: View) -> Draft? {
   proved require view == view_of(board, board.id), leader_of(view) != board.id
@@ -84,7 +82,7 @@ pub fn claim_leadership(board: Board, view: View, backer: BoardId) -> Draft? {
   if backer == board.id { return none }
   logs = board.ledger.logs
   backing = try logs[backer].find_last_where(said => said.view == view and said.act is :join)
-  Draft { view, act: :lead(backer, backing), account: logs[board.id] }
+  Draft { view, act: :lead(backer, backing) }
 }
 
 // Proposes for the first open position: what's inherited there, or else what's first in line.

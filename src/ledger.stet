@@ -133,7 +133,12 @@ pub spec fn Ledger.accepts_as_much_as(self, earlier: Ledger) -> Bool {
 // If the sender's counter gave this draft the number whose turn has come, it would be accepted.
 pub spec fn Ledger.would_accept(self, sender: BoardId, draft: Draft) -> Bool {
   statement = Statement { sender, number: @logs[sender].size, view: draft.view, act: draft.act }
-  @accepts(Message { statement, account: Frozen.of(draft.account) })
+  @accepts(Message { statement, account: Frozen.of(@account_for(sender, draft)) })
+}
+
+// The account that has to go with the sender's next message.
+pub fn Ledger.account_for(self, sender: BoardId, draft: Draft) -> List<Statement> {
+  if draft.act is :join | :lead(_, _) { @logs[sender] } else { [] }
 }
 
 pub fn Ledger.new() -> Ledger { Ledger {} }

@@ -13,7 +13,8 @@ import ./requests { Request }
 const max_babble = 20
 
 pub type Move =
-  | stamp(Draft, to: List<BoardId>)
+  | stamp(Draft, to: List<BoardId>)  // With the true account.
+  | misreport(Draft, account: List<Statement>, to: List<BoardId>)
   | forge(Message, to: BoardId)  // This bypasses the counter.
 
 pub type Liar {
@@ -43,7 +44,9 @@ pub fn Liar.moves(edit self, board: Board, proper: Draft?, job: [Request]) -> Li
   draft = if @rng.chance(0.03) { honest.next_draft(board, true) } else { proper }
   var moves = @planned_moves(board, draft, job)
   for edit move in moves {
-    if edit move is :stamp(_, audience) and audience.size > 1 and @rng.chance(0.5) {
+    if edit move is :stamp(_, audience) | :misreport(_, _, audience)
+        and audience.size > 1
+        and @rng.chance(0.5) {
       _ = audience.remove(@rng.below(audience.size))
     }
   }
@@ -99,7 +102,7 @@ fn Liar.lie_in_place_of(edit self, draft: Draft, board: Board, job: [Request]) -
     }
     :backdate => {
       if draft.act is not :vote(_, _) { return none }
-      [@broadcast(honest.join(board, draft.view + 1)), @broadcast(draft)]
+      [@broadcast(honest.join(draft.view + 1)), @broadcast(draft)]
     }
     :reorder => {
       hasty = try proposing(try @request_out_of_turn(board), draft)
@@ -150,19 +153,20 @@ fn Liar.plot_coup(edit self, board: Board, proper: Draft?) -> List<Move> {
 fn Liar.seize_power(self, board: Board, vote: Statement) -> List<Move>? {
   view = honest.view_of(board, @victim())
   if leader_of(view) != @id { return none }
-  var takeover = try honest.claim_leadership(board, view, @victim())
-  if @play is :rewrite and not babble.is_lawful(board, takeover) { return none }
-  if @play is :hide { takeover.account.retain(said => said != vote) }
-
+  takeover = try honest.claim_leadership(board, view, @victim())
   voted = vote.ballot() else panic("a vote has a ballot")
-  setting = rival_of(voted, board) else {
-    // With nothing else to propose, only the hiding is left to do.
-    return if @play is :hide { [@broadcast(takeover)] } else { none }
+  mandate = board.ledger.logs[@id].size
+  undoing = rival_proposal(Draft { view, act: :propose(voted, mandate) }, board)
+  if @play is :rewrite {
+    if not babble.is_lawful(board, takeover) { return none }
+    return [@broadcast(takeover), @broadcast(try undoing)]
   }
 
-  rival = Ballot { ..voted, setting }
-  mandate = board.ledger.logs[@id].size
-  [@broadcast(takeover), @broadcast(Draft { view, act: :propose(rival, mandate) })]
+  account = board.ledger.logs[@id].filter(said => said != vote)
+  hiding = Move.misreport(takeover, account, others_than(@id))
+
+  // With nothing else to propose, only the hiding is left to do.
+  if undoing is some(proposal) { [hiding, @broadcast(proposal)] } else { [hiding] }
 }
 
 // Returns the draft with its setting swapped, or none if it isn't a proposal.

@@ -74,8 +74,8 @@ pub type Logs = [List<Statement>; board_count]
 // Its copies share the account, which may be long.
 pub data Message { statement: Statement, account: Frozen<List<Statement>> = Frozen.of([]) }
 
-// A message that has yet to be stamped.
-pub data Draft { view: View, act: Act, account: List<Statement> = [] }
+// A message that has yet to be stamped. Many never are, so it only gets its account then.
+pub data Draft { view: View, act: Act }
 
 // The boards take turns to lead.
 pub fn leader_of(view: View) -> BoardId { view % board_count }

@@ -2,6 +2,7 @@
 // reads the honest boards' ledgers, and keeps talking whoever has refused it, itself included.
 import random
 import ./babble
+import ./board { Board }
 import ./cluster { Cluster }
 import ./honest
 import ./liar { Move }
@@ -28,8 +29,11 @@ pub fn Rogue.next_move(edit self, cluster: Cluster, sent: [Message]) -> Move? {
     return :forge(if @rng.chance(0.5) { real } else { @tampered(real, cluster) }, audience[0])
   }
 
+  var wild_account: List<Statement>? = none
   var draft = if @rng.chance(@recklessness) {
-    @wild_draft(cluster, sent)
+    witness = cluster.boards[@any_board()]
+    wild_account = @wild_account(witness, sent)
+    Draft { view: @near(honest.view_of(witness, witness.id)), act: @wild_act(cluster) }
   } else if @rng.chance(0.3) {
     try babble.lawful_nonsense(board, edit @rng)
   } else {
@@ -45,7 +49,8 @@ pub fn Rogue.next_move(edit self, cluster: Cluster, sent: [Message]) -> Move? {
     audience.truncate(if @rng.chance(0.1) { 0 } else { 1 })
   }
 
-  :stamp(draft, audience)
+  account = wild_account else return :stamp(draft, audience)
+  :misreport(draft, account, audience)
 }
 
 // This may put words in an honest board's mouth, or make its account seem to hide something.
@@ -60,8 +65,7 @@ fn Rogue.tampered(edit self, take message: Message, cluster: Cluster) -> Message
   message
 }
 
-fn Rogue.wild_draft(edit self, cluster: Cluster, sent: [Message]) -> Draft {
-  witness = cluster.boards[@any_board()]
+fn Rogue.wild_account(edit self, witness: Board, sent: [Message]) -> List<Statement> {
   var account = sent.map(message => message.statement).filter(said => said.sender == @id)
   match @rng.below(12) {
     0 => _ = account.pop()
@@ -70,7 +74,7 @@ fn Rogue.wild_draft(edit self, cluster: Cluster, sent: [Message]) -> Draft {
     else => {}
   }
 
-  Draft { view: @near(honest.view_of(witness, witness.id)), act: @wild_act(cluster), account }
+  account
 }
 
 // What this cites may be unknown to the rogue's own ledger, or may not have been said yet.
