@@ -1,5 +1,6 @@
 // Makes up messages at random, and keeps those that no ledger would reject. They find the trouble
 // that a liar can cause without ever being exposed.
+import cost
 import random
 import ./board { Board }
 import ./honest
@@ -9,7 +10,13 @@ import ./protocol { Ballot, BoardId, Draft, Number, Setting, Statement, leader_o
 const attempts = 20
 
 pub fn lawful_nonsense(board: Board, edit rng: random.Rng) -> Draft? {
-  for _ in 0..attempts {
+  spec limit = protocol.work_limit(honest.latest_view(board))
+  spec said_count = board.ledger.logs[board.id].size
+  claim cost.steps() <= attempts * (3 * limit + said_count)
+
+  for attempt in 0..attempts {
+    invariant cost.steps() <= attempt * (3 * limit + said_count)
+
     draft = try nonsense(board, edit rng)
 
     // A join is nearly always lawful, and would crowd out the rest.
@@ -31,6 +38,9 @@ pub fn verdict_on(board: Board, draft: Draft) -> Verdict {
 
 // Returns none if the operator hasn't asked for anything yet.
 fn nonsense(board: Board, edit rng: random.Rng) -> Draft? {
+  claim cost.steps() <= 500 + board.ledger.logs[board.id].size
+  claim if result is some(draft) { draft.view <= honest.latest_view(board) + 1 }
+
   setting = try any_request(board, edit rng)
   ballot = Ballot { position: rng.between(0, board.ledger.committed.size), setting }
   other = others_than(board.id)[rng.below(2)]

@@ -80,8 +80,7 @@ fn lead(board: Board, view: View) -> Draft? {
 // Returns none unless the backer is another board, which has joined the view.
 pub fn claim_leadership(board: Board, view: View, backer: BoardId) -> Draft? {
   if backer == board.id { return none }
-  logs = board.ledger.logs
-  backing = try logs[backer].find_last_where(said => said.view == view and said.act is :join)
+  backing = try board.ledger.find_join(backer, view)
   Draft { view, act: :lead(backer, backing) }
 }
 

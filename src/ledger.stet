@@ -281,12 +281,14 @@ pub fn hidden_by(message: Message, history: [Statement]) -> List<Statement> {
   history.filter(earlier => not listed.has(earlier))
 }
 
+const joining_stage = -2
+
 // A board has to move forward with each statement: from view to view, and within one from joining
 // it to claiming it and then through the positions. So it can't vote twice at a position in one
 // view, or vote in a view that it has left.
 fn step_of(statement: Statement) -> (Int, Int) {
   stage = match statement.act {
-    :join => -2
+    :join => joining_stage
     :lead(_, _) => -1
     :propose(ballot, _) | :vote(ballot, _) => ballot.position
   }
@@ -304,6 +306,11 @@ fn find_step(log: [Statement], step: (Int, Int)) -> Number? {
 
   number = log.partition_point(said => step_of(said) < step)
   if number < log.size and step_of(log[number]) == step { number } else { none }
+}
+
+// Returns the number of the message by which the sender joined the view.
+pub fn Ledger.find_join(self, sender: BoardId, view: View) -> Number? {
+  find_step(@logs[sender], (view, joining_stage))
 }
 
 fn Ledger.judge_proposal(self, statement: Statement, ballot: Ballot, mandate: Number?) -> Verdict {
@@ -532,6 +539,17 @@ pub proof fn commit_has_two_votes(ledger: Ledger, position: Position) {
   }
 
   agreement.decision_has_two_votes(ledger.logs, ballot)
+}
+
+// What a follower has voted for is committed, even if another's vote got there first.
+pub proof fn vote_is_committed(ledger: Ledger, follower: BoardId, vote: Statement) {
+  require ledger.logs[follower].has(vote)
+
+  claim if vote.act is :vote(ballot, _) { ledger.committed.has(ballot.setting) }
+
+  :vote(cast, _) = vote.act else return
+  decided = Ballot { ..cast, setting: ledger.committed[cast.position] }
+  agreement.decisions_agree(ledger.logs, ledger.logs, cast, decided)
 }
 
 // A message that one ledger has accepted is no offense to any other.

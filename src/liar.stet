@@ -5,6 +5,7 @@ import random
 import ./babble
 import ./board { Board }
 import ./honest
+import ./ledger
 import ./plays { Play }
 import ./protocol { Ballot, BoardId, Draft, Message, Setting, Statement, leader_of, others_than }
 import ./requests { Request }
@@ -130,7 +131,9 @@ fn Liar.request_out_of_turn(edit self, board: Board) -> Setting? {
 }
 
 fn Liar.babble(edit self, board: Board) -> List<Move> {
-  if board.ledger.logs[@id].size >= max_babble or @rng.chance(0.5) { return [] }
+  claim cost.steps() <= 70 * protocol.work_limit(honest.latest_view(board))
+
+  if board.ledger.logs[board.id].size >= max_babble or @rng.chance(0.5) { return [] }
   draft = babble.lawful_nonsense(board, edit @rng) else return []
   @has_lied = true
   [@broadcast(draft)]
@@ -138,7 +141,12 @@ fn Liar.babble(edit self, board: Board) -> List<Move> {
 
 // Keeps the victim in the dark until the liar has voted once, and then lies in wait.
 fn Liar.plot_coup(edit self, board: Board, proper: Draft?) -> List<Move> {
+  claim if result.is_empty() {
+    cost.steps() <= 2 * protocol.work_limit(honest.latest_view(board))
+  }
+
   if board.ledger.logs[@id].last() is some(vote) and vote.act is :vote(_, _) {
+    proof ledger.vote_is_committed(board.ledger, @id, vote)
     moves = @seize_power(board, vote) else return []
     @has_lied = true
     return moves
