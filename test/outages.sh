@@ -1,5 +1,5 @@
 #!/bin/sh
-# A play of 100,000 requests takes seconds, wherever its few outages fall.
+# A play of 100,000 requests takes seconds, wherever its outages fall.
 set -eu
 
 ulimit -t 20
@@ -29,3 +29,11 @@ fans 100000 > lost_coup
 printf '%s\n' '0 down A B until 25' '500000 down A B until 500050' \
   '501000 down A C until 501100' >> lost_coup
 perform lost_coup hide rewrite
+
+# A keeps dropping out. The play changes leader once, but its rehearsal does so every time.
+{ fans 100000; echo '0 down A B until 25'; } > flaky
+for other in B C; do
+  seq 400 200 999000 | awk -v other="$other" '{ print $1, "down A", other, "until", $1 + 70 }'
+done >> flaky
+perform flaky hide
+[ "$(grep -c 'sends.*(claim to lead' out)" = 1 ]
