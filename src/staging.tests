@@ -1,7 +1,9 @@
 // Each play has to show the defense that it's there to show, whatever the seed.
+import tasks
 import ./board { Event }
 import ./ledger { Offense }
 import ./protocol { BoardId }
+import ./requests { Wish, output_named }
 import ./samples { a, b, c }
 import ./simulation { Outcome }
 
@@ -129,4 +131,39 @@ test "a coup is called off if the liar's vote can't help to commit anything" {
   job = schedule.parse("0 fan=1\n2 down A B until 900\n2 down B C until 900")
   outcome = simulation.run(plan_for(:hide, job, u64(each(1..=10))))
   expect outcome.liar?.has_lied == false
+}
+
+// A request every 10 ticks, and the same few outages in every 100.
+fn flaky_schedule(seed: u64, count: Size) -> Schedule {
+  var rng = random.new(seed), outages = List<Outage>()
+  for one in all_boards {
+    start = rng.below(30)
+    length = rng.between(1, 70)
+    for from in start..count * 10 by 100 {
+      outages.push(Outage { one, other: (one + 1) % 3, from, until: from + length })
+    }
+  }
+
+  output = output_named("fan")
+  wishes = List.filled_by(count, index => Wish { tick: index * 10, output, level: 1 })
+  Schedule { requests: requests.numbered(wishes), outages }
+}
+
+// A rehearsal may change leader far more often than the play that's shown. A test measures CPU time
+// by counting steps, so the machine's speed doesn't matter.
+test "a run's time and memory are in step with its schedule, however often the leader changes" (
+  play: Play,
+  is_chaotic: Bool,
+  seed: u64,
+) {
+  count: Size = 3000
+  stage = if is_chaotic { random_stage(play, seed) } else { usual_stage(play, seed) }
+  plan = stage.with_schedule(flaky_schedule(seed, count))
+  limits = tasks.Limits { cpu: :total(150us * count), memory: 15_000 * count }
+  commit_count = tasks.isolated(limits: limits, () => {
+    outcome = simulation.run(plan, records_accepts: false)
+    outcome.cluster.boards[outcome.honest_boards()[0]].ledger.committed.size
+  })
+
+  expect commit_count == count
 }
