@@ -5,7 +5,9 @@ import random
 import ./board { Board }
 import ./honest
 import ./ledger { Verdict }
-import ./protocol { Ballot, BoardId, Draft, Number, Setting, Statement, leader_of, others_than }
+import ./protocol {
+  Ballot, BoardId, Draft, Message, Number, Setting, Statement, leader_of, others_than,
+}
 
 const attempts = 20
 
@@ -33,13 +35,15 @@ pub fn is_lawful(board: Board, draft: Draft) -> Bool { verdict_on(board, draft) 
 pub fn verdict_on(board: Board, draft: Draft) -> Verdict {
   number = board.ledger.logs[board.id].size
   statement = Statement { sender: board.id, number, view: draft.view, act: draft.act }
-  board.ledger.judge_statement(statement)
+  board.ledger.judge(Message { statement, account: draft.account })
 }
 
 // Returns none if the operator hasn't asked for anything yet.
 fn nonsense(board: Board, edit rng: random.Rng) -> Draft? {
   claim cost.steps() <= 500 + board.ledger.logs[board.id].size
-  claim if result is some(draft) { draft.view <= honest.latest_view(board) + 1 }
+  claim if result is some(draft) {
+    draft.view <= honest.latest_view(board) + 1 and draft.account is :whole
+  }
 
   setting = try any_request(board, edit rng)
   ballot = Ballot { position: rng.between(0, board.ledger.committed.size), setting }

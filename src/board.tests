@@ -1,5 +1,5 @@
 import random
-import ./protocol { Draft }
+import ./protocol { Account, Draft }
 import ./samples { a, b, c, fan, proposal, pump, say, vote }
 
 // Board C, once it has heard both requests.
@@ -18,7 +18,7 @@ fn Board.events_for(edit self, message: Message, counters: Counters) -> List<Eve
 test "a message is held until the gap before it is filled" {
   var counters = Counters.new(), board = listener()
   first = counters.stamp(a, Draft { view: 0, act: proposal(0, fan) })
-  second = counters.stamp(a, Draft { view: 1, act: :join }, [first.statement])
+  second = counters.stamp(a, Draft { view: 1, act: :join, account: Account.of([first.statement]) })
   expect board.events_for(second, counters) == [:holds(second.statement, :message(a, 0))]
   expect board.events_for(first, counters)
     == [:accepts(first.statement), :accepts(second.statement)]
@@ -63,8 +63,13 @@ test "a forgery neither displaces the real message nor incriminates its supposed
 test "a liar is exposed once, and not heard again" {
   var counters = Counters.new(), board = listener()
   first = counters.stamp(b, Draft { view: 1, act: :join })
-  lie = counters.stamp(b, Draft { view: 1, act: :lead(c, 0) })
-  later = counters.stamp(b, Draft { view: 2, act: :join }, [first.statement, lie.statement])
+  lie = counters.stamp(b, Draft { view: 1, act: :lead(c, 0), account: Account.of([]) })
+  later = counters.stamp(b, Draft {
+    view: 2,
+    act: :join,
+    account: Account.of([first.statement, lie.statement]),
+  })
+
   _ = board.events_for(lie, counters)
   expect board.events_for(first, counters)
     == [:accepts(first.statement), :rejects(lie.statement, :hides([first.statement]))]
@@ -79,7 +84,8 @@ test "one arrival releases a chain of messages from the other senders" {
   claimed = counters.stamp(b, Draft { view: 1, act: :lead(c, 0) })
   proposed = counters.stamp(b, Draft { view: 1, act: proposal(0, fan, 0) })
   voted = counters.stamp(a, Draft { view: 1, act: vote(0, fan, 1) })
-  usurping = counters.stamp(a, Draft { view: 2, act: :lead(b, 0) }, [voted.statement])
+  usurping =
+    counters.stamp(a, Draft { view: 2, act: :lead(b, 0), account: Account.of([voted.statement]) })
   for message in [usurping, voted, proposed, claimed] {
     expect board.events_for(message, counters) is [:holds(_, _)]
   }
@@ -97,7 +103,7 @@ test "one arrival releases a chain of messages from the other senders" {
 test "a claim is rejected for hiding a message that has been seen, but can't be accepted" {
   var counters = Counters.new(), board = listener()
   stuck = counters.stamp(b, Draft { view: 0, act: vote(0, fan, 99) })
-  lie = counters.stamp(b, Draft { view: 1, act: :lead(c, 0) })
+  lie = counters.stamp(b, Draft { view: 1, act: :lead(c, 0), account: Account.of([]) })
   (first, second) = each((stuck, lie), (lie, stuck))
   expect board.events_for(first, counters) is [:holds(_, _)]
   expect board.events_for(second, counters) == [:rejects(lie.statement, :hides([stuck.statement]))]
@@ -107,7 +113,7 @@ test "a hidden vote still commits, even if its sender was exposed while it waite
   var counters = Counters.new(), board = listener()
   proposed = counters.stamp(a, Draft { view: 0, act: proposal(0, fan) })
   voted = counters.stamp(b, Draft { view: 0, act: vote(0, fan, 0) })
-  lie = counters.stamp(b, Draft { view: 1, act: :lead(c, 0) })
+  lie = counters.stamp(b, Draft { view: 1, act: :lead(c, 0), account: Account.of([]) })
   for message in [voted, lie] { _ = board.events_for(message, counters) }
   expect board.is_exposed[b]
   expect board.events_for(proposed, counters)
@@ -117,6 +123,6 @@ test "a hidden vote still commits, even if its sender was exposed while it waite
 test "a full account isn't rejected for listing a message that still waits" {
   var counters = Counters.new(), board = listener()
   voted = counters.stamp(b, Draft { view: 0, act: vote(0, fan, 0) })
-  joined = counters.stamp(b, Draft { view: 1, act: :join }, [voted.statement])
+  joined = counters.stamp(b, Draft { view: 1, act: :join, account: Account.of([voted.statement]) })
   for message in [voted, joined] { expect board.events_for(message, counters) is [:holds(_, _)] }
 }

@@ -9,7 +9,7 @@ import ./honest
 import ./inbox { Place }
 import ./ledger
 import ./offenses
-import ./protocol { BoardId, Draft, Message, Number, Position, Setting, Statement, board_count }
+import ./protocol { BoardId, Draft, Message, Number, Position, Setting, board_count }
 
 pub type Cluster {
   counters: Counters,
@@ -121,7 +121,7 @@ pub proof fn hiding_is_exposed(cluster: Cluster, id: BoardId, message: Message, 
 
   require cluster.counters.vouch_for(message), message.statement.act is :lead(_, _) | :join
   require hidden < number
-  require not message.account.has(cluster.counters.stamped[sender][hidden].statement)
+  require message.account.omits(cluster.counters.stamped[sender][hidden].statement)
 
   claim listener.ledger.logs[sender].size <= number
   claim if (every lower in 0..=number { listener.received[sender].has(lower) }) {
@@ -150,11 +150,12 @@ pub proof fn consistent_board_is_not_exposed(cluster: Cluster, id: BoardId, accu
 
   audited = cluster.boards[accuser].audited[id]
   if cluster.boards[accuser].next_to_audit(id) is some(unaudited)
-      and unaudited.statement.act is :lead(_, _) | :join {
+      and unaudited.statement.act is :lead(_, _) | :join
+      and unaudited.account is :listing(listed) {
     prove cluster.counters.vouch_for(unaudited)
     prove unaudited.statement.sender == id and unaudited.statement.number == audited.size
     accepted_as_stamped(cluster, id, id, audited.size)
-    prove every number in 0..audited.size { unaudited.account[number] == audited[number] } by {
+    prove every number in 0..audited.size { listed[number] == audited[number] } by {
       audited_as_stamped(cluster, accuser, id, number)
       accepted_as_stamped(cluster, id, id, number)
     }
@@ -212,8 +213,7 @@ pub fn Cluster.speak(
     == if result is some(sent) { had_stamped + [sent] } else { had_stamped }
 
   proof honest_sender_is_ready(self, id)
-  draft = try honest.next_draft(@boards[id], is_overdue)
-  message = @counters.stamp(id, draft, @boards[id].ledger.account_for(id, draft))
+  message = @counters.stamp(id, try honest.next_draft(@boards[id], is_overdue))
   prove every other: BoardId { @boards[other].has_only_stamped(@counters) }
   _ = @boards[id].receive(message, @counters, edit events)
   message
@@ -230,12 +230,7 @@ proof fn honest_sender_is_ready(cluster: Cluster, id: BoardId) {
 }
 
 // Stamps whatever a liar likes.
-pub fn Cluster.stamp(
-  edit self,
-  sender: BoardId,
-  draft: Draft,
-  take account: List<Statement> = [],
-) -> Message {
+pub fn Cluster.stamp(edit self, sender: BoardId, take draft: Draft) -> Message {
   claim every id: BoardId {
     @is_honest(id) == (id != sender and (old self).is_honest(id))
   }
@@ -243,7 +238,7 @@ pub fn Cluster.stamp(
   claim identical(@boards, old @boards)
 
   @liars = proof_only(@liars + [sender])
-  @counters.stamp(sender, draft, account)
+  @counters.stamp(sender, draft)
 }
 
 // This is the operator's line, and the only way to add to what a board was asked for.

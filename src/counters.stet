@@ -2,7 +2,7 @@
 //
 // A real counter signs each message together with its number. Here the simulator remembers what
 // was stamped, and looking a message up stands in for checking its signature.
-import ./protocol { BoardId, Draft, Message, Statement, board_count }
+import ./protocol { Account, BoardId, Draft, Message, Statement, board_count }
 
 pub type Counters { pub readonly stamped: [List<Message>; board_count] = [[], [], []] }
   claim every board: BoardId {
@@ -19,22 +19,17 @@ pub type Counters { pub readonly stamped: [List<Message>; board_count] = [[], []
 pub fn Counters.new() -> Counters { Counters {} }
 
 // Gives a draft the sender's next number.
-pub fn Counters.stamp(
-  edit self,
-  sender: BoardId,
-  draft: Draft,
-  take account: List<Statement> = [],
-) -> Message {
-  claim result.statement.sender == sender, result.account.value == old account
+pub fn Counters.stamp(edit self, sender: BoardId, take draft: Draft) -> Message {
+  claim result.statement.sender == sender, result.account == draft.account
   claim result.statement.view == draft.view, result.statement.act == draft.act
   claim result.statement.number == (old @stamped)[sender].size
   claim @stamped[sender] == (old @stamped)[sender] + [result]
   claim every other: BoardId { other == sender or @stamped[other] == (old @stamped)[other] }
   claim @vouch_for(result)
 
-  Draft { view, act } = draft
+  Draft { view, act, account } = take draft
   statement = Statement { sender, number: @stamped[sender].size, view, act }
-  message = Message { statement, account: Frozen.of(account) }
+  message = Message { statement, account }
   @stamped[sender].push(message)
   message
 }
@@ -72,5 +67,5 @@ test "a stamp covers the whole message" {
   expect not counters.vouch_for(Message { statement: Statement { ..statement, view: 2 } })
   expect not counters.vouch_for(Message { statement: Statement { ..statement, sender: 1 } })
   expect not counters.vouch_for(Message { statement: Statement { ..statement, number: 1 } })
-  expect not counters.vouch_for(Message { statement, account: Frozen.of([statement]) })
+  expect not counters.vouch_for(Message { statement, account: Account.of([statement]) })
 }

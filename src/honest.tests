@@ -20,7 +20,7 @@ fn ask_all(edit cluster: Cluster, settings: [Setting]) {
 
 fn broadcast(edit cluster: Cluster, sender: BoardId, draft: Draft) {
   var events = List<Event>()
-  message = cluster.stamp(sender, draft, cluster.boards[sender].ledger.account_for(sender, draft))
+  message = cluster.stamp(sender, draft)
   for id in all_boards { expect cluster.deliver(id, message, edit events) }
 }
 

@@ -133,12 +133,7 @@ pub spec fn Ledger.accepts_as_much_as(self, earlier: Ledger) -> Bool {
 // If the sender's counter gave this draft the number whose turn has come, it would be accepted.
 pub spec fn Ledger.would_accept(self, sender: BoardId, draft: Draft) -> Bool {
   statement = Statement { sender, number: @logs[sender].size, view: draft.view, act: draft.act }
-  @accepts(Message { statement, account: Frozen.of(@account_for(sender, draft)) })
-}
-
-// The account that has to go with the sender's next message.
-pub fn Ledger.account_for(self, sender: BoardId, draft: Draft) -> List<Statement> {
-  if draft.act is :join | :lead(_, _) { @logs[sender] } else { [] }
+  @accepts(Message { statement, account: draft.account })
 }
 
 pub fn Ledger.new() -> Ledger { Ledger {} }
@@ -180,15 +175,14 @@ pub fn Ledger.process(edit self, message: Message) -> Verdict {
   claim every hidden in (old @logs)[sender] {
     if message.statement.act is :lead(_, _) | :join
         and message.statement.number == next
-        and not message.account.has(hidden) {
+        and message.account.omits(hidden) {
       result is :reject(:hides(named)) and named.has(hidden)
     }
   }
 
   claim if result is :reject(:hides(named)) {
-    not named.is_empty() and every hidden in named {
-      @logs[sender].has(hidden) and not message.account.has(hidden)
-    }
+    not named.is_empty()
+      and every hidden in named { @logs[sender].has(hidden) and message.account.omits(hidden) }
   }
 
   // Accepting one message neither spoils another nor excuses an offense.
@@ -244,7 +238,9 @@ pub fn Ledger.judge(self, message: Message) -> Verdict {
   history = @logs[statement.sender]
   if statement.number < history.size { return :already_accepted }
   if statement.number > history.size { return :wait(:message(statement.sender, history.size)) }
-  if statement.act is :lead(_, _) | :join and message.account.value != history {
+  if statement.act is :lead(_, _) | :join
+      and message.account is :listing(listed)
+      and listed.value != history {
     hidden = hidden_by(message, history)
     return :reject(if hidden.is_empty() { :garbles_account } else { :hides(hidden) })
   }
@@ -273,12 +269,10 @@ pub fn Ledger.judge_statement(self, statement: Statement) -> Verdict {
 pub fn hidden_by(message: Message, history: [Statement]) -> List<Statement> {
   claim offenses.hides_just(message, history, result)
 
-  if message.statement.act is not :lead(_, _) | :join or message.account.value == history {
-    return []
-  }
-
-  listed = Set.of(message.account)
-  history.filter(earlier => not listed.has(earlier))
+  :listing(listed) = message.account else return []
+  if message.statement.act is not :lead(_, _) | :join or listed.value == history { return [] }
+  shown = Set.of(listed)
+  history.filter(earlier => not shown.has(earlier))
 }
 
 const joining_stage = -2

@@ -7,15 +7,16 @@ import ./board { Board }
 import ./honest
 import ./ledger
 import ./plays { Play }
-import ./protocol { Ballot, BoardId, Draft, Message, Setting, Statement, leader_of, others_than }
+import ./protocol {
+  Account, Ballot, BoardId, Draft, Message, Setting, Statement, leader_of, others_than,
+}
 import ./requests { Request }
 
 // A babbler stops after this many messages, to keep the story readable.
 const max_babble = 20
 
 pub type Move =
-  | stamp(Draft, to: List<BoardId>)  // With the true account.
-  | misreport(Draft, account: List<Statement>, to: List<BoardId>)
+  | stamp(Draft, to: List<BoardId>)
   | forge(Message, to: BoardId)  // This bypasses the counter.
 
 pub type Liar {
@@ -45,9 +46,7 @@ pub fn Liar.moves(edit self, board: Board, proper: Draft?, job: [Request]) -> Li
   draft = if @rng.chance(0.03) { honest.next_draft(board, true) } else { proper }
   var moves = @planned_moves(board, draft, job)
   for edit move in moves {
-    if edit move is :stamp(_, audience) | :misreport(_, _, audience)
-        and audience.size > 1
-        and @rng.chance(0.5) {
+    if edit move is :stamp(_, audience) and audience.size > 1 and @rng.chance(0.5) {
       _ = audience.remove(@rng.below(audience.size))
     }
   }
@@ -170,8 +169,8 @@ fn Liar.seize_power(self, board: Board, vote: Statement) -> List<Move>? {
     return [@broadcast(takeover), @broadcast(try undoing)]
   }
 
-  account = board.ledger.logs[@id].filter(said => said != vote)
-  hiding = Move.misreport(takeover, account, others_than(@id))
+  account = Account.of(board.ledger.logs[@id].filter(said => said != vote))
+  hiding = @broadcast(Draft { ..takeover, account })
 
   // With nothing else to propose, only the hiding is left to do.
   if undoing is some(proposal) { [hiding, @broadcast(proposal)] } else { [hiding] }

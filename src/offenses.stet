@@ -49,19 +49,20 @@ pub spec fn has_evidence(
 }
 
 pub spec fn accounts_for(message: Message, history: [Statement]) -> Bool {
-  if message.statement.act is :join | :lead(_, _) { message.account.value == history } else { true }
+  :listing(listed) = message.account else return true
+  if message.statement.act is :join | :lead(_, _) { listed.value == history } else { true }
 }
 
 pub spec fn hides_any(message: Message, history: [Statement]) -> Bool {
   message.statement.act is :join | :lead(_, _)
-    and any earlier in history { not message.account.has(earlier) }
+    and any earlier in history { message.account.omits(earlier) }
 }
 
 // These are all the statements that a claim or a join leaves out of its account, and no others.
 pub spec fn hides_just(message: Message, history: [Statement], named: [Statement]) -> Bool {
-  (every earlier in named { history.has(earlier) and not message.account.has(earlier) })
+  (every earlier in named { history.has(earlier) and message.account.omits(earlier) })
     and (message.statement.act is not :join | :lead(_, _)
-      or every earlier in history { message.account.has(earlier) or named.has(earlier) })
+      or every earlier in history { not message.account.omits(earlier) or named.has(earlier) })
 }
 
 // The sender has the right role, but what it cites from another board isn't in the logs yet.

@@ -65,7 +65,9 @@ fn heading_is_true(play: Play, liar: BoardId, outcome: Outcome) -> Bool {
     :hide => sent.any(each => {
       each.message.statement.act is :lead(_, _)
         and helpful_votes.any(
-          vote => vote.number < each.message.statement.number and not each.message.account.has(vote)
+          vote => vote.number < each.message.statement.number
+            and each.message.account is :listing(listed)
+            and not listed.has(vote)
         )
     })
     :rewrite => said is [.., takeover, proposal]

@@ -70,12 +70,24 @@ pub fn Statement.ballot(self) -> Ballot? {
 pub type Logs = [List<Statement>; board_count]
 
 // With a `join` or a `lead`, the account has to list all of the sender's earlier statements.
-// Anyone can build a Message, so it means nothing until the counters vouch for it.
-// Its copies share the account, which may be long.
-pub data Message { statement: Statement, account: Frozen<List<Statement>> = Frozen.of([]) }
+pub type Account =
+  // Every lower number of the sender's, in order. Its counter has fixed what those stand for, so
+  // they aren't copied, and a change of leader costs the same after any length of history.
+  | whole
+  // Whatever a liar likes. The copies of its message share the list, which may be long.
+  | listing(Frozen<List<Statement>>)
 
-// A message that has yet to be stamped. Many never are, so it only gets its account then.
-pub data Draft { view: View, act: Act }
+pub fn Account.of(take listed: List<Statement>) -> Account { :listing(Frozen.of(listed)) }
+
+pub spec fn Account.omits(self, earlier: Statement) -> Bool {
+  self is :listing(listed) and not listed.has(earlier)
+}
+
+// Anyone can build a Message, so it means nothing until the counters vouch for it.
+pub data Message { statement: Statement, account: Account = :whole }
+
+// A message that has yet to be stamped.
+pub data Draft { view: View, act: Act, account: Account = :whole }
 
 // The boards take turns to lead.
 pub fn leader_of(view: View) -> BoardId { view % board_count }

@@ -179,8 +179,7 @@ fn sending(message: Message, audience: [BoardId]) -> Text {
   }
 
   if message.statement.act is :join | :lead(_, _) {
-    account = if message.account.is_empty() { "nothing" } else { wording.labels(message.account) }
-    story += ", accounting for {account}"
+    story += ", accounting for {wording.of_account(message)}"
   }
 
   story

@@ -2,12 +2,11 @@
 // reads the honest boards' ledgers, and keeps talking whoever has refused it, itself included.
 import random
 import ./babble
-import ./board { Board }
 import ./cluster { Cluster }
 import ./honest
 import ./liar { Move }
 import ./protocol {
-  Act, Ballot, BoardId, Draft, Message, Setting, Statement, all_boards, others_than,
+  Account, Act, Ballot, BoardId, Draft, Message, Setting, Statement, all_boards, others_than,
 }
 import ./requests { output_named }
 
@@ -29,15 +28,17 @@ pub fn Rogue.next_move(edit self, cluster: Cluster, sent: [Message]) -> Move? {
     return :forge(if @rng.chance(0.5) { real } else { @tampered(real, cluster) }, audience[0])
   }
 
-  var wild_account: List<Statement>? = none
   var draft = if @rng.chance(@recklessness) {
-    witness = cluster.boards[@any_board()]
-    wild_account = @wild_account(witness, sent)
-    Draft { view: @near(honest.view_of(witness, witness.id)), act: @wild_act(cluster) }
+    @wild_draft(cluster, sent)
   } else if @rng.chance(0.3) {
     try babble.lawful_nonsense(board, edit @rng)
   } else {
     try honest.next_draft(board, @rng.chance(0.05))
+  }
+
+  // Written out from its own ledger, the account is true until that ledger has refused something.
+  if draft.account is :whole and @rng.chance(0.5) {
+    draft.account = Account.of(board.ledger.logs[@id])
   }
 
   // A chance to propose is rare, so it's often abused.
@@ -49,14 +50,13 @@ pub fn Rogue.next_move(edit self, cluster: Cluster, sent: [Message]) -> Move? {
     audience.truncate(if @rng.chance(0.1) { 0 } else { 1 })
   }
 
-  account = wild_account else return :stamp(draft, audience)
-  :misreport(draft, account, audience)
+  :stamp(draft, audience)
 }
 
 // This may put words in an honest board's mouth, or make its account seem to hide something.
 fn Rogue.tampered(edit self, take message: Message, cluster: Cluster) -> Message {
   match @rng.below(4) {
-    0 => message.account = Frozen.of([])
+    0 => message.account = Account.of([])
     1 => message.statement.number += 1
     2 => message.statement.sender = @any_board()
     else => message.statement.act = @wild_act(cluster)
@@ -65,7 +65,8 @@ fn Rogue.tampered(edit self, take message: Message, cluster: Cluster) -> Message
   message
 }
 
-fn Rogue.wild_account(edit self, witness: Board, sent: [Message]) -> List<Statement> {
+fn Rogue.wild_draft(edit self, cluster: Cluster, sent: [Message]) -> Draft {
+  witness = cluster.boards[@any_board()]
   var account = sent.map(message => message.statement).filter(said => said.sender == @id)
   match @rng.below(12) {
     0 => _ = account.pop()
@@ -74,7 +75,11 @@ fn Rogue.wild_account(edit self, witness: Board, sent: [Message]) -> List<Statem
     else => {}
   }
 
-  account
+  Draft {
+    view: @near(honest.view_of(witness, witness.id)),
+    act: @wild_act(cluster),
+    account: Account.of(account),
+  }
 }
 
 // What this cites may be unknown to the rogue's own ledger, or may not have been said yet.

@@ -2,7 +2,8 @@
 import random
 import ./network { Outage }
 import ./protocol {
-  Act, Ballot, BoardId, Message, Number, Position, Setting, Statement, Tick, View, all_boards,
+  Account, Act, Ballot, BoardId, Message, Number, Position, Setting, Statement, Tick, View,
+  all_boards,
 }
 import ./requests { Wish, output_named }
 import ./schedule { Schedule }
@@ -20,7 +21,7 @@ pub const heater_off = Setting { output: output_named("heater"), level: 0, is_ur
 pub fn urgently(setting: Setting) -> Setting { Setting { ..setting, is_urgent: true } }
 
 pub fn say(sender: BoardId, number: Number, view: View, act: Act) -> Message {
-  Message { statement: Statement { sender, number, view, act } }
+  Message { statement: Statement { sender, number, view, act }, account: Account.of([]) }
 }
 
 pub fn proposal(position: Position, setting: Setting, mandate: Number? = none) -> Act {
@@ -34,7 +35,7 @@ pub fn vote(position: Position, setting: Setting, cited: Number) -> Act {
 pub fn with_account(message: Message, account: [Message]) -> Message {
   Message {
     statement: message.statement,
-    account: Frozen.of(account.map(earlier => earlier.statement)),
+    account: Account.of(account.map(earlier => earlier.statement)),
   }
 }
 

@@ -203,26 +203,16 @@ fn Simulation.speak_falsely(edit self, id: BoardId) {
 
 fn Simulation.make_move(edit self, id: BoardId, move: Move) {
   match move {
-    :stamp(draft, audience) =>
-      @stamp_and_send(id, draft, @cluster.boards[id].ledger.account_for(id, draft), audience)
-    :misreport(draft, account, audience) => @stamp_and_send(id, draft, account, audience)
+    :stamp(draft, audience) => {
+      message = @cluster.stamp(id, draft)
+      @send(message, audience)
+      @deliver(Packet { to: id, payload: :message(message) })
+    }
     :forge(message, to) => {
       @record(id, :forges(message.statement, to))
       @network.send(@now, id, to, message)
     }
   }
-}
-
-fn Simulation.stamp_and_send(
-  edit self,
-  id: BoardId,
-  draft: Draft,
-  take account: List<Statement>,
-  audience: List<BoardId>,
-) {
-  message = @cluster.stamp(id, draft, account)
-  @send(message, audience)
-  @deliver(Packet { to: id, payload: :message(message) })
 }
 
 fn Simulation.is_overdue(edit self, id: BoardId) -> Bool {

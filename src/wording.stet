@@ -1,7 +1,7 @@
 // How messages and events are put into words. A#2 is the message that A's counter numbered 2.
 import ./board { Event }
 import ./ledger { Missing, Offense }
-import ./protocol { Ballot, BoardId, Number, Setting, Statement, leader_of }
+import ./protocol { Ballot, BoardId, Message, Number, Setting, Statement, leader_of }
 import ./requests
 
 pub fn name(id: BoardId) -> Str { "ABC"[id..id + 1] }
@@ -18,7 +18,15 @@ fn numbered(sender: BoardId, number: Number) -> Text { "{name(sender)}#{number}"
 
 pub fn label(statement: Statement) -> Text { numbered(statement.sender, statement.number) }
 
-pub fn labels(statements: [Statement]) -> Text { in_a_row(statements.map(label)) }
+pub fn of_account(message: Message) -> Text {
+  Statement { sender, number, .. } = message.statement
+  labels = match message.account {
+    :whole => List.filled_by(number, earlier => numbered(sender, earlier))
+    :listing(listed) => listed.map(label)
+  }
+
+  if labels.is_empty() { "nothing" } else { in_a_row(labels) }
+}
 
 // A second request for fan=40 is fan=40(2), so that it isn't mistaken for a replay of the first.
 pub fn of_setting(setting: Setting) -> Text {
