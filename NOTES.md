@@ -1,11 +1,7 @@
 # Notes
 
 ## Open questions about the spec
-- **What should an urgent request do about earlier ones for its own output?** It can't go ahead of
-  them without breaking rule 8: `heater=0 urgent` would be undone by an older `heater=100`. So here
-  it takes them along, and they go just before it, ahead of the other ordinary requests. A long
-  backlog for that output still delays it, and the urgent requests behind it. Dropping the backlog
-  would be quicker, but would break rule 7.
+None.
 
 ## Rules that must always hold
 1. The two honest boards never commit different settings at one position, and a commit is never
@@ -21,6 +17,9 @@
 8. No honest board commits a setting, even an urgent one, before every earlier request for that
    output, so every output ends on the last level asked for it.
 9. No setting is committed before the tick at which it's asked for.
+10. Every request and outage that's given is read, or the run is refused.
+11. A play of 100,000 requests with only a handful of changes of leader takes seconds, wherever the
+    outages fall. That includes its rehearsals, which may change leader far more often.
 
 ## Other rules that a user would notice
 - Message numbers, views and positions count from 0.
@@ -31,6 +30,8 @@
   brake that's never asked for, and failing that makes up an output, such as `brakea`.
 - In a schedule, blanks before the first word are ignored, even before a #. A comment can't follow
   other words. Numbers are plain digits, and boards are capitals. An outage ends by tick 1,000,000.
+- CR LF is one line ending, so LF CR is two.
+- A repeated option other than `--schedule` takes its last value.
 - A play's own outages, and those of `--chaos`, count from the first request. The schedule's are
   printed after them, in the order of their lines.
 - Ticks and waits are printed without commas.

@@ -34,8 +34,9 @@ can't tell two boards different things under one number, or leave a message out 
 The exit code is 0 if the honest boards committed every setting in order and agree, 1 if not, which
 would be a bug, 2 for a wrong option or schedule, 3 if output was lost, and 102 if memory was
 refused. Time and memory grow in step with the count of settings: a play of 100,000 takes a second
-or a few, and about 750 MB. Each change of leader adds to that, since it lists the whole history so
-far: about 25 MB at that size, so hundreds of them need gigabytes.
+or a few, and about 750 MB, wherever its outages fall. Each change of leader in a story adds to
+that, since its accounts list the whole history so far. That's up to 4 MB of text at that size, so
+hundreds of them need gigabytes, unless you use `--levels`.
 
 ## Your own schedule
 A schedule has a request or an outage on each line. This is test/kiln.txt:
@@ -46,6 +47,9 @@ A schedule has a request or an outage on each line. This is test/kiln.txt:
     12 fan=40
     150 heater=0
     10 down B C until 60
+
+A line ends at LF, at CR LF or at a lone CR, and a UTF-8 byte order mark at the very start of the
+file is ignored. Put everything in one file, since a second `--schedule` is refused.
 
 Ticks run from 0 to 1,000,000, an output's name is 1 to 16 letters from a to z, and a level is 0 to
 100. Requests are asked in order of tick, and then of line. `--schedule` works in any play, but not
@@ -100,6 +104,9 @@ message that it has numbered. The next leader claims that view with its own acco
 another board's, and has to keep the latest vote that the two show at each position. Any two boards
 include one that voted for each commit, and its counter stops it from hiding that vote.
 
+The counter has fixed what each number stands for, so a true account is stored as just "all my lower
+numbers". A liar may write out any list in its place, which is compared with what it really sent.
+
 The operator numbers each output's requests, so a board can put them back in order, and can tell
 when a proposal is out of turn.
 
@@ -147,12 +154,19 @@ Each board:
 - No message or request makes it panic or loop forever. Nor does choosing what to say, if it's
   honest, short of reaching view 2^56.
 
+Waiting:
+- Three things that may be repeated on every tick or arrival cost no more after a long history: an
+  honest board's choice of what to say, a liar's choice to keep quiet, and a look at a held message
+  that changes nothing. The limit on each grows only with the view's number. It's in Stet's model of
+  steps, which takes a map's lookup to be quick.
+
 Where the proofs stop:
 - They cover the boards and their counters, up to the events that a board hands to the simulator.
   Which request is earlier, and which is urgent, comes from reading the schedule, which is only
   tested. So is the order of arrival, which says which is oldest.
 - They don't say that a message ever arrives, or that an honest board ever speaks. So they put no
-  limit on any request's wait, even an urgent one's. Nor do they limit a run's time or memory.
+  limit on any request's wait, even an urgent one's. Nor do they limit a whole run's time or
+  memory.
 - The counters are honest by construction. There's no cryptography: the simulator remembers what
   each one stamped, and a lookup stands in for checking a signature.
 
@@ -166,7 +180,10 @@ Where the proofs stop:
   aside. The proof of the leader's order takes "oldest" from that list.
 - No setting is committed before its tick. It's proved that the operator sends no request early, and
   that a board commits only what it has heard. The network between them is only tested.
-- Reading a schedule with its urgent marks, and sorting it by tick.
+- Reading a schedule with its urgent marks, line endings and byte order mark, sorting it by tick,
+  and refusing a second one.
+- A whole run's time and memory grow in step with its schedule. That's tried on random outages, and
+  at full size on the shapes in test/*.sh.
 - Each play does what its heading says, or says that it had no chance, and both honest boards expose
   the lies that the table says they reject. With enough settings the lie gets told, which is tried
   on random seeds, and with `--chaos` on seeds 1 to 500.

@@ -1,4 +1,6 @@
 # Reviews
+Each review describes the code of its day. Both bugs below have since been fixed, and so have the
+lone CR, the byte order mark and the second `--schedule`. The owner has accepted the three gaps.
 
 ## 2027-01-08, after urgent requests (2fe2226)
 One bug, of speed. No wrong answer, stall or panic was seen.
