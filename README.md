@@ -182,8 +182,8 @@ Where the proofs stop:
   that a board commits only what it has heard. The network between them is only tested.
 - Reading a schedule with its urgent marks, line endings and byte order mark, sorting it by tick,
   and refusing a second one.
-- A whole run's time and memory grow in step with its schedule. That's tried on random outages, and
-  at full size on the shapes in test/*.sh.
+- A whole run's time and memory. Those are limited for each request on random outages, with hundreds
+  of changes of leader, and plays of 100,000 are timed on the shapes in test/*.sh.
 - Each play does what its heading says, or says that it had no chance, and both honest boards expose
   the lies that the table says they reject. With enough settings the lie gets told, which is tried
   on random seeds, and with `--chaos` on seeds 1 to 500.
