@@ -1,4 +1,5 @@
 import random
+import tasks
 import ./protocol { Account, Draft }
 import ./samples { a, b, c, fan, proposal, pump, say, vote }
 
@@ -125,4 +126,47 @@ test "a full account isn't rejected for listing a message that still waits" {
   voted = counters.stamp(b, Draft { view: 0, act: vote(0, fan, 0) })
   joined = counters.stamp(b, Draft { view: 1, act: :join, account: Account.of([voted.statement]) })
   for message in [voted, joined] { expect board.events_for(message, counters) is [:holds(_, _)] }
+}
+
+// Any arrival may have the board look at a held message again. A test measures CPU time by counting
+// steps, so the machine's speed doesn't matter.
+test "whatever a board is holding, an arrival never has it read a long history" {
+  count: Size = 5000
+  var counters = Counters.new(), board = Board.new(c), events = List<Event>()
+  fans = List.filled_by(count, turn => Setting { ..fan, turn })
+  var said = List<(BoardId, Draft)>()
+  for position, setting in fans {
+    board.hear_request(setting, edit events)
+    said.push((a, Draft { view: 0, act: proposal(position, setting) }))
+    said.push((c, Draft { view: 0, act: vote(position, setting, position) }))
+  }
+
+  // All of B's votes come late, and then it takes over.
+  for position, setting in fans {
+    said.push((b, Draft { view: 0, act: vote(position, setting, position) }))
+  }
+
+  said.push((c, Draft { view: 1, act: :join }))
+  said.push((b, Draft { view: 1, act: :lead(c, count) }))
+  for (sender, draft) in said {
+    _ = board.events_for(counters.stamp(sender, draft), counters)
+  }
+
+  // These are all the ways in which a message whose turn has come can wait.
+  var waiting = each(
+    Draft { view: 1, act: proposal(count, pump, count) },
+    Draft { view: 1, act: proposal(count + 1, fan, count) },
+    Draft { view: 2, act: vote(count, pump, count + 1) },
+    Draft { view: 4, act: :lead(c, count + 1) },
+  )
+
+  waiting.account = each(Account.whole, Account.of(board.ledger.logs[b]))
+  expect board.events_for(counters.stamp(b, waiting), counters) is [:holds(_, _)]
+  tasks.isolated(limits: tasks.Limits { cpu: :total(3us * count) }, () => {
+    var holder = copy board, stamps = copy counters
+    for view in 1..=count {
+      arrival = stamps.stamp(a, Draft { view, act: :join })
+      expect holder.events_for(arrival, stamps) is [:accepts(_)]
+    }
+  })
 }

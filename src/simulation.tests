@@ -1,3 +1,5 @@
+import tasks
+import ./board { Board }
 import ./network { Delay, Outage }
 import ./plays { Play }
 import ./protocol { Statement }
@@ -245,4 +247,44 @@ test "skipping lulls changes nothing, unless the liar acts at random" (play: Pla
   }
 
   expect run(plan).trace == slow.trace
+}
+
+// A test measures CPU time by counting steps. Copying or searching a history would break a limit.
+fn expect_quick_choices(board: Board) {
+  limits = tasks.Limits { cpu: :total(3us), memory: 50_000 }
+  for is_overdue in [false, true] {
+    proper = tasks.isolated(limits: limits, () => honest.next_draft(board, is_overdue))
+    for play in Play.all {
+      // A lie is told once, and so may cost more. A babbler weighs many drafts.
+      var liar = Liar.new(board.id, play, random.new(board.ledger.committed.size))
+      if not liar.moves(board, proper, []).is_empty() { continue }
+      allowed = if play is :babble { tasks.Limits { ..limits, cpu: :total(30us) } } else { limits }
+      tasks.isolated(limits: allowed, () => {
+        var waiting = copy liar
+        _ = waiting.moves(board, proper, [])
+      })
+    }
+  }
+}
+
+// Each board is asked on every tick, and a liar may keep quiet for any number of them.
+test "choosing what to say, or to keep quiet, never reads a long history" (
+  seed: u64,
+  cuts: List<Cut>,
+) {
+  var job = requests.made_up(5050), conditions = conditions_of(3, cuts)
+  for index in 0..job.size { job[index].tick = index * 5 }
+  trouble = job[5000].tick
+  for edit outage in conditions.outages {
+    outage.from += trouble
+    outage.until += trouble
+  }
+
+  var simulation = Simulation.new(Plan { seed, requests: job, conditions })
+  while not simulation.is_over() {
+    simulation.tick()
+    if simulation.now > trouble and simulation.now % 10 == 0 {
+      for board in simulation.cluster.boards { expect_quick_choices(board) }
+    }
+  }
 }
