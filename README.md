@@ -154,21 +154,16 @@ Each board:
 - No message or request makes it panic or loop forever. Nor does choosing what to say, if it's
   honest, short of reaching view 2^56.
 
-Waiting:
-- Three things that may be repeated on every tick or arrival cost no more after a long history: an
-  honest board's choice of what to say, a liar's choice to keep quiet, and a look at a held message
-  that changes nothing. The limit on each grows only with the view's number. It's in Stet's model of
-  steps, which takes a map's lookup to be quick.
-
 Where the proofs stop:
 - They cover the boards and their counters, up to the events that a board hands to the simulator.
   Which request is earlier, and which is urgent, comes from reading the schedule, which is only
   tested. So is the order of arrival, which says which is oldest.
 - They don't say that a message ever arrives, or that an honest board ever speaks. So they put no
-  limit on any request's wait, even an urgent one's. Nor do they limit a whole run's time or
-  memory.
+  limit on any request's wait, even an urgent one's. Nor do they limit a run's time or memory.
 - The counters are honest by construction. There's no cryptography: the simulator remembers what
   each one stamped, and a lookup stands in for checking a signature.
+- An account that says "all my lower numbers" hides nothing by definition, so the claims about
+  hiding are about those that are written out.
 
 ## What's only tested
 - Progress: the honest boards commit every setting once the network recovers. That's tried against
@@ -182,6 +177,8 @@ Where the proofs stop:
   that a board commits only what it has heard. The network between them is only tested.
 - Reading a schedule with its urgent marks, line endings and byte order mark, sorting it by tick,
   and refusing a second one.
+- A board doesn't go through its history to choose what to say, or to look at a held message again,
+  and nor does a liar that keeps quiet. That's tried by counting steps after 5,000 requests.
 - A whole run's time and memory. Those are limited for each request on random outages, with hundreds
   of changes of leader, and plays of 100,000 are timed on the shapes in test/*.sh.
 - Each play does what its heading says, or says that it had no chance, and both honest boards expose

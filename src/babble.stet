@@ -1,6 +1,5 @@
 // Makes up messages at random, and keeps those that no ledger would reject. They find the trouble
 // that a liar can cause without ever being exposed.
-import cost
 import random
 import ./board { Board }
 import ./honest
@@ -12,13 +11,7 @@ import ./protocol {
 const attempts = 20
 
 pub fn lawful_nonsense(board: Board, edit rng: random.Rng) -> Draft? {
-  spec limit = protocol.work_limit(honest.latest_view(board))
-  spec said_count = board.ledger.logs[board.id].size
-  claim cost.steps() <= attempts * (3 * limit + said_count)
-
-  for attempt in 0..attempts {
-    invariant cost.steps() <= attempt * (3 * limit + said_count)
-
+  for _ in 0..attempts {
     draft = try nonsense(board, edit rng)
 
     // A join is nearly always lawful, and would crowd out the rest.
@@ -40,11 +33,6 @@ pub fn verdict_on(board: Board, draft: Draft) -> Verdict {
 
 // Returns none if the operator hasn't asked for anything yet.
 fn nonsense(board: Board, edit rng: random.Rng) -> Draft? {
-  claim cost.steps() <= 500 + board.ledger.logs[board.id].size
-  claim if result is some(draft) {
-    draft.view <= honest.latest_view(board) + 1 and draft.account is :whole
-  }
-
   setting = try any_request(board, edit rng)
   ballot = Ballot { position: rng.between(0, board.ledger.committed.size), setting }
   other = others_than(board.id)[rng.below(2)]

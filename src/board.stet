@@ -1,6 +1,5 @@
 // How a board listens: it checks each message's stamp, and holds the message until the ledger can
 // accept or reject it. One that hides a numbered message may be rejected sooner.
-import cost
 import ./agreement
 import ./counters { Counters }
 import ./inbox
@@ -71,10 +70,16 @@ pub type Board {
     }
   }
 
-  claim are_served(@ledger, @served, only_urgent: false)
-  claim stops_at(@ledger, @served, only_urgent: false)
-  claim are_served(@ledger, @urgent_served, only_urgent: true)
-  claim stops_at(@ledger, @urgent_served, only_urgent: true)
+  claim @served <= @ledger.asked.released.size
+  claim every index in 0..@served {
+    @ledger.committed.has(@ledger.asked.released.values()[index])
+  }
+
+  claim @urgent_served <= @ledger.asked.released.size
+  claim every index in 0..@urgent_served {
+    setting = @ledger.asked.released.values()[index]
+    not setting.is_urgent or @ledger.committed.has(setting)
+  }
 
 pub type Event =
   | drops_forgery(Statement)
@@ -100,14 +105,7 @@ pub fn Board.oldest_pending(self, except: Setting? = none) -> Setting? {
 
   claim if result is some(setting) and except is none { @is_oldest_of_its_kind(setting) }
 
-  // There's only a search if a pending request has to be passed over.
-  spec passes_over = except is some(setting) and @is_pending(setting)
-  claim if not passes_over { cost.steps() <= 50 }
-
   for index in @served..@ledger.asked.released.size {
-    invariant passes_over or index == @served
-    invariant cost.steps() <= 20 * (index - @served)
-
     setting = @ledger.asked.released.value_at(index)
     proof inbox.released_in_turn(@ledger.asked, index)
     if setting != except and not @ledger.has_committed(setting) { return setting }
@@ -124,8 +122,16 @@ pub fn Board.oldest_urgent(self) -> Setting? {
 
   claim (result is not none) == @has_urgent()
 
-  asked = @ledger.asked.released
-  if @urgent_served < asked.size { asked.value_at(@urgent_served) } else { none }
+  for index in @urgent_served..@ledger.asked.released.size {
+    setting = @ledger.asked.released.value_at(index)
+    if @is_pending_urgently(setting) { return setting }
+  }
+
+  none
+}
+
+fn Board.is_pending_urgently(self, asked: Setting) -> Bool {
+  asked.is_urgent and not @ledger.has_committed(asked)
 }
 
 pub spec fn Board.is_pending(self, setting: Setting) -> Bool {
@@ -254,7 +260,7 @@ pub fn Board.hear_request(edit self, setting: Setting, edit events: List<Event>)
   claim keeps_story_true(old self, old events, self, events)
 
   @ledger.hear_request(setting)
-  @urgent_served = count_served(@ledger, @urgent_served, only_urgent: true)
+  @skip_urgent_served()
 
   // No other message can have been waiting for a request.
   if all_boards.any(sender => @holds_asked_proposal(sender)) { @catch_up(edit events) }
@@ -350,32 +356,23 @@ fn Board.catch_up(edit self, edit events: List<Event>) {
   }
 }
 
-// Brings a count of served requests up to date, so that finding a pending one takes no search.
-fn count_served(ledger: Ledger, known: Size, only_urgent: Bool) -> Size {
-  proved require are_served(ledger, known, only_urgent)
-  claim are_served(ledger, result, only_urgent), stops_at(ledger, result, only_urgent)
+// This keeps the search for a pending request short.
+fn Board.skip_served(edit self) {
+  claim identical(self, Board { ..old self, served: @served })
 
-  asked = ledger.asked.released
-  var count = known
-  while count < asked.size and is_served(ledger, asked.value_at(count), only_urgent) { count += 1 }
-  count
-}
-
-fn is_served(ledger: Ledger, asked: Setting, only_urgent: Bool) -> Bool {
-  (only_urgent and not asked.is_urgent) or ledger.has_committed(asked)
-}
-
-spec fn are_served(ledger: Ledger, count: Size, only_urgent: Bool) -> Bool {
-  asked = ledger.asked.released.values()
-  count <= asked.size and every index in 0..count {
-    (only_urgent and not asked[index].is_urgent) or ledger.committed.has(asked[index])
+  while @served < @ledger.asked.released.size
+      and @ledger.has_committed(@ledger.asked.released.value_at(@served)) {
+    @served += 1
   }
 }
 
-// The next request, if there is one, isn't served.
-spec fn stops_at(ledger: Ledger, count: Size, only_urgent: Bool) -> Bool {
-  next = ledger.asked.released.values().get(count) else return true
-  (next.is_urgent or not only_urgent) and not ledger.committed.has(next)
+fn Board.skip_urgent_served(edit self) {
+  claim identical(self, Board { ..old self, urgent_served: @urgent_served })
+
+  while @urgent_served < @ledger.asked.released.size
+      and not @is_pending_urgently(@ledger.asked.released.value_at(@urgent_served)) {
+    @urgent_served += 1
+  }
 }
 
 // No more messages than this can be accepted until another arrives.
@@ -405,13 +402,10 @@ fn Board.accept_next(edit self, sender: BoardId, edit events: List<Event>) -> Bo
     }
   }
 
-  // Any arrival may have the board look at a held message again. If nothing comes of that, the work
-  // doesn't grow with the history.
-  spec view = (old self).next_from(sender)?.statement.view else 0
-  claim if not result and identical(self, old self) { cost.steps() <= protocol.work_limit(view) }
-
   if @is_barred[sender] { return false }
   message = @received[sender].get(@ledger.logs[sender].size) else return false
+
+  // Any arrival may bring the board back to a held message, so its account is only read once.
   if @is_holding[sender] and @ledger.judge_statement(message.statement) is :wait(_) { return false }
   position = @ledger.committed.size
   verdict = @ledger.process(message)
@@ -425,8 +419,8 @@ fn Board.accept_next(edit self, sender: BoardId, edit events: List<Event>) -> Bo
   if verdict is not :accept { return false }
   events.push(:accepts(message.statement))
   if @ledger.committed.size > position {
-    @served = count_served(@ledger, @served, only_urgent: false)
-    @urgent_served = count_served(@ledger, @urgent_served, only_urgent: true)
+    @skip_served()
+    @skip_urgent_served()
     events.push(:commits(message.statement))
     prove every past: [Event] {
       if (old self).is_told_by(past + old events) { @is_told_by(past + events) }

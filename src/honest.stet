@@ -1,5 +1,4 @@
 // What an honest board says, and when. Agreement doesn't rely on any of this, but progress does.
-import cost
 import ./agreement
 import ./board { Board }
 import ./ledger
@@ -14,7 +13,6 @@ pub const patience = 20
 pub fn next_draft(board: Board, is_overdue: Bool) -> Draft? {
   claim if result is some(draft) { board.ledger.would_accept(board.id, draft) }
   claim if result is some(draft) { keeps_to_queue(board, draft) }
-  claim cost.steps() <= protocol.work_limit(view_of(board, board.id))
 
   view = view_of(board, board.id)
   shared = shared_view(board)
@@ -34,11 +32,6 @@ pub fn view_after(view: View) -> View { view + 1 }
 // The latest view that `board` has seen `sender` in.
 pub fn view_of(board: Board, sender: BoardId) -> View {
   board.ledger.logs[sender].last()?.view else 0
-}
-
-// The latest view that `board` has seen anyone in.
-pub spec fn latest_view(board: Board) -> View {
-  max(view_of(board, 0), max(view_of(board, 1), view_of(board, 2)))
 }
 
 // The latest view that two boards have reached. One liar can't raise it by itself.

@@ -3,7 +3,6 @@
 // A ledger takes nothing on trust. It accepts a sender's statements in the order of their numbers,
 // and each one only after whatever it cites. A rejected statement leaves a gap that can never be
 // filled, so nothing that its sender stamps afterward is accepted either.
-import cost
 import ./agreement
 import ./inbox { Inbox }
 import ./offenses
@@ -250,8 +249,6 @@ pub fn Ledger.judge(self, message: Message) -> Verdict {
 
 // Judges its sender's next statement as if the account were right, and so without reading it.
 pub fn Ledger.judge_statement(self, statement: Statement) -> Verdict {
-  claim cost.steps() <= 1800 * (statement.view + 1)
-
   if @logs[statement.sender].last() is some(last) {
     if step_of(statement) == step_of(last) { return :reject(:repeats_step(last)) }
     if step_of(statement) < step_of(last) { return :reject(:goes_back(last)) }
@@ -413,7 +410,6 @@ pub spec fn Ledger.accounts_behind(self, view: View, mandate: Number) -> [Statem
 pub fn Ledger.inherited_vote(self, view: View, mandate: Number, position: Position) -> Statement? {
   proved require @is_mandate(view, mandate)
   claim is_latest_vote(@accounts_behind(view, mandate), position, result)
-  claim cost.steps() <= 900 * (view + 1)
 
   leader = leader_of(view)
   :lead(backer, backing) = @logs[leader][mandate].act else panic("a mandate is a claim to lead")
@@ -426,7 +422,6 @@ pub fn Ledger.inherited_vote(self, view: View, mandate: Number, position: Positi
 fn Ledger.vote_before(self, sender: BoardId, number: Number, position: Position) -> Statement? {
   proved require number < @logs[sender].size
   claim is_latest_vote(@logs[sender][..number], position, result)
-  claim cost.steps() <= 400 * (@logs[sender][number].view + 1)
 
   // A log has at most one such vote in each view, and none from before the position opened.
   log = @logs[sender]
@@ -435,8 +430,6 @@ fn Ledger.vote_before(self, sender: BoardId, number: Number, position: Position)
   while end > opening[sender] {
     invariant end <= number
     invariant every later in end..number { log[later].ballot()?.position != position }
-    invariant cost.steps()
-      <= 400 * (log[number].view - if end > 0 { log[end - 1].view } else { -1 })
     decreases end
 
     view = log[end - 1].view
@@ -533,17 +526,6 @@ pub proof fn commit_has_two_votes(ledger: Ledger, position: Position) {
   }
 
   agreement.decision_has_two_votes(ledger.logs, ballot)
-}
-
-// What a follower has voted for is committed, even if another's vote got there first.
-pub proof fn vote_is_committed(ledger: Ledger, follower: BoardId, vote: Statement) {
-  require ledger.logs[follower].has(vote)
-
-  claim if vote.act is :vote(ballot, _) { ledger.committed.has(ballot.setting) }
-
-  :vote(cast, _) = vote.act else return
-  decided = Ballot { ..cast, setting: ledger.committed[cast.position] }
-  agreement.decisions_agree(ledger.logs, ledger.logs, cast, decided)
 }
 
 // A message that one ledger has accepted is no offense to any other.

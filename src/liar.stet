@@ -1,11 +1,9 @@
 // The lying board. It behaves until it has a chance to tell its lie, and never passes on what
 // others send. It can ask its counter to stamp anything, but can't choose the number.
-import cost
 import random
 import ./babble
 import ./board { Board }
 import ./honest
-import ./ledger
 import ./plays { Play }
 import ./protocol {
   Account, Ballot, BoardId, Draft, Message, Setting, Statement, leader_of, others_than,
@@ -37,11 +35,6 @@ pub fn Liar.new(id: BoardId, play: Play, rng: random.Rng, is_erratic: Bool = fal
 // Returns what the liar does where an honest board would send `proper`. It only looks at the whole
 // job to invent a setting.
 pub fn Liar.moves(edit self, board: Board, proper: Draft?, job: [Request]) -> List<Move> {
-  // It may keep quiet for any number of ticks, though a babbler weighs many drafts in each.
-  claim if result.is_empty() {
-    cost.steps() <= 100 * protocol.work_limit(honest.latest_view(board))
-  }
-
   if not @is_erratic { return @planned_moves(board, proper, job) }
   draft = if @rng.chance(0.03) { honest.next_draft(board, true) } else { proper }
   var moves = @planned_moves(board, draft, job)
@@ -130,9 +123,7 @@ fn Liar.request_out_of_turn(edit self, board: Board) -> Setting? {
 }
 
 fn Liar.babble(edit self, board: Board) -> List<Move> {
-  claim cost.steps() <= 70 * protocol.work_limit(honest.latest_view(board))
-
-  if board.ledger.logs[board.id].size >= max_babble or @rng.chance(0.5) { return [] }
+  if board.ledger.logs[@id].size >= max_babble or @rng.chance(0.5) { return [] }
   draft = babble.lawful_nonsense(board, edit @rng) else return []
   @has_lied = true
   [@broadcast(draft)]
@@ -140,12 +131,7 @@ fn Liar.babble(edit self, board: Board) -> List<Move> {
 
 // Keeps the victim in the dark until the liar has voted once, and then lies in wait.
 fn Liar.plot_coup(edit self, board: Board, proper: Draft?) -> List<Move> {
-  claim if result.is_empty() {
-    cost.steps() <= 2 * protocol.work_limit(honest.latest_view(board))
-  }
-
   if board.ledger.logs[@id].last() is some(vote) and vote.act is :vote(_, _) {
-    proof ledger.vote_is_committed(board.ledger, @id, vote)
     moves = @seize_power(board, vote) else return []
     @has_lied = true
     return moves

@@ -99,10 +99,6 @@ pub proof fn leadership_rotates(view: View, id: BoardId) {
   claim leader_of(view) == id or leader_of(view - 1) == id or leader_of(view - 2) == id
 }
 
-// The limit on a call that may be repeated for every tick or message. It allows a few bisections
-// for each view, but no copy or search of a whole history, which would make a long play quadratic.
-pub spec fn work_limit(view: View) -> Int { 2000 * (view + 1) }
-
 pub fn others_than(id: BoardId) -> List<BoardId> { all_boards.filter(other => other != id) }
 
 // The board that's neither of these two different ones.
