@@ -22,56 +22,62 @@ None.
     outages fall. That includes its rehearsals, which may change leader far more often.
 
 ## Other rules that a user would notice
-- Message numbers, views and positions count from 0.
-- The operator is honest, and asks all three boards.
-- Without a schedule, all the settings are asked for at tick 0. They're made up by the program, and
-  their outputs and levels repeat after 404 requests. `--settings` has no upper limit.
-- `invent` proposes brake=100. If the schedule asks for that, it takes the highest level of the
-  brake that's never asked for, and failing that makes up an output, such as `brakea`.
-- In a schedule, blanks before the first word are ignored, even before a #. A comment can't follow
-  other words. Numbers are plain digits, and boards are capitals. An outage ends by tick 1,000,000.
-- CR LF is one line ending, so LF CR is two.
+
+### Options and schedules
 - A repeated option other than `--schedule` takes its last value.
-- A play's own outages, and those of `--chaos`, count from the first request. The schedule's are
-  printed after them, in the order of their lines.
-- Ticks and waits are printed without commas.
+- Made-up settings are all asked for at tick 0, and their outputs and levels repeat after 404
+  requests. `--settings` has no upper limit.
+- In a schedule, blanks before the first word are ignored, even before a #. A comment can't follow
+  other words. Numbers are plain digits, boards are capitals, and `urgent` is in lower case.
+- An outage ends by tick 1,000,000.
+- LF CR is two line endings.
+
+### The operator and the network
+- The operator is honest, and asks all three boards. A request that's heard again has no effect.
 - A request that reaches a board ahead of an earlier one for its output is set aside until that one
-  arrives. Till then the board acts as if it hadn't been asked.
-- An honest leader proposes the urgent requests that have reached it ahead of the ordinary ones, and
-  each kind in the order that they reached it. One that was set aside counts from its release.
-- Urgency never withdraws a proposal, or displaces a setting that a new leader has to keep.
-- A leader that passes over an urgent request isn't exposed for that.
-- `urgent` is a request's third and last word, in lower case. Only the line that asks for a setting
-  shows the mark, and a repeat counts with or without it.
-- "Longest urgent wait" covers just the marked requests, and not those that they take along.
-- An account lists the whole history. There are no checkpoints.
-- The leader's proposal counts as one of the two votes.
+  arrives. Only then does it count as having reached the board, even for its place in the queue.
 - A packet takes 1 to 3 ticks, or up to 8 with `--chaos`, and may arrive twice. One that's sent
   while its link is down leaves when the link comes back, so none is lost for good.
 - An honest board passes each new, genuine message on to the third board, under its first sender's
   number. A liar passes nothing on.
+
+### Leaders
+- One position is open at a time: a proposal waits until the earlier positions are committed.
 - A board leaves a view after 20 ticks without a commit, or at once if the leader is exposed. Each
   change of view since its last commit adds 20 ticks to the wait.
 - One board can't unseat a leader. If it leaves alone, it stops voting until another follows, but
   still learns of commits.
-- One position is open at a time: a proposal waits until the earlier positions are committed.
+
+### Exposure
+- A board is exposed once, for the first offense that comes to light, and is never readmitted. What
+  it numbered before that offense still counts, since the other board may have committed on it, but
+  nothing that it stamps afterward is processed.
 - A gap, a forgery or a setting that nobody asked for exposes nobody, since a slow network or
-  another board could be to blame.
-- A story ends with each message that's still held, and what for, unless its sender was exposed.
-- A board is exposed once, for the first offense that comes to light. What it numbered before its
-  offense still counts, since the other board may have committed on it.
-- Nothing that an exposed board stamps after its offense is processed, and it's never readmitted.
-- A claim that hides a message which nobody ever received waits for ever, and exposes nobody.
-- Some lies need a second setting to be waiting, and `reorder` needs two for one output. Otherwise
-  the output says that there was no chance.
-- A run whose network gives the lie no opening is redrawn with the same liar. With `--chaos`, any
-  leader that's in its way is cut off until it's replaced. Those outages are printed with the rest.
-  If that liar still has no early chance, the play's usual one is tried too. A longer schedule gets
-  fewer redraws, so a rare opening late in it may be missed.
+  another board could be to blame. So a claim that hides a message which nobody ever received waits
+  for ever.
+
+### Plays
+- A run whose network gives the lie no opening is redrawn with the same liar, and with `--chaos`,
+  any leader that's in its way is cut off until it's replaced. If that liar still has no early
+  chance, the play's usual one is tried too. The output says that there was no chance if every
+  redraw fails, or if the requests aren't enough: some lies need a second setting to be waiting, and
+  `reorder` needs two for one output. A longer schedule gets fewer redraws, so a rare opening late
+  in it may be missed.
 - In `silence`, the liar stops where it should have sent a proposal.
+- `invent` proposes brake=100. If the schedule asks for that, it takes the highest level of the
+  brake that's never asked for, and failing that makes up an output, such as `brakea`.
 - If an invented or replayed setting displaces one that a new leader had to keep, it's rejected for
   that. `reorder` waits for a position where the leader has nothing to keep.
-- A request that's heard again has no effect.
 - In `hide` and `rewrite`, the liar is always B, even with `--chaos`, and an honest board has
   committed on its vote before it claims to lead.
+
+### What's printed
+- Message numbers, views and positions count from 0.
+- Ticks and waits are printed without commas.
+- The outages of a play, of `--chaos` and of a redraw count from the first request. The schedule's
+  are printed after them, in the order of their lines.
+- Only the line that asks for a setting shows that it's urgent, and a repeat counts with or without
+  the mark. "Longest urgent wait" covers just the marked requests, and not those that they take
+  along.
+- A story ends with each message that's still held, and what for, unless its sender was exposed.
 - A closed pipe, as after `| head`, counts as lost output.
