@@ -56,6 +56,51 @@ test "the whole story of every play, of one in chaos, and of one in detail" with
   })
 }
 
+const test_files = embed "../test/"
+
+// Expects the command to print test/NAME.out. It may read any schedule in test/.
+fn expect_story(name: Str, arguments: Str) {
+  for (file, bytes) in test_files {
+    if arguments.contains("test/{file}") { write_file("test/{file}", bytes) }
+  }
+
+  (_, story) =
+    test_files.first_where(((file, _)) => file == "{name}.out") else panic("no such story")
+  expect run_command(arguments) == CommandResult { stdout: story.utf8_lossy() }
+}
+
+test "an urgent request takes its output's backlog along, ahead of a later one" with scenarios {
+  with_tool(() => expect_story("urgent_backlog", "honest --schedule test/urgent_backlog.txt"))
+}
+
+test "each change of leader accounts for the whole history" with scenarios {
+  with_tool(() => expect_story("two_takeovers", "honest --schedule test/two_takeovers.txt"))
+}
+
+test "the brake's highest level that's never asked for is the one invented" with scenarios {
+  with_tool(() => expect_story("brakes", "invent --schedule test/brakes.txt"))
+}
+
+test "a play's own outage counts from the first request, even at the last tick" with scenarios {
+  with_tool(() => expect_story("last_tick", "rewrite --schedule test/last_tick.txt"))
+}
+
+test "a liar whose coup is called off speaks as an honest board would" with scenarios {
+  with_tool(() => expect_story("called_off", "hide --schedule test/called_off.txt"))
+}
+
+test "the play's usual liar stands in for one that has no chance" with scenarios {
+  with_tool(() => expect_story("recast", "reorder --schedule test/recast.txt --chaos -s 51296"))
+}
+
+test "a redraw cuts off the leader that's in the liar's way" with scenarios {
+  with_tool(() => expect_story("redrawn", "skip -n 2 --chaos -s 3"))
+}
+
+test "a verbose story leaves out what the liar accepts" with scenarios {
+  with_tool(() => expect_story("verbose_chaos", "backdate -n 1 --chaos -s 4 -v"))
+}
+
 test "with no play named, each is put on and its lie is told" with scenarios {
   with_tool(() => {
     run = run_command("")

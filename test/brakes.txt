@@ -1,0 +1,2 @@
+0 brake=100
+0 brake=99

@@ -1,0 +1,2 @@
+19 brake=100
+19 brake=0
