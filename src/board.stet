@@ -2,12 +2,12 @@
 // accept or reject it. One that hides a numbered message may be rejected sooner.
 import ./agreement
 import ./counters { Counters }
-import ./inbox
 import ./ledger { Ledger, Missing, Offense }
 import ./offenses
 import ./protocol {
   Ballot, BoardId, Logs, Message, Number, Setting, Statement, all_boards, board_count,
 }
+import ./queue { Queue }
 
 pub type Board {
   pub readonly id: BoardId,
@@ -21,8 +21,7 @@ pub type Board {
   is_barred: [Bool; board_count] = [false; board_count],
   // The sender's next message is waiting, and its account has been found right.
   is_holding: [Bool; board_count] = [false; board_count],
-  served: Size = 0,         // How many of the oldest requests are all committed.
-  urgent_served: Size = 0,  // The same, counting an ordinary request as if it were.
+  pub readonly queue: Queue = Queue.new(),
 }
   claim every sender: BoardId {
     every number, message in @received[sender] {
@@ -70,16 +69,7 @@ pub type Board {
     }
   }
 
-  claim @served <= @ledger.asked.released.size
-  claim every index in 0..@served {
-    @ledger.committed.has(@ledger.asked.released.values()[index])
-  }
-
-  claim @urgent_served <= @ledger.asked.released.size
-  claim every index in 0..@urgent_served {
-    setting = @ledger.asked.released.values()[index]
-    not setting.is_urgent or @ledger.committed.has(setting)
-  }
+  claim @queue.is_up_to_date_with(@ledger)
 
 pub type Event =
   | drops_forgery(Statement)
@@ -90,71 +80,12 @@ pub type Event =
 
 pub fn Board.new(id: BoardId) -> Board { Board { id } }
 
-// Returns the oldest setting that's asked for but not committed. Without `except`, its turn has
-// come.
-pub fn Board.oldest_pending(self, except: Setting? = none) -> Setting? {
+pub fn Board.has_pending(self) -> Bool {
   // No request is forgotten before it's committed, and none is kept afterward.
-  claim if result is some(setting) { @is_pending(setting) and setting != except }
-  claim every setting: Setting {
-    if @is_pending(setting) and setting != except { result is not none }
-  }
+  claim result == any setting: Setting { queue.is_pending(@ledger, setting) }
 
-  claim if result is some(setting) and except is none {
-    offenses.is_in_turn(@ledger.committed, setting)
-  }
-
-  claim if result is some(setting) and except is none { @is_oldest_of_its_kind(setting) }
-
-  for index in @served..@ledger.asked.released.size {
-    setting = @ledger.asked.released.value_at(index)
-    proof inbox.released_in_turn(@ledger.asked, index)
-    if setting != except and not @ledger.has_committed(setting) { return setting }
-  }
-
-  none
+  @queue.has_pending(@ledger)
 }
-
-// Returns the oldest urgent setting that's asked for but not committed. Its turn may not have come.
-pub fn Board.oldest_urgent(self) -> Setting? {
-  claim if result is some(setting) {
-    setting.is_urgent and @is_pending(setting) and @is_oldest_of_its_kind(setting)
-  }
-
-  claim (result is not none) == @has_urgent()
-
-  for index in @urgent_served..@ledger.asked.released.size {
-    setting = @ledger.asked.released.value_at(index)
-    if @is_pending_urgently(setting) { return setting }
-  }
-
-  none
-}
-
-fn Board.is_pending_urgently(self, asked: Setting) -> Bool {
-  asked.is_urgent and not @ledger.has_committed(asked)
-}
-
-pub spec fn Board.is_pending(self, setting: Setting) -> Bool {
-  @ledger.asked.has(setting) and not @ledger.committed.has(setting)
-}
-
-pub spec fn Board.has_urgent(self) -> Bool {
-  any setting in @ledger.asked.released.values() {
-    setting.is_urgent and not @ledger.committed.has(setting)
-  }
-}
-
-// The two kinds are urgent and ordinary. Each of this one's kind that came earlier is committed.
-pub spec fn Board.is_oldest_of_its_kind(self, setting: Setting) -> Bool {
-  asked = @ledger.asked.released.values()
-  any index in 0..asked.size {
-    asked[index] == setting and every earlier in 0..index {
-      asked[earlier].is_urgent != setting.is_urgent or @ledger.committed.has(asked[earlier])
-    }
-  }
-}
-
-pub fn Board.has_pending(self) -> Bool { @oldest_pending() is not none }
 
 pub spec fn Board.has_only_stamped(self, counters: Counters) -> Bool {
   every sender: BoardId {
@@ -260,7 +191,7 @@ pub fn Board.hear_request(edit self, setting: Setting, edit events: List<Event>)
   claim keeps_story_true(old self, old events, self, events)
 
   @ledger.hear_request(setting)
-  @skip_urgent_served()
+  @queue.advance(@ledger)
 
   // No other message can have been waiting for a request.
   if all_boards.any(sender => @holds_asked_proposal(sender)) { @catch_up(edit events) }
@@ -356,25 +287,6 @@ fn Board.catch_up(edit self, edit events: List<Event>) {
   }
 }
 
-// This keeps the search for a pending request short.
-fn Board.skip_served(edit self) {
-  claim identical(self, Board { ..old self, served: @served })
-
-  while @served < @ledger.asked.released.size
-      and @ledger.has_committed(@ledger.asked.released.value_at(@served)) {
-    @served += 1
-  }
-}
-
-fn Board.skip_urgent_served(edit self) {
-  claim identical(self, Board { ..old self, urgent_served: @urgent_served })
-
-  while @urgent_served < @ledger.asked.released.size
-      and not @is_pending_urgently(@ledger.asked.released.value_at(@urgent_served)) {
-    @urgent_served += 1
-  }
-}
-
 // No more messages than this can be accepted until another arrives.
 spec fn Board.backlog(self) -> Int { @backlog_of(0) + @backlog_of(1) + @backlog_of(2) }
 
@@ -419,8 +331,7 @@ fn Board.accept_next(edit self, sender: BoardId, edit events: List<Event>) -> Bo
   if verdict is not :accept { return false }
   events.push(:accepts(message.statement))
   if @ledger.committed.size > position {
-    @skip_served()
-    @skip_urgent_served()
+    @queue.advance(@ledger)
     events.push(:commits(message.statement))
     prove every past: [Event] {
       if (old self).is_told_by(past + old events) { @is_told_by(past + events) }

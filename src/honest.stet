@@ -3,7 +3,8 @@ import ./agreement
 import ./board { Board }
 import ./ledger
 import ./offenses
-import ./protocol { Ballot, BoardId, Draft, Number, Setting, Tick, View, all_boards, leader_of }
+import ./protocol { Ballot, BoardId, Draft, Number, Tick, View, all_boards, leader_of }
+import ./queue
 
 // How long a board gives a leader to get the next setting committed.
 pub const patience = 20
@@ -92,13 +93,14 @@ fn propose(board: Board, view: View, mandate: Number?) -> Draft {
   claim result.act is :propose(chosen, cited)
     and cited == mandate
     and chosen.position == board.ledger.committed.size
-    and board.is_pending(chosen.setting)
+    and queue.is_pending(board.ledger, chosen.setting)
     and offenses.is_in_turn(board.ledger.committed, chosen.setting)
     and (mandate is not some(number)
       or agreement.has_mandate(board.ledger.logs, view, number, chosen))
 
   position = board.ledger.committed.size
-  setting = first_in_line(board) else panic("a leader only proposes while a request is pending")
+  setting = board.queue.first_in_line(board.ledger)
+    else panic("a leader only proposes while a request is pending")
   var ballot = Ballot { position, setting }
   if mandate is some(number) {
     ballot = board.ledger.inherited_vote(view, number, position)?.ballot() else ballot
@@ -107,45 +109,11 @@ fn propose(board: Board, view: View, mandate: Number?) -> Draft {
   Draft { view, act: :propose(ballot, mandate) }
 }
 
-// Urgent requests go first. One can't overtake the earlier requests for its own output, or the
-// output would end on a stale level, so it takes those along.
-fn first_in_line(board: Board) -> Setting? {
-  claim (result is not none) == board.has_pending()
-  claim if result is some(setting) { is_first_in_line(board, setting) }
-
-  // No urgent request waits behind routine work, unless an urgent one needs that work done first.
-  claim if result is some(routine) and not routine.is_urgent and board.has_urgent() {
-    any urgent: Setting {
-      urgent.is_urgent
-        and board.is_pending(urgent)
-        and urgent.output == routine.output
-        and urgent.turn > routine.turn
-    }
-  }
-
-  urgent = board.oldest_urgent() else return board.oldest_pending()
-  hasty = Ballot { position: board.ledger.committed.size, setting: urgent }
-  board.ledger.earliest_overtaken(hasty) else urgent
-}
-
-// It's the next setting for the output of the oldest urgent request, or if none is waiting, for
-// that of the oldest ordinary one.
-spec fn is_first_in_line(board: Board, setting: Setting) -> Bool {
-  board.is_pending(setting)
-    and offenses.is_in_turn(board.ledger.committed, setting)
-    and any head: Setting {
-      board.is_pending(head)
-        and head.is_urgent == board.has_urgent()
-        and board.is_oldest_of_its_kind(head)
-        and head.output == setting.output
-    }
-}
-
 // A proposal is for what's first in line, unless a new leader has inherited a vote at that
 // position.
 pub spec fn keeps_to_queue(board: Board, draft: Draft) -> Bool {
   :propose(ballot, mandate) = draft.act else return true
-  is_first_in_line(board, ballot.setting)
+  queue.is_first_in_line(board.ledger, ballot.setting)
     or (mandate is not none and any voter: BoardId {
       any vote in board.ledger.logs[voter] { vote.ballot() == ballot }
     })

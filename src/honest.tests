@@ -1,6 +1,7 @@
 import random
 import ./board { Event }
 import ./cluster { Cluster }
+import ./protocol { Setting }
 import ./samples {
   a, b, c, fan, fan_off, fan_up, heater_off, proposal, pump, random_schedule, urgently,
 }

@@ -8,6 +8,7 @@ import ./plays { Play }
 import ./protocol {
   Account, Ballot, BoardId, Draft, Message, Setting, Statement, leader_of, others_than,
 }
+import ./queue
 import ./requests { Request }
 
 // A babbler stops after this many messages, to keep the story readable.
@@ -175,5 +176,19 @@ fn rival_proposal(draft: Draft, board: Board) -> Draft? {
 
 // Another setting that the operator really wants, so that only its position makes it a lie.
 fn rival_of(ballot: Ballot, board: Board) -> Setting? {
-  board.oldest_pending(except: ballot.setting)
+  claim if result is some(rival) {
+    queue.is_pending(board.ledger, rival) and rival != ballot.setting
+  }
+
+  claim every setting: Setting {
+    if queue.is_pending(board.ledger, setting) and setting != ballot.setting { result is not none }
+  }
+
+  asked = board.ledger.asked.released
+  for index in board.queue.served_count()..asked.size {
+    setting = asked.value_at(index)
+    if setting != ballot.setting and not board.ledger.has_committed(setting) { return setting }
+  }
+
+  none
 }
