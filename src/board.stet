@@ -2,12 +2,30 @@
 // accept or reject it. One that hides a numbered message may be rejected sooner.
 import ./agreement
 import ./counters { Counters }
-import ./ledger { Ledger, Missing, Offense }
+import ./ledger { Ledger, Missing, Offense, Verdict }
 import ./offenses
 import ./protocol {
   Ballot, BoardId, Logs, Message, Number, Setting, Statement, all_boards, board_count,
 }
 import ./queue { Queue }
+
+// Where a sender stands with a board. `is_holding` means that the sender's next message is waiting,
+// and that its account has been found right.
+type Standing =
+  | unexposed(is_holding: Bool)
+  // It hid a message, but the ledger hasn't reached that offense. Its earlier messages still count,
+  // since another board may have committed on them.
+  | exposed(is_holding: Bool)
+  // The ledger has reached an offense, and will go no further.
+  | barred
+
+// What the standing becomes once the ledger has judged the sender's next message.
+table standing_after(standing: Standing, verdict: Verdict) -> Standing {
+  _             | :reject(_) => :barred
+  :unexposed(_) | _          => :unexposed(verdict is :wait(_))
+  :exposed(_)   | _          => :exposed(verdict is :wait(_))
+  :barred       | _          => :barred
+}
 
 pub type Board {
   pub readonly id: BoardId,
@@ -15,12 +33,7 @@ pub type Board {
   pub readonly received: [Map<Number, Message>; board_count] = [Map(), Map(), Map()],
   // What has arrived without a gap and hides nothing, even if the ledger can't accept it yet.
   pub readonly audited: Logs = [[], [], []],
-  pub readonly is_exposed: [Bool; board_count] = [false; board_count],
-  // The ledger has reached an offense. Until then, even an exposed sender's messages count, since
-  // another board may have committed on them.
-  is_barred: [Bool; board_count] = [false; board_count],
-  // The sender's next message is waiting, and its account has been found right.
-  is_holding: [Bool; board_count] = [false; board_count],
+  standings: [Standing; board_count] = [Standing.unexposed(false); board_count],
   pub readonly queue: Queue = Queue.new(),
 }
   claim every sender: BoardId {
@@ -48,22 +61,21 @@ pub type Board {
 
   // A sender is exposed only for a message that really is an offense, or hides an earlier one.
   claim every sender: BoardId {
-    if @is_barred[sender] {
-      @is_exposed[sender]
-        and @received[sender].get(@ledger.logs[sender].size) is some(message)
+    if @is_barred(sender) {
+      @received[sender].get(@ledger.logs[sender].size) is some(message)
         and @ledger.must_reject(message)
     }
   }
 
   claim every sender: BoardId {
-    if @is_exposed[sender] and not @is_barred[sender] {
+    if @standings[sender] is :exposed(_) {
       @received[sender].get(@audited[sender].size) is some(message)
         and offenses.hides_any(message, @audited[sender])
     }
   }
 
   claim every sender: BoardId {
-    if @is_holding[sender] {
+    if @is_holding(sender) {
       @received[sender].get(@ledger.logs[sender].size) is some(message)
         and offenses.accounts_for(message, @ledger.logs[sender])
     }
@@ -79,6 +91,14 @@ pub type Event =
   | rejects(Statement, Offense)
 
 pub fn Board.new(id: BoardId) -> Board { Board { id } }
+
+pub fn Board.is_exposed(self, sender: BoardId) -> Bool { @standings[sender] is not :unexposed(_) }
+
+fn Board.is_barred(self, sender: BoardId) -> Bool { @standings[sender] is :barred }
+
+fn Board.is_holding(self, sender: BoardId) -> Bool {
+  @standings[sender] is :unexposed(true) | :exposed(true)
+}
 
 pub fn Board.has_pending(self) -> Bool {
   // No request is forgotten before it's committed, and none is kept afterward.
@@ -114,7 +134,7 @@ pub spec fn Board.next_from(self, sender: BoardId) -> Message? {
 // A message whose turn has come is held only if it's no offense, and still lacks something.
 spec fn Board.is_caught_up_with(self, sender: BoardId) -> Bool {
   message = @next_from(sender) else return true
-  @is_barred[sender]
+  @is_barred(sender)
     or (not @ledger.must_reject(message) and @ledger.missing_for(message.statement) is not none)
 }
 
@@ -128,7 +148,7 @@ pub spec fn Board.next_to_audit(self, sender: BoardId) -> Message? {
 
 // Only a gap in the sender's numbers holds up the audit.
 pub spec fn Board.has_audited(self, sender: BoardId) -> Bool {
-  @is_exposed[sender] or @next_to_audit(sender) is none
+  @is_exposed(sender) or @next_to_audit(sender) is none
 }
 
 pub spec fn Board.keeps_audits_of(self, earlier: Board) -> Bool {
@@ -145,7 +165,7 @@ pub spec fn Board.is_told_by(self, story: [Event]) -> Bool {
     and (every position, setting in @ledger.committed {
       commits[position] == Ballot { position, setting }
     })
-    and (every sender: BoardId { rejection_count(story, sender) == Int(@is_exposed[sender]) })
+    and (every sender: BoardId { rejection_count(story, sender) == Int(@is_exposed(sender)) })
     and every event in story {
       if event is :rejects(statement, offense) { @has_rejected(statement, offense) }
     }
@@ -173,9 +193,9 @@ spec fn Board.has_rejected(self, statement: Statement, offense: Offense) -> Bool
   message = @received[sender].get(statement.number) else return false
   named = if offense is :hides(hidden) { hidden } else { [] }
   log = @ledger.logs[sender]
-  @is_exposed[sender]
+  @is_exposed(sender)
     and message.statement == statement
-    and ((@is_barred[sender]
+    and ((@is_barred(sender)
         and statement.number == log.size
         and offenses.hides_just(message, log, named))
       or (statement.number == @audited[sender].size
@@ -199,7 +219,7 @@ pub fn Board.hear_request(edit self, setting: Setting, edit events: List<Event>)
 
 // Whether the sender's next message proposes something that has been asked for.
 fn Board.holds_asked_proposal(self, sender: BoardId) -> Bool {
-  not @is_barred[sender]
+  not @is_barred(sender)
     and @received[sender].get(@ledger.logs[sender].size) is some(message)
     and message.statement.act is :propose(ballot, _)
     and @ledger.asked.has(ballot.setting)
@@ -223,7 +243,7 @@ pub fn Board.receive(
   spec number = message.statement.number
   claim result
     == (counters.vouch_for(message)
-      and not (old @is_exposed)[from]
+      and not (old self).is_exposed(from)
       and not (old @received)[from].has(number))
   claim if result { @received[from].get(number) == message } else { identical(self, old self) }
   claim @keeps_messages_of(old self)
@@ -238,11 +258,11 @@ pub fn Board.receive(
   }
 
   sender = statement.sender
-  if @is_exposed[sender] or @received[sender].has(statement.number) { return false }
+  if @is_exposed(sender) or @received[sender].has(statement.number) { return false }
   @received[sender][statement.number] = message
   if statement.number == @ledger.logs[sender].size { @catch_up(edit events) }
   @audit(sender, edit events)
-  if not @is_exposed[sender] and @ledger.judge(message) is :wait(missing) {
+  if not @is_exposed(sender) and @ledger.judge(message) is :wait(missing) {
     events.push(:holds(statement, missing))
   }
 
@@ -253,16 +273,21 @@ pub fn Board.receive(
 // get that far, since one of those messages may wait for something that never comes.
 fn Board.audit(edit self, sender: BoardId, edit events: List<Event>) {
   claim @has_audited(sender), @keeps_audits_of(old self)
-  claim identical(self, Board { ..old self, audited: @audited, is_exposed: @is_exposed })
+  claim identical(self, Board { ..old self, audited: @audited, standings: @standings })
+  claim every other: BoardId {
+    @is_barred(other) == (old self).is_barred(other)
+      and @is_holding(other) == (old self).is_holding(other)
+  }
+
   claim keeps_story_true(old self, old events, self, events)
 
-  if @is_exposed[sender] { return }
+  if @is_exposed(sender) { return }
   while @received[sender].get(@audited[sender].size) is some(message) {
     decreases @highest_number(sender) + 1 - @audited[sender].size
 
     hidden = ledger.hidden_by(message, @audited[sender])
     if not hidden.is_empty() {
-      @is_exposed[sender] = true
+      @standings[sender] = :exposed(@is_holding(sender))
       events.push(:rejects(message.statement, :hides(hidden)))
       return
     }
@@ -301,7 +326,7 @@ fn Board.accept_next(edit self, sender: BoardId, edit events: List<Event>) -> Bo
   claim @ledger.accepts_as_much_as(old @ledger)
   claim result or (@is_caught_up_with(sender) and identical(@ledger, old @ledger))
   claim every other: BoardId {
-    other == sender or @is_barred[other] == (old @is_barred)[other]
+    other == sender or @is_barred(other) == (old self).is_barred(other)
   }
 
   claim identical(@ledger.asked, old @ledger.asked)
@@ -314,20 +339,18 @@ fn Board.accept_next(edit self, sender: BoardId, edit events: List<Event>) -> Bo
     }
   }
 
-  if @is_barred[sender] { return false }
+  if @is_barred(sender) { return false }
   message = @received[sender].get(@ledger.logs[sender].size) else return false
 
   // Any arrival may bring the board back to a held message, so its account is only read once.
-  if @is_holding[sender] and @ledger.judge_statement(message.statement) is :wait(_) { return false }
+  if @is_holding(sender) and @ledger.judge_statement(message.statement) is :wait(_) { return false }
   position = @ledger.committed.size
   verdict = @ledger.process(message)
-  @is_holding[sender] = verdict is :wait(_)
-  if verdict is :reject(offense) {
-    if not @is_exposed[sender] { events.push(:rejects(message.statement, offense)) }
-    @is_exposed[sender] = true
-    @is_barred[sender] = true
+  if verdict is :reject(offense) and @standings[sender] is :unexposed(_) {
+    events.push(:rejects(message.statement, offense))
   }
 
+  @standings[sender] = standing_after(@standings[sender], verdict)
   if verdict is not :accept { return false }
   events.push(:accepts(message.statement))
   if @ledger.committed.size > position {
@@ -355,8 +378,12 @@ proof fn commit_is_told(
     and ballot.position == before.ledger.committed.size
     and after.ledger.committed == before.ledger.committed + [ballot.setting]
   require identical(after.received, before.received)
-  require after.is_exposed == before.is_exposed, after.audited == before.audited
-  require after.is_barred == before.is_barred, not before.is_barred[vote.sender]
+  require after.audited == before.audited, not before.is_barred(vote.sender)
+  require every sender: BoardId {
+    after.is_exposed(sender) == before.is_exposed(sender)
+      and after.is_barred(sender) == before.is_barred(sender)
+  }
+
   require every other: BoardId {
     other == vote.sender or after.ledger.logs[other] == before.ledger.logs[other]
   }

@@ -76,7 +76,7 @@ test "a liar is exposed once, and not heard again" {
     == [:accepts(first.statement), :rejects(lie.statement, :hides([first.statement]))]
 
   expect board.events_for(each(lie, later), counters) == []
-  expect board.is_exposed == [false, true, false]
+  expect all_boards.filter(id => board.is_exposed(id)) == [b]
 }
 
 test "one arrival releases a chain of messages from the other senders" {
@@ -116,7 +116,7 @@ test "a hidden vote still commits, even if its sender was exposed while it waite
   voted = counters.stamp(b, Draft { view: 0, act: vote(0, fan, 0) })
   lie = counters.stamp(b, Draft { view: 1, act: :lead(c, 0), account: Account.of([]) })
   for message in [voted, lie] { _ = board.events_for(message, counters) }
-  expect board.is_exposed[b]
+  expect board.is_exposed(b)
   expect board.events_for(proposed, counters)
     == [:accepts(proposed.statement), :accepts(voted.statement), :commits(voted.statement)]
 }

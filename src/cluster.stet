@@ -125,7 +125,7 @@ pub proof fn hiding_is_exposed(cluster: Cluster, id: BoardId, message: Message, 
 
   claim listener.ledger.logs[sender].size <= number
   claim if (every lower in 0..=number { listener.received[sender].has(lower) }) {
-    listener.is_exposed[sender]
+    listener.is_exposed(sender)
   }
 
   log = listener.ledger.logs[sender]
@@ -146,7 +146,7 @@ pub proof fn hiding_is_exposed(cluster: Cluster, id: BoardId, message: Message, 
 pub proof fn consistent_board_is_not_exposed(cluster: Cluster, id: BoardId, accuser: BoardId) {
   require cluster.is_consistent(id)
 
-  claim not cluster.boards[accuser].is_exposed[id]
+  claim not cluster.boards[accuser].is_exposed(id)
 
   audited = cluster.boards[accuser].audited[id]
   if cluster.boards[accuser].next_to_audit(id) is some(unaudited)
@@ -172,7 +172,7 @@ pub proof fn consistent_board_is_not_exposed(cluster: Cluster, id: BoardId, accu
 pub proof fn honest_board_is_not_exposed(cluster: Cluster, id: BoardId, accuser: BoardId) {
   require cluster.is_honest(id)
 
-  claim cluster.is_consistent(id), not cluster.boards[accuser].is_exposed[id]
+  claim cluster.is_consistent(id), not cluster.boards[accuser].is_exposed(id)
 
   next = cluster.counters.stamped[id].size
   if next < cluster.boards[id].ledger.logs[id].size { accepted_as_stamped(cluster, id, id, next) }
@@ -222,7 +222,7 @@ pub fn Cluster.speak(
 proof fn honest_sender_is_ready(cluster: Cluster, id: BoardId) {
   claim if cluster.is_honest(id) {
     cluster.is_consistent(id)
-      and not cluster.boards[id].is_exposed[id]
+      and not cluster.boards[id].is_exposed(id)
       and not cluster.boards[id].received[id].has(cluster.counters.stamped[id].size)
   }
 
@@ -261,7 +261,7 @@ pub fn Cluster.deliver(edit self, to: BoardId, message: Message, edit events: Li
 
   // A genuine message is never ignored, unless its sender has been exposed.
   spec sender = message.statement.sender
-  claim if @counters.vouch_for(message) and not (old @boards)[to].is_exposed[sender] {
+  claim if @counters.vouch_for(message) and not (old @boards)[to].is_exposed(sender) {
     @boards[to].received[sender].has(message.statement.number)
   }
 

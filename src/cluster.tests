@@ -20,7 +20,7 @@ test "a leader that tells each follower something different can't split them" {
 
   for message in [for_b, b_vote] { expect cluster.deliver(c, message, edit events) }
   expect cluster.boards[c].ledger.committed == [fan]
-  expect cluster.boards[c].is_exposed[a]
+  expect cluster.boards[c].is_exposed(a)
   expect cluster.is_consistent(b) and not cluster.is_consistent(c)
 }
 

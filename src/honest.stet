@@ -23,7 +23,7 @@ pub fn next_draft(board: Board, is_overdue: Bool) -> Draft? {
   if view > shared or not board.has_pending() { return none }
 
   leader = leader_of(view)
-  if is_overdue or board.is_exposed[leader] { return join(view_after(view)) }
+  if is_overdue or board.is_exposed(leader) { return join(view_after(view)) }
   if leader == board.id { lead(board, view) } else { follow(board, view) }
 }
 

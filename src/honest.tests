@@ -132,7 +132,7 @@ test "a leader that passes over an urgent request gets its vote, and isn't expos
   broadcast(edit cluster, a, Draft { view: 0, act: proposal(0, fan) })
   settle(edit cluster, all_boards)
   for board in cluster.boards {
-    expect board.ledger.committed == [fan, heater_off] and not board.is_exposed[a]
+    expect board.ledger.committed == [fan, heater_off] and not board.is_exposed(a)
   }
 }
 

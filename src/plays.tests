@@ -204,7 +204,7 @@ fn explains_what_is_left(play: Play, plan: Plan) -> Bool {
     board = outcome.cluster.boards[id]
     for entry in outcome.trace {
       :sends(message, to) = entry.happening else continue
-      if to.is_empty() or board.is_exposed[entry.board] { continue }
+      if to.is_empty() or board.is_exposed(entry.board) { continue }
       :wait(missing) = board.ledger.judge(message) else continue
       line = "{wording.name(id)} {wording.of_event(:holds(message.statement, missing))}"
       if not text.contains(line) { return false }

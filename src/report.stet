@@ -202,7 +202,7 @@ fn exposures(trace: [Entry], honest_boards: [BoardId]) -> List<Text> {
 fn lasting_holds(board: Board) -> List<Text> {
   var lines = List<Text>()
   for sender in all_boards {
-    if board.is_exposed[sender] { continue }
+    if board.is_exposed(sender) { continue }
     for _, message in board.received[sender] {
       :wait(missing) = board.ledger.judge(message) else continue
       hold = wording.of_event(:holds(message.statement, missing))

@@ -36,7 +36,9 @@ fn expect_rules_kept(outcome: Outcome) {
     // Progress relies on each passing on what a liar tells it alone, so they end up knowing the
     // same.
     expect outcome.cluster.boards[id].ledger.logs == first.ledger.logs
-    expect outcome.cluster.boards[id].is_exposed == first.is_exposed
+    for sender in all_boards {
+      expect outcome.cluster.boards[id].is_exposed(sender) == first.is_exposed(sender)
+    }
 
     var next_numbers = [0, 0, 0], commits = List<Setting>(), votes = List<Statement>()
     for entry in outcome.trace {
