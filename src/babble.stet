@@ -3,10 +3,10 @@
 import random
 import ./board { Board }
 import ./honest
-import ./ledger { Verdict }
 import ./protocol {
   Ballot, BoardId, Draft, Message, Number, Setting, Statement, leader_of, others_than,
 }
+import ./verdicts { Verdict }
 
 const attempts = 20
 

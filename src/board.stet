@@ -2,12 +2,13 @@
 // accept or reject it. One that hides a numbered message may be rejected sooner.
 import ./agreement
 import ./counters { Counters }
-import ./ledger { Ledger, Missing, Offense, Verdict }
+import ./ledger { Ledger }
 import ./offenses
 import ./protocol {
   Ballot, BoardId, Logs, Message, Number, Setting, Statement, all_boards, board_count,
 }
 import ./queue { Queue }
+import ./verdicts { Missing, Offense, Verdict }
 
 // Where a sender stands with a board. `is_holding` means that the sender's next message is waiting,
 // and that its account has been found right.

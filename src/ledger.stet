@@ -11,6 +11,7 @@ import ./protocol {
   board_count, leader_of,
 }
 import ./requests { Request }
+import ./verdicts { Missing, Verdict }
 
 pub type Ledger {
   pub readonly asked: Inbox = Inbox.new(),
@@ -67,23 +68,6 @@ spec fn may_commit(asked: Inbox, committed: [Setting], ballot: Ballot) -> Bool {
     and not committed[..ballot.position].has(ballot.setting)
     and offenses.is_in_turn(committed[..ballot.position], ballot.setting)
 }
-
-pub type Verdict = accept | already_accepted | wait(Missing) | reject(Offense)
-
-// What a message waits for.
-pub type Missing = message(BoardId, Number) | commit(Position) | request(Setting)
-
-// A breach of the rules that no delay in the network could explain.
-pub type Offense =
-  | repeats_step(Statement)  // It already took this step, in that statement.
-  | goes_back(Statement)     // It had moved past this step, in that statement.
-  | wrong_role
-  | false_citation
-  | hides(List<Statement>)  // Its account leaves these out.
-  | garbles_account         // Its account has them all, but out of order or with others.
-  | overrides(Statement)    // As a new leader, it had to keep the setting of that vote.
-  | replays(Position)       // The setting is already committed there.
-  | overtakes(Setting)      // That's the earliest request for the output that it passes over.
 
 pub spec fn Ledger.must_reject(self, message: Message) -> Bool {
   offenses.is_offense(@logs, @asked, @committed, message)

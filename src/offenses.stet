@@ -2,8 +2,8 @@
 // is built.
 import ./agreement
 import ./inbox { Inbox }
-import ./ledger { Offense }
 import ./protocol { Logs, Message, Output, Setting, Statement, leader_of }
+import ./verdicts { Offense }
 
 // The message's turn has come, and it breaks a rule in a way that no later arrival could excuse.
 pub spec fn is_offense(logs: Logs, asked: Inbox, committed: [Setting], message: Message) -> Bool {

@@ -1,6 +1,5 @@
 // Checks what a report says of the lie against the messages that were really sent. Nothing here
 // takes the liar's word for what it did.
-import ./ledger { Offense }
 import ./protocol { BoardId, Message, Statement, leader_of, others_than }
 import ./report
 import ./samples { random_schedule }
@@ -8,6 +7,7 @@ import ./schedule
 import ./simulation { Outcome, Plan }
 import ./staging
 import ./wording
+import ./verdicts { Offense }
 
 data Sent { message: Message, to: List<BoardId> }
 

@@ -1,11 +1,11 @@
 // Each play has to show the defense that it's there to show, whatever the seed.
 import tasks
 import ./board { Event }
-import ./ledger { Offense }
 import ./protocol { BoardId }
 import ./requests { Wish, output_named }
 import ./samples { a, b, c }
 import ./simulation { Outcome }
+import ./verdicts { Offense }
 
 fn perform(play: Play, seed: u64) -> Outcome {
   simulation.run(plan_for(play, schedule.made_up(3), seed))

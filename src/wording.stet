@@ -1,8 +1,8 @@
 // How messages and events are put into words. A#2 is the message that A's counter numbered 2.
 import ./board { Event }
-import ./ledger { Missing, Offense }
 import ./protocol { Ballot, BoardId, Message, Number, Setting, Statement, leader_of }
 import ./requests
+import ./verdicts { Missing, Offense }
 
 pub fn name(id: BoardId) -> Str { "ABC"[id..id + 1] }
 
