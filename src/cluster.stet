@@ -7,7 +7,7 @@ import ./board { Board, Event }
 import ./counters { Counters }
 import ./honest
 import ./inbox { Place }
-import ./ledger
+import ./ledger_proofs
 import ./offenses
 import ./protocol { BoardId, Draft, Message, Number, Position, Setting, board_count }
 
@@ -109,7 +109,7 @@ pub proof fn boards_agree(cluster: Cluster, one: BoardId, other: BoardId, positi
   claim ours.committed[position] == theirs.committed[position]
 
   logs_agree(cluster, one, other)
-  ledger.ledgers_agree(ours, theirs, position)
+  ledger_proofs.ledgers_agree(ours, theirs, position)
 }
 
 // A claim or a join that leaves out anything that its sender's counter numbered earlier is never
@@ -165,7 +165,7 @@ pub proof fn consistent_board_is_not_exposed(cluster: Cluster, id: BoardId, accu
   prove cluster.counters.vouch_for(message)
   accepted_as_stamped(cluster, id, id, message.statement.number)
   logs_agree(cluster, id, accuser)
-  ledger.verdicts_agree(cluster.boards[id].ledger, cluster.boards[accuser].ledger, message)
+  ledger_proofs.verdicts_agree(cluster.boards[id].ledger, cluster.boards[accuser].ledger, message)
 }
 
 // Nothing that the others do can get an honest board exposed, or make it refuse its own messages.
