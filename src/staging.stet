@@ -59,22 +59,8 @@ pub fn random_plan_for(play: Play, schedule: Schedule, seed: u64) -> Plan {
 fn rehearse(play: Play, take plan: Plan, redraw: fn(u64, BoardId) -> Plan) -> Plan {
   liar = plan.liar?.id else return plan
   if not play.has_enough(plan.requests) { return plan }
-
-  // Most chances come at the opening. A late one takes a rehearsal of the whole schedule.
-  affordable = rehearsal_budget / (plan.requests.size + plan.conditions.outages.size)
-  opening_end = requests.first_tick(plan.requests) + opening_ticks
-  for is_whole in [false, true] {
-    var rng = random.stream(plan.seed, 3)
-    for attempt in 0..affordable.clamp(if is_whole { 1 } else { min_openings }, max_rehearsals) {
-      // A later leader may inherit the one setting that it could have lied about, so in the end the
-      // play's usual liar gets every other try.
-      cast = if is_whole and attempt % 2 == 1 { play.liar else liar } else { liar }
-      drawn = if attempt == 0 { copy plan } else { redraw(rng.next(), cast) }
-      if shows_lie(play, drawn, if is_whole { Tick.largest() } else { opening_end }) {
-        return drawn
-      }
-    }
-  }
+  if find_early_chance(play, plan, liar, redraw) is some(found) { return found }
+  if find_late_chance(play, plan, liar, redraw) is some(found) { return found }
 
   // A coup is called off, or it might go ahead with no commit to undo.
   if play.is_coup() {
@@ -84,7 +70,50 @@ fn rehearse(play: Play, take plan: Plan, redraw: fn(u64, BoardId) -> Plan) -> Pl
   plan
 }
 
-fn shows_lie(play: Play, plan: Plan, deadline: Tick) -> Bool {
+// Most chances come at the opening, so this rehearses no further.
+fn find_early_chance(
+  play: Play,
+  first: Plan,
+  liar: BoardId,
+  redraw: fn(u64, BoardId) -> Plan,
+) -> Plan? {
+  opening_end = requests.first_tick(first.requests) + opening_ticks
+  if shows_lie(play, first, opening_end) { return first }
+  var rng = random.stream(first.seed, 3)
+  for _ in 1..max(affordable_rehearsals(first), min_openings) {
+    drawn = redraw(rng.next(), liar)
+    if shows_lie(play, drawn, opening_end) { return drawn }
+  }
+
+  none
+}
+
+// This rehearses the whole schedule. A later leader may inherit the one setting that it could have
+// lied about, so the play's usual liar gets every other try.
+fn find_late_chance(
+  play: Play,
+  first: Plan,
+  liar: BoardId,
+  redraw: fn(u64, BoardId) -> Plan,
+) -> Plan? {
+  if shows_lie(play, first) { return first }
+  usual_liar = play.liar else liar
+  var rng = random.stream(first.seed, 3)
+  for attempt in 1..affordable_rehearsals(first) {
+    drawn = redraw(rng.next(), if attempt % 2 == 1 { usual_liar } else { liar })
+    if shows_lie(play, drawn) { return drawn }
+  }
+
+  none
+}
+
+// This counts the first plan's rehearsal, as well as those of the redraws.
+fn affordable_rehearsals(plan: Plan) -> Int {
+  line_count = plan.requests.size + plan.conditions.outages.size
+  (rehearsal_budget / line_count).clamp(1, max_rehearsals)
+}
+
+fn shows_lie(play: Play, plan: Plan, deadline: Tick = Tick.largest()) -> Bool {
   outcome = simulation.run_until_lie(plan, deadline)
   liar = outcome.liar else panic("only a lie is rehearsed")
 
