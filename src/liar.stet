@@ -18,12 +18,14 @@ pub type Move =
   | stamp(Draft, to: List<BoardId>)
   | forge(Message, to: BoardId)  // This bypasses the counter.
 
+type Lie = untold | told | called_off
+
 pub type Liar {
   pub readonly id: BoardId,
   play: Play,
   rng: random.Rng,
   is_erratic: Bool,
-  pub readonly has_lied: Bool = false,
+  lie: Lie = :untold,
   searched: Size = 0,  // How many of the oldest requests have nothing left to overtake.
 }
 
@@ -33,9 +35,19 @@ pub fn Liar.new(id: BoardId, play: Play, rng: random.Rng, is_erratic: Bool = fal
   Liar { id, play, rng, is_erratic }
 }
 
+pub fn Liar.has_lied(self) -> Bool { @lie is :told }
+
+// Before a run, has the liar say just what an honest board would. It still passes nothing on.
+pub fn Liar.call_off(edit self) { @lie = :called_off }
+
 // Returns what the liar does where an honest board would send `proper`. It only looks at the whole
 // job to invent a setting.
 pub fn Liar.moves(edit self, board: Board, proper: Draft?, job: [Request]) -> List<Move> {
+  if @lie is :called_off {
+    draft = proper else return []
+    return [@broadcast(draft)]
+  }
+
   if not @is_erratic { return @planned_moves(board, proper, job) }
   draft = if @rng.chance(0.03) { honest.next_draft(board, true) } else { proper }
   var moves = @planned_moves(board, draft, job)
@@ -50,12 +62,12 @@ pub fn Liar.moves(edit self, board: Board, proper: Draft?, job: [Request]) -> Li
 
 fn Liar.planned_moves(edit self, board: Board, proper: Draft?, job: [Request]) -> List<Move> {
   if @play is :babble { return @babble(board) }
-  if @play.is_coup() and not @has_lied { return @plot_coup(board, proper) }
+  if @play.is_coup() and not @has_lied() { return @plot_coup(board, proper) }
   draft = proper else return []
-  if @has_lied and @play is :silence { return [] }
+  if @has_lied() and @play is :silence { return [] }
   hesitates = @is_erratic and @rng.chance(0.5)
-  if not @has_lied and not hesitates and @lie_in_place_of(draft, board, job) is some(moves) {
-    @has_lied = true
+  if not @has_lied() and not hesitates and @lie_in_place_of(draft, board, job) is some(moves) {
+    @lie = :told
     return moves
   }
 
@@ -126,7 +138,7 @@ fn Liar.request_out_of_turn(edit self, board: Board) -> Setting? {
 fn Liar.babble(edit self, board: Board) -> List<Move> {
   if board.ledger.logs[@id].size >= max_babble or @rng.chance(0.5) { return [] }
   draft = babble.lawful_nonsense(board, edit @rng) else return []
-  @has_lied = true
+  @lie = :told
   [@broadcast(draft)]
 }
 
@@ -134,7 +146,7 @@ fn Liar.babble(edit self, board: Board) -> List<Move> {
 fn Liar.plot_coup(edit self, board: Board, proper: Draft?) -> List<Move> {
   if board.ledger.logs[@id].last() is some(vote) and vote.act is :vote(_, _) {
     moves = @seize_power(board, vote) else return []
-    @has_lied = true
+    @lie = :told
     return moves
   }
 

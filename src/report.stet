@@ -41,7 +41,7 @@ pub fn of(play: Play, plan: Plan, outcome: Outcome, style: Style = Style {}) -> 
     lines.append(story_of(plan, outcome, commits, style))
   }
 
-  if outcome.liar is some(culprit) and not culprit.has_lied {
+  if outcome.liar is some(culprit) and not culprit.has_lied() {
     lines.push("{wording.name(culprit.id)} found no chance to tell this lie.")
   }
 

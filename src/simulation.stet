@@ -64,7 +64,7 @@ pub fn run_until_lie(plan: Plan, deadline: Tick) -> Outcome {
   var simulation = Simulation.new(plan)
   while simulation.now < deadline and not simulation.is_over() {
     simulation.tick()
-    if simulation.liar?.has_lied == true { break }
+    if simulation.liar?.has_lied() == true { break }
   }
 
   simulation.into_outcome()

@@ -110,7 +110,7 @@ test "the rules hold in chaos, and every kind of lie gets told" {
       expect_rules_kept(run(staging.chaotic_plan_for(play, schedule.made_up(6), u64(seed))))
       outcome = run(staging.random_plan_for(play, schedule.made_up(6), u64(seed)))
       expect_rules_kept(outcome)
-      if outcome.liar?.has_lied == true { lie_count += 1 }
+      if outcome.liar?.has_lied() == true { lie_count += 1 }
     }
 
     expect play is :honest or lie_count >= 20

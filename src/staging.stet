@@ -63,10 +63,7 @@ fn rehearse(play: Play, take plan: Plan, redraw: fn(u64, BoardId) -> Plan) -> Pl
   if find_late_chance(play, plan, liar, redraw) is some(found) { return found }
 
   // A coup is called off, or it might go ahead with no commit to undo.
-  if play.is_coup() {
-    plan.liar = Liar.new(liar, :honest, random.stream(plan.seed, 1))
-  }
-
+  if play.is_coup() and edit plan.liar is some(plotter) { plotter.call_off() }
   plan
 }
 
@@ -124,7 +121,7 @@ fn shows_lie(play: Play, plan: Plan, deadline: Tick = Tick.largest()) -> Bool {
       and vote.sender == liar.id
   })
 
-  liar.has_lied and (has_helped or not play.is_coup())
+  liar.has_lied() and (has_helped or not play.is_coup())
 }
 
 fn usual_stage(play: Play, seed: u64) -> Stage {

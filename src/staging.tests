@@ -75,7 +75,7 @@ test "nobody is exposed for a message that its own ledger accepted" (seed: u64) 
 test "with enough settings, every seed tells its lie" (seed: u64) {
   for play in Play.all.filter(play => play is not :honest) {
     for count in plays.settings_needed(play)..=6 {
-      expect simulation.run(plan_for(play, schedule.made_up(count), seed)).liar?.has_lied == true
+      expect simulation.run(plan_for(play, schedule.made_up(count), seed)).liar?.has_lied() == true
     }
   }
 }
@@ -86,7 +86,7 @@ test "in chaos, every seed tells its lie, and each board gets to be the liar" {
   var lies = [0, 0, 0]
   for seed in u64(1)..=500 {
     outcome = simulation.run(chaotic_plan_for(play, schedule.made_up(count), seed))
-    if outcome.liar is some(liar) and liar.has_lied { lies[liar.id] += 1 }
+    if outcome.liar is some(liar) and liar.has_lied() { lies[liar.id] += 1 }
   }
 
   expect lies.sum() == 500
@@ -96,7 +96,7 @@ test "in chaos, every seed tells its lie, and each board gets to be the liar" {
 test "no lie could have been told with fewer settings than it's said to need" (seed: u64) {
   for play in Play.all {
     for count in 0..plays.settings_needed(play) {
-      expect simulation.run(random_plan_for(play, schedule.made_up(count), seed)).liar?.has_lied
+      expect simulation.run(random_plan_for(play, schedule.made_up(count), seed)).liar?.has_lied()
         == false
     }
   }
@@ -105,7 +105,7 @@ test "no lie could have been told with fewer settings than it's said to need" (s
 fn tells_lie(play: Play, text: Str, seed: u64) -> Bool {
   job = schedule.parse(text)
   [plan_for(play, job, seed), chaotic_plan_for(play, job, seed)].all(
-    plan => simulation.run(plan).liar?.has_lied == true
+    plan => simulation.run(plan).liar?.has_lied() == true
   )
 }
 
@@ -130,7 +130,7 @@ test "a chance is found long after the first request" {
 test "a coup is called off if the liar's vote can't help to commit anything" {
   job = schedule.parse("0 fan=1\n2 down A B until 900\n2 down B C until 900")
   outcome = simulation.run(plan_for(:hide, job, u64(each(1..=10))))
-  expect outcome.liar?.has_lied == false
+  expect outcome.liar?.has_lied() == false
 }
 
 // A request every 10 ticks, and the same few outages in every 100.
