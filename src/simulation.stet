@@ -1,5 +1,4 @@
 // Runs the three boards over the network, tick by tick, and records what happens.
-import random
 import ./board { Event }
 import ./cluster { Cluster }
 import ./honest { Timer }
@@ -10,6 +9,7 @@ import ./protocol {
   third_board,
 }
 import ./requests { Request }
+import ./streams { Stream }
 
 // A run that goes this long without a commit, after its last request and outage, has shown a bug,
 // and would otherwise never end.
@@ -75,7 +75,7 @@ fn Simulation.new(plan: Plan) -> Simulation {
   last_repair = plan.conditions.outages.map(outage => outage.until).max() else 0
   var simulation = Simulation {
     requests: plan.requests,
-    network: Network.new(plan.conditions, random.stream(plan.seed, 0)),
+    network: Network.new(plan.conditions, Stream.network.rng(plan.seed)),
     liar: plan.liar,
     timers: [Timer.new(start); board_count],
     now: start,

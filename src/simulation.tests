@@ -1,3 +1,4 @@
+import random
 import tasks
 import ./board { Board }
 import ./network { Delay, Outage }

@@ -1,5 +1,4 @@
 // Sets up the liar and the network for a play.
-import random
 import ./honest
 import ./liar { Liar }
 import ./network { Conditions, Outage }
@@ -8,6 +7,7 @@ import ./protocol { BoardId, Tick, View, all_boards, leader_of, others_than }
 import ./requests
 import ./schedule { Schedule }
 import ./simulation { Plan }
+import ./streams { Stream }
 
 // A few are usually enough. If they all fail, the report says that the liar found no chance.
 const max_rehearsals = 500
@@ -76,7 +76,7 @@ fn find_early_chance(
 ) -> Plan? {
   opening_end = requests.first_tick(first.requests) + opening_ticks
   if shows_lie(play, first, opening_end) { return first }
-  var rng = random.stream(first.seed, 3)
+  var rng = Stream.redraws.rng(first.seed)
   for _ in 1..max(affordable_rehearsals(first), min_openings) {
     drawn = redraw(rng.next(), liar)
     if shows_lie(play, drawn, opening_end) { return drawn }
@@ -95,7 +95,7 @@ fn find_late_chance(
 ) -> Plan? {
   if shows_lie(play, first) { return first }
   usual_liar = play.liar else liar
-  var rng = random.stream(first.seed, 3)
+  var rng = Stream.redraws.rng(first.seed)
   for attempt in 1..affordable_rehearsals(first) {
     drawn = redraw(rng.next(), if attempt % 2 == 1 { usual_liar } else { liar })
     if shows_lie(play, drawn) { return drawn }
@@ -126,7 +126,7 @@ fn shows_lie(play: Play, plan: Plan, deadline: Tick = Tick.largest()) -> Bool {
 
 fn usual_stage(play: Play, seed: u64) -> Stage {
   id = play.liar else return Stage { seed }
-  liar = Liar.new(id, play, random.stream(seed, 1))
+  liar = Liar.new(id, play, Stream.liar.rng(seed))
   var conditions = Conditions {}
   if play.is_coup() {
     // This is long enough for the victim to give up on the leader.
@@ -152,7 +152,7 @@ fn cut_off_leader(edit conditions: Conditions, view: View) {
 
 // The seed chooses the liar too, unless one is given.
 fn random_stage(play: Play, seed: u64, liar: BoardId? = none) -> Stage {
-  var rng = random.stream(seed, 2)
+  var rng = Stream.chaos.rng(seed)
   var stage = usual_stage(play, seed)
   stage.conditions.max_delay = rng.between(1, 8)
   for _ in 0..rng.between(1, 4) {
@@ -166,6 +166,6 @@ fn random_stage(play: Play, seed: u64, liar: BoardId? = none) -> Stage {
   // Only the next in line to lead can stage a coup.
   usual_liar = play.liar else return stage
   id = if play.is_coup() { usual_liar } else { liar else all_boards[rng.below(all_boards.size)] }
-  stage.liar = Liar.new(id, play, random.stream(seed, 1), is_erratic: true)
+  stage.liar = Liar.new(id, play, Stream.liar.rng(seed), is_erratic: true)
   stage
 }

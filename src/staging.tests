@@ -1,4 +1,5 @@
 // Each play has to show the defense that it's there to show, whatever the seed.
+import random
 import tasks
 import ./board { Event }
 import ./protocol { BoardId }
