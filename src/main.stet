@@ -45,9 +45,9 @@ fn perform(play: Play, given: Schedule?, options: Options) -> Report {
   count = options.settings else max(usual_setting_count, plays.settings_needed(play))
   job = given else schedule.made_up(count)
   plan = if options.chaos {
-    staging.chaotic_plan_for(play, job, options.seed)
+    staging.rehearsed_chaos(play, job, options.seed)
   } else {
-    staging.plan_for(play, job, options.seed)
+    staging.rehearsed_plan(play, job, options.seed)
   }
 
   style = Style {

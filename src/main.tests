@@ -121,7 +121,7 @@ test "a lie that couldn't be told isn't passed off as survived" with scenarios {
 
 // No option can make a run fail, so this stops the second of three while C is still cut off.
 fn main_with_a_stall() -> u8 {
-  sound = staging.plan_for(:honest, schedule.made_up(1), 1)
+  sound = staging.rehearsed_plan(:honest, schedule.made_up(1), 1)
   var broken = copy sound
   broken.conditions.outages = [a, b].map(one => Outage { one, other: c, from: 0, until: 1_000_000 })
   publish(

@@ -132,13 +132,13 @@ test "a play does what its heading says, or else says that there was no chance" 
   count: Size = each(0, 1, 2, 3, 8)
   seeds = List.filled_by(500, index => u64(index + 1))
   expect seeds.filter(
-    seed => not is_true_report(play, staging.plan_for(play, schedule.made_up(count), seed))
+    seed => not is_true_report(play, staging.rehearsed_plan(play, schedule.made_up(count), seed))
   ) == []
   expect seeds.filter(
-    seed => not is_true_report(play, staging.random_plan_for(play, schedule.made_up(count), seed))
+    seed => not is_true_report(play, staging.unrehearsed_chaos(play, schedule.made_up(count), seed))
   ) == []
   expect seeds.filter(
-    seed => not is_true_report(play, staging.chaotic_plan_for(play, schedule.made_up(count), seed))
+    seed => not is_true_report(play, staging.rehearsed_chaos(play, schedule.made_up(count), seed))
   ) == []
 }
 
@@ -147,19 +147,20 @@ test "on any schedule too, a play does what its heading says or says that there 
   urgent_share = each(0.0, 0.4)
   for seed in u64(1)..=40 {
     job = random_schedule(seed, 300_000, urgent_share)
-    expect is_true_report(play, staging.plan_for(play, job, seed))
-    expect is_true_report(play, staging.chaotic_plan_for(play, job, seed))
+    expect is_true_report(play, staging.rehearsed_plan(play, job, seed))
+    expect is_true_report(play, staging.rehearsed_chaos(play, job, seed))
   }
 }
 
 // This one used to claim a view that it had left, and so never took over.
 test "a rewriter really takes over" {
-  expect is_true_report(:rewrite, staging.random_plan_for(:rewrite, schedule.made_up(3), 2542))
+  expect is_true_report(:rewrite, staging.unrehearsed_chaos(:rewrite, schedule.made_up(3), 2542))
 }
 
 test "no two settings in a story look alike, whether asked for or made up by the liar" {
-  outcome =
-    simulation.run(staging.plan_for(each(Play.all), schedule.made_up(each(Size(120), 1000)), 1))
+  outcome = simulation.run(
+    staging.rehearsed_plan(each(Play.all), schedule.made_up(each(Size(120), 1000)), 1)
+  )
   var settings = Set.of(outcome.asked)
   for entry in outcome.trace {
     if entry.happening is :sends(message, _) and message.statement.ballot() is some(ballot) {
@@ -190,8 +191,8 @@ test "every coup that the command stages has a commit to undo" {
   seeds = List.filled_by(500, index => u64(index + 1))
   expect seeds.filter(seed => {
     [
-      staging.plan_for(play, schedule.made_up(count), seed),
-      staging.chaotic_plan_for(play, schedule.made_up(count), seed),
+      staging.rehearsed_plan(play, schedule.made_up(count), seed),
+      staging.rehearsed_chaos(play, schedule.made_up(count), seed),
     ].any(plan => not is_real_coup(simulation.run(plan)))
   }) == []
 }
@@ -220,7 +221,7 @@ test "a story gives the lasting reason for every message that's never accepted" 
   expect seeds.filter(
     seed => not explains_what_is_left(
       play,
-      staging.chaotic_plan_for(play, schedule.made_up(3), seed),
+      staging.rehearsed_chaos(play, schedule.made_up(3), seed),
     )
   ) == []
 }

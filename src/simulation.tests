@@ -108,8 +108,8 @@ test "the rules hold in chaos, and every kind of lie gets told" {
   for play in Play.all {
     var lie_count = 0
     for seed in 0..200 {
-      expect_rules_kept(run(staging.chaotic_plan_for(play, schedule.made_up(6), u64(seed))))
-      outcome = run(staging.random_plan_for(play, schedule.made_up(6), u64(seed)))
+      expect_rules_kept(run(staging.rehearsed_chaos(play, schedule.made_up(6), u64(seed))))
+      outcome = run(staging.unrehearsed_chaos(play, schedule.made_up(6), u64(seed)))
       expect_rules_kept(outcome)
       if outcome.liar?.has_lied() == true { lie_count += 1 }
     }
@@ -220,13 +220,13 @@ fn expect_schedule_kept(plan: Plan) {
 test "on any schedule the rules hold, and nothing is committed before it's asked for" (seed: u64) {
   job = random_schedule(seed, each(Size(600), 300_000), urgent_share: each(0.0, 0.4))
   for play in Play.all {
-    expect_schedule_kept(staging.random_plan_for(play, job, seed))
+    expect_schedule_kept(staging.unrehearsed_chaos(play, job, seed))
   }
 }
 
 test "a run outlasts the longest quiet spell, and the longest outage" {
   text = each("0 a=1\n1000000 a=0", "0 a=1\n0 down A C until 1000000\n0 down B C until 1000000")
-  expect_schedule_kept(staging.plan_for(:honest, schedule.parse(text), 1))
+  expect_schedule_kept(staging.rehearsed_plan(:honest, schedule.parse(text), 1))
 }
 
 test "having nothing to commit never unseats an honest leader" (seed: u64) {
@@ -236,7 +236,7 @@ test "having nothing to commit never unseats an honest leader" (seed: u64) {
 }
 
 test "skipping lulls changes nothing, unless the liar acts at random" (play: Play, seed: u64) {
-  plan = staging.plan_for(
+  plan = staging.rehearsed_plan(
     if play is :babble { :honest } else { play },
     random_schedule(seed, 1000),
     seed,

@@ -35,24 +35,24 @@ fn Stage.with_schedule(take self, schedule: Schedule) -> Plan {
 }
 
 // The play's usual liar, on a network that's as sound as the play allows.
-pub fn plan_for(play: Play, schedule: Schedule, seed: u64) -> Plan {
+pub fn rehearsed_plan(play: Play, schedule: Schedule, seed: u64) -> Plan {
   first = usual_stage(play, seed).with_schedule(schedule)
   rehearse(play, first, (next_seed, _) => usual_stage(play, next_seed).with_schedule(schedule))
 }
 
 // Here the seed also chooses which board lies, how slow the links are, and when they go down.
-pub fn chaotic_plan_for(play: Play, schedule: Schedule, seed: u64) -> Plan {
-  first = random_plan_for(play, schedule, seed)
+pub fn rehearsed_chaos(play: Play, schedule: Schedule, seed: u64) -> Plan {
+  first = unrehearsed_chaos(play, schedule, seed)
   rehearse(play, first, (next_seed, liar) => {
-    var stage = random_stage(play, next_seed, liar)
+    var stage = chaotic_stage(play, next_seed, liar)
     for view in 0..play.first_view_for(liar) { cut_off_leader(edit stage.conditions, view) }
     stage.with_schedule(schedule)
   })
 }
 
-// This is chaos without a rehearsal.
-pub fn random_plan_for(play: Play, schedule: Schedule, seed: u64) -> Plan {
-  random_stage(play, seed).with_schedule(schedule)
+// This is the seed's first draw, which may leave no chance for the lie.
+pub fn unrehearsed_chaos(play: Play, schedule: Schedule, seed: u64) -> Plan {
+  chaotic_stage(play, seed).with_schedule(schedule)
 }
 
 // A network may leave no chance for the lie, so this draws others until a rehearsal shows one.
@@ -151,7 +151,7 @@ fn cut_off_leader(edit conditions: Conditions, view: View) {
 }
 
 // The seed chooses the liar too, unless one is given.
-fn random_stage(play: Play, seed: u64, liar: BoardId? = none) -> Stage {
+fn chaotic_stage(play: Play, seed: u64, liar: BoardId? = none) -> Stage {
   var rng = Stream.chaos.rng(seed)
   var stage = usual_stage(play, seed)
   stage.conditions.max_delay = rng.between(1, 8)

@@ -9,7 +9,7 @@ import ./simulation { Outcome }
 import ./verdicts { Offense }
 
 fn perform(play: Play, seed: u64) -> Outcome {
-  simulation.run(plan_for(play, schedule.made_up(3), seed))
+  simulation.run(rehearsed_plan(play, schedule.made_up(3), seed))
 }
 
 fn noticed(outcome: Outcome, id: BoardId, is_wanted: fn(Event) -> Bool) -> Bool {
@@ -76,7 +76,8 @@ test "nobody is exposed for a message that its own ledger accepted" (seed: u64) 
 test "with enough settings, every seed tells its lie" (seed: u64) {
   for play in Play.all.filter(play => play is not :honest) {
     for count in plays.settings_needed(play)..=6 {
-      expect simulation.run(plan_for(play, schedule.made_up(count), seed)).liar?.has_lied() == true
+      expect simulation.run(rehearsed_plan(play, schedule.made_up(count), seed)).liar?.has_lied()
+        == true
     }
   }
 }
@@ -86,7 +87,7 @@ test "in chaos, every seed tells its lie, and each board gets to be the liar" {
   count: Size = each(plays.settings_needed(play), max(plays.settings_needed(play), 3), 8)
   var lies = [0, 0, 0]
   for seed in u64(1)..=500 {
-    outcome = simulation.run(chaotic_plan_for(play, schedule.made_up(count), seed))
+    outcome = simulation.run(rehearsed_chaos(play, schedule.made_up(count), seed))
     if outcome.liar is some(liar) and liar.has_lied() { lies[liar.id] += 1 }
   }
 
@@ -97,7 +98,7 @@ test "in chaos, every seed tells its lie, and each board gets to be the liar" {
 test "no lie could have been told with fewer settings than it's said to need" (seed: u64) {
   for play in Play.all {
     for count in 0..plays.settings_needed(play) {
-      expect simulation.run(random_plan_for(play, schedule.made_up(count), seed)).liar?.has_lied()
+      expect simulation.run(unrehearsed_chaos(play, schedule.made_up(count), seed)).liar?.has_lied()
         == false
     }
   }
@@ -105,7 +106,7 @@ test "no lie could have been told with fewer settings than it's said to need" (s
 
 fn tells_lie(play: Play, text: Str, seed: u64) -> Bool {
   job = schedule.parse(text)
-  [plan_for(play, job, seed), chaotic_plan_for(play, job, seed)].all(
+  [rehearsed_plan(play, job, seed), rehearsed_chaos(play, job, seed)].all(
     plan => simulation.run(plan).liar?.has_lied() == true
   )
 }
@@ -130,7 +131,7 @@ test "a chance is found long after the first request" {
 // B can't vote before tick 2.
 test "a coup is called off if the liar's vote can't help to commit anything" {
   job = schedule.parse("0 fan=1\n2 down A B until 900\n2 down B C until 900")
-  outcome = simulation.run(plan_for(:hide, job, u64(each(1..=10))))
+  outcome = simulation.run(rehearsed_plan(:hide, job, u64(each(1..=10))))
   expect outcome.liar?.has_lied() == false
 }
 
@@ -158,7 +159,7 @@ test "a run's time and memory are in step with its schedule, however often the l
   seed: u64,
 ) {
   count: Size = 3000
-  stage = if is_chaotic { random_stage(play, seed) } else { usual_stage(play, seed) }
+  stage = if is_chaotic { chaotic_stage(play, seed) } else { usual_stage(play, seed) }
   plan = stage.with_schedule(flaky_schedule(seed, count))
   limits = tasks.Limits { cpu: :total(150us * count), memory: 15_000 * count }
   commit_count = tasks.isolated(limits: limits, () => {
