@@ -1,4 +1,4 @@
-import ./samples { a, b, c, fan, fan_off, fan_up, proposal, pump, say, vote, with_account }
+import ./samples { a, b, c, fan, fan_off, fan_up, listing, proposal, pump, say, vote }
 
 // A ledger that has heard all the requests, and accepted these messages.
 fn ledger_after(messages: [Message]) -> Ledger {
@@ -8,8 +8,19 @@ fn ledger_after(messages: [Message]) -> Ledger {
   ledger
 }
 
+// A true account may be whole or written out, so a test that calls this runs with each.
+fn truthful(message: Message, history: [Message]) -> Message {
+  each(message, listing(message, history))
+}
+
 fn fan_proposed() -> Message { say(a, 0, 0, proposal(0, fan)) }
 fn fan_voted() -> Message { say(b, 0, 0, vote(0, fan, 0)) }
+fn c_joined() -> Message { truthful(say(c, 0, 1, :join), []) }
+fn b_claim() -> Message { truthful(say(b, 1, 1, :lead(c, 0)), [fan_voted()]) }
+
+fn b_opens_with_claim(view: View, backer: BoardId) -> Message {
+  truthful(say(b, 0, view, :lead(backer, 0)), [])
+}
 
 test "a setting is committed on the second matching vote, and only once" {
   var ledger = ledger_after([fan_proposed()])
@@ -88,7 +99,7 @@ test "the earliest overtaken setting is found anywhere in a long backlog" {
 test "a proposal is out of turn even if what it overtook has been committed since" {
   ledger = ledger_after([
     c_joined(),
-    say(b, 0, 1, :lead(c, 0)),
+    b_opens_with_claim(view: 1, backer: c),
     say(b, 1, 1, proposal(0, fan, 0)),
     say(c, 1, 1, vote(0, fan, 1)),
   ])
@@ -105,32 +116,40 @@ test "a board that has heard only the later request doesn't accept a proposal of
   expect ledger.judge(early) == :reject(:overtakes(fan))
 }
 
-fn c_joined() -> Message { say(c, 0, 1, :join) }
-fn b_claim() -> Message { say(b, 1, 1, :lead(c, 0)) }
-
 test "a claim needs its sender's whole history, and nothing else" {
   ledger = ledger_after([fan_proposed(), fan_voted(), c_joined()])
   hides_vote = Verdict.reject(:hides([fan_voted().statement]))
   altered = say(b, 0, 0, vote(0, pump, 0))
-  expect ledger.judge(with_account(b_claim(), [fan_voted()])) == :accept
-  expect ledger.judge(b_claim()) == hides_vote
-  expect ledger.judge(with_account(b_claim(), [altered])) == hides_vote
-  expect ledger.judge(with_account(b_claim(), [fan_voted(), altered])) == :reject(:garbles_account)
+  expect ledger.judge(b_claim()) == :accept
+  expect ledger.judge(listing(b_claim(), [])) == hides_vote
+  expect ledger.judge(listing(b_claim(), [altered])) == hides_vote
+  expect ledger.judge(listing(b_claim(), [fan_voted(), altered])) == :reject(:garbles_account)
 }
 
 test "a backer can't hide a message either" {
-  expect ledger_after([fan_proposed(), fan_voted()]).judge(say(b, 1, 2, :join))
+  expect ledger_after([fan_proposed(), fan_voted()]).judge(listing(say(b, 1, 2, :join), []))
     == :reject(:hides([fan_voted().statement]))
 }
 
+test "the account of a proposal or a vote isn't read" {
+  ledger = ledger_after([
+    fan_proposed(),
+    fan_voted(),
+    listing(say(a, 1, 0, proposal(1, pump)), []),
+    listing(say(b, 1, 0, vote(1, pump, 1)), []),
+  ])
+
+  expect ledger.committed == [fan, pump]
+}
+
 test "a claim needs the view's leader, and another board that joined that view" {
-  expect ledger_after([]).judge(say(b, 0, 1, :lead(c, 0))) == :wait(:message(c, 0))
+  expect ledger_after([]).judge(b_opens_with_claim(view: 1, backer: c)) == :wait(:message(c, 0))
   ledger = ledger_after([fan_proposed(), c_joined()])
-  expect ledger.judge(say(b, 0, 1, :lead(c, 0))) == :accept
-  expect ledger.judge(say(b, 0, 4, :lead(c, 0))) == :reject(:false_citation)
-  expect ledger.judge(say(b, 0, 1, :lead(a, 0))) == :reject(:false_citation)
-  expect ledger.judge(say(b, 0, 1, :lead(b, 0))) == :reject(:wrong_role)
-  expect ledger.judge(say(b, 0, 3, :lead(c, 0))) == :reject(:wrong_role)
+  expect ledger.judge(b_opens_with_claim(view: 1, backer: c)) == :accept
+  expect ledger.judge(b_opens_with_claim(view: 4, backer: c)) == :reject(:false_citation)
+  expect ledger.judge(b_opens_with_claim(view: 1, backer: a)) == :reject(:false_citation)
+  expect ledger.judge(b_opens_with_claim(view: 1, backer: b)) == :reject(:wrong_role)
+  expect ledger.judge(b_opens_with_claim(view: 3, backer: c)) == :reject(:wrong_role)
 }
 
 test "a board can't vote in a view that it has left" {
@@ -139,8 +158,7 @@ test "a board can't vote in a view that it has left" {
 }
 
 test "a new leader has to cite its claim, and keep what it voted for" {
-  ledger =
-    ledger_after([fan_proposed(), fan_voted(), c_joined(), with_account(b_claim(), [fan_voted()])])
+  ledger = ledger_after([fan_proposed(), fan_voted(), c_joined(), b_claim()])
   expect ledger.judge(say(b, 2, 1, proposal(0, fan, 1))) == :accept
   expect ledger.judge(say(b, 2, 1, proposal(1, pump, 1))) == :accept
   expect ledger.judge(say(b, 2, 1, proposal(0, pump, 1)))
@@ -151,15 +169,15 @@ test "a new leader has to cite its claim, and keep what it voted for" {
 
 test "a new leader is bound by the later of its own vote and its backer's" {
   // A's proposal never got a second vote, so B was free to propose another setting in view 1.
-  claimed = say(b, 0, 1, :lead(c, 0))
+  claimed = b_opens_with_claim(view: 1, backer: c)
   proposed = say(b, 1, 1, proposal(0, pump, 0))
   ledger = ledger_after([
     fan_proposed(),
     c_joined(),
     claimed,
     proposed,
-    with_account(say(b, 2, 3, :join), [claimed, proposed]),
-    with_account(say(a, 1, 3, :lead(b, 2)), [fan_proposed()]),
+    truthful(say(b, 2, 3, :join), [claimed, proposed]),
+    truthful(say(a, 1, 3, :lead(b, 2)), [fan_proposed()]),
   ])
 
   expect ledger.judge(say(a, 2, 3, proposal(0, pump, 1))) == :accept
@@ -172,8 +190,8 @@ test "if a new leader and its backer voted in one view, it's the leader's vote t
     fan_proposed(),
     fan_voted(),
     c_voted,
-    with_account(say(c, 1, 1, :join), [c_voted]),
-    with_account(say(b, 1, 1, :lead(c, 1)), [fan_voted()]),
+    truthful(say(c, 1, 1, :join), [c_voted]),
+    truthful(say(b, 1, 1, :lead(c, 1)), [fan_voted()]),
   ])
 
   expect ledger.judge(say(b, 2, 1, proposal(0, pump, 1)))

@@ -20,8 +20,9 @@ pub const heater_off = Setting { output: output_named("heater"), level: 0, is_ur
 
 pub fn urgently(setting: Setting) -> Setting { Setting { ..setting, is_urgent: true } }
 
+// The message's account is whole, as an honest board's is.
 pub fn say(sender: BoardId, number: Number, view: View, act: Act) -> Message {
-  Message { statement: Statement { sender, number, view, act }, account: Account.of([]) }
+  Message { statement: Statement { sender, number, view, act } }
 }
 
 pub fn proposal(position: Position, setting: Setting, mandate: Number? = none) -> Act {
@@ -32,7 +33,8 @@ pub fn vote(position: Position, setting: Setting, cited: Number) -> Act {
   :vote(Ballot { position, setting }, cited)
 }
 
-pub fn with_account(message: Message, account: [Message]) -> Message {
+// Writes the account out, as a liar would.
+pub fn listing(message: Message, account: [Message]) -> Message {
   Message {
     statement: message.statement,
     account: Account.of(account.map(earlier => earlier.statement)),
