@@ -3,32 +3,20 @@
 import random
 import ./board { Board }
 import ./honest
-import ./protocol {
-  Ballot, BoardId, Draft, Message, Number, Setting, Statement, leader_of, others_than,
-}
-import ./verdicts { Verdict }
+import ./protocol { Ballot, BoardId, Draft, Number, Setting, leader_of, others_than }
 
 const attempts = 20
 
-pub fn lawful_nonsense(board: Board, edit rng: random.Rng) -> Draft? {
+pub fn acceptable_nonsense(board: Board, edit rng: random.Rng) -> Draft? {
   for _ in 0..attempts {
     draft = try nonsense(board, edit rng)
 
-    // A join is nearly always lawful, and would crowd out the rest.
+    // A join is nearly always acceptable, and would crowd out the rest.
     if draft.act is :join and rng.chance(0.99) { continue }
-    if is_lawful(board, draft) { return draft }
+    if board.judge_draft(draft) is :accept { return draft }
   }
 
   none
-}
-
-// Whether the board's own ledger would accept this as its next message.
-pub fn is_lawful(board: Board, draft: Draft) -> Bool { verdict_on(board, draft) is :accept }
-
-pub fn verdict_on(board: Board, draft: Draft) -> Verdict {
-  number = board.ledger.logs[board.id].size
-  statement = Statement { sender: board.id, number, view: draft.view, act: draft.act }
-  board.ledger.judge(Message { statement, account: draft.account })
 }
 
 // Returns none if the operator hasn't asked for anything yet.

@@ -5,7 +5,7 @@ import ./counters { Counters }
 import ./ledger { Ledger }
 import ./offenses
 import ./protocol {
-  Ballot, BoardId, Logs, Message, Number, Setting, Statement, all_boards, board_count,
+  Ballot, BoardId, Draft, Logs, Message, Number, Setting, Statement, all_boards, board_count,
 }
 import ./queue { Queue }
 import ./verdicts { Missing, Offense, Verdict }
@@ -106,6 +106,13 @@ pub fn Board.has_pending(self) -> Bool {
   claim result == any setting: Setting { queue.is_pending(@ledger, setting) }
 
   @queue.has_pending(@ledger)
+}
+
+// Says what the board's own ledger would make of this as its next message.
+pub fn Board.judge_draft(self, draft: Draft) -> Verdict {
+  number = @ledger.logs[@id].size
+  statement = Statement { sender: @id, number, view: draft.view, act: draft.act }
+  @ledger.judge(Message { statement, account: draft.account })
 }
 
 pub spec fn Board.has_only_stamped(self, counters: Counters) -> Bool {

@@ -1,6 +1,6 @@
 import random
 import tasks
-import ./protocol { Account, Draft }
+import ./protocol { Account }
 import ./samples { a, b, c, fan, proposal, pump, say, vote }
 
 // Board C, once it has heard both requests.

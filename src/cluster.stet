@@ -143,8 +143,8 @@ pub proof fn hiding_is_exposed(cluster: Cluster, id: BoardId, message: Message, 
 }
 
 // No board is exposed as long as its own ledger has accepted all that it has stamped.
-pub proof fn consistent_board_is_not_exposed(cluster: Cluster, id: BoardId, accuser: BoardId) {
-  require cluster.is_consistent(id)
+pub proof fn self_accepting_board_is_not_exposed(cluster: Cluster, id: BoardId, accuser: BoardId) {
+  require cluster.accepts_own_messages(id)
 
   claim not cluster.boards[accuser].is_exposed(id)
 
@@ -172,11 +172,11 @@ pub proof fn consistent_board_is_not_exposed(cluster: Cluster, id: BoardId, accu
 pub proof fn honest_board_is_not_exposed(cluster: Cluster, id: BoardId, accuser: BoardId) {
   require cluster.is_honest(id)
 
-  claim cluster.is_consistent(id), not cluster.boards[accuser].is_exposed(id)
+  claim cluster.accepts_own_messages(id), not cluster.boards[accuser].is_exposed(id)
 
   next = cluster.counters.stamped[id].size
   if next < cluster.boards[id].ledger.logs[id].size { accepted_as_stamped(cluster, id, id, next) }
-  consistent_board_is_not_exposed(cluster, id, accuser)
+  self_accepting_board_is_not_exposed(cluster, id, accuser)
 }
 
 spec fn Cluster.keeps_commits_of(self, earlier: Cluster) -> Bool {
@@ -221,7 +221,7 @@ pub fn Cluster.speak(
 
 proof fn honest_sender_is_ready(cluster: Cluster, id: BoardId) {
   claim if cluster.is_honest(id) {
-    cluster.is_consistent(id)
+    cluster.accepts_own_messages(id)
       and not cluster.boards[id].is_exposed(id)
       and not cluster.boards[id].received[id].has(cluster.counters.stamped[id].size)
   }
@@ -270,6 +270,6 @@ pub fn Cluster.deliver(edit self, to: BoardId, message: Message, edit events: Li
 
 // Whether the board's own ledger has accepted all that it has stamped. An honest board's always
 // has.
-pub fn Cluster.is_consistent(self, id: BoardId) -> Bool {
+pub fn Cluster.accepts_own_messages(self, id: BoardId) -> Bool {
   @boards[id].ledger.logs[id].size == @counters.stamped[id].size
 }

@@ -21,7 +21,7 @@ test "a leader that tells each follower something different can't split them" {
   for message in [for_b, b_vote] { expect cluster.deliver(c, message, edit events) }
   expect cluster.boards[c].ledger.committed == [fan]
   expect cluster.boards[c].is_exposed(a)
-  expect cluster.is_consistent(b) and not cluster.is_consistent(c)
+  expect cluster.accepts_own_messages(b) and not cluster.accepts_own_messages(c)
 }
 
 test "two votes for a setting don't stand in for the operator's request" {

@@ -114,7 +114,7 @@ fn Liar.lie_in_place_of(edit self, draft: Draft, board: Board, job: [Request]) -
       hasty = try proposing(try @request_out_of_turn(board), draft)
 
       // To displace a setting that it has to keep would be a different lie.
-      if babble.verdict_on(board, hasty) is not :reject(:overtakes(_)) { return none }
+      if board.judge_draft(hasty) is not :reject(:overtakes(_)) { return none }
       [@broadcast(hasty)]
     }
   }
@@ -137,7 +137,7 @@ fn Liar.request_out_of_turn(edit self, board: Board) -> Setting? {
 
 fn Liar.babble(edit self, board: Board) -> List<Move> {
   if board.ledger.logs[@id].size >= max_babble or @rng.chance(0.5) { return [] }
-  draft = babble.lawful_nonsense(board, edit @rng) else return []
+  draft = babble.acceptable_nonsense(board, edit @rng) else return []
   @lie = :told
   [@broadcast(draft)]
 }
@@ -164,7 +164,7 @@ fn Liar.seize_power(self, board: Board, vote: Statement) -> List<Move>? {
   mandate = board.ledger.logs[@id].size
   undoing = rival_proposal(Draft { view, act: :propose(voted, mandate) }, board)
   if @play is :rewrite {
-    if not babble.is_lawful(board, takeover) { return none }
+    if board.judge_draft(takeover) is not :accept { return none }
     return [@broadcast(takeover), @broadcast(try undoing)]
   }
 

@@ -84,7 +84,7 @@ fn heading_is_true(play: Play, liar: BoardId, outcome: Outcome) -> Bool {
       }) is some(earliest)
       and earliest != ballot.setting
       and others_than(liar).all(id => charge_by(id, outcome) == :overtakes(earliest))
-    :babble => not said.is_empty() and outcome.cluster.is_consistent(liar)
+    :babble => not said.is_empty() and outcome.cluster.accepts_own_messages(liar)
   }
 }
 
@@ -119,7 +119,7 @@ fn is_true_report(play: Play, plan: Plan) -> Bool {
   name = ["A", "B", "C"][liar]
   if not text.starts_with("== {play.name}: {name} {play.summary} ==\n") { return false }
   if text.contains("\n{name} found no chance to tell this lie.\n") {
-    return outcome.cluster.is_consistent(liar)
+    return outcome.cluster.accepts_own_messages(liar)
       and not outcome.trace.any(entry => entry.happening is :forges(_, _) | :sends(_, []))
   }
 

@@ -1,5 +1,6 @@
-// A liar for tests, with no script. It mixes proper messages, lawful nonsense and outright lies,
-// reads the honest boards' ledgers, and keeps talking whoever has refused it, itself included.
+// A liar for tests, with no script. It mixes proper messages, acceptable nonsense and outright
+// lies, reads the honest boards' ledgers, and keeps talking whoever has refused it, itself
+// included.
 import random
 import ./babble
 import ./cluster { Cluster }
@@ -31,7 +32,7 @@ pub fn Rogue.next_move(edit self, cluster: Cluster, sent: [Message]) -> Move? {
   var draft = if @rng.chance(@recklessness) {
     @wild_draft(cluster, sent)
   } else if @rng.chance(0.3) {
-    try babble.lawful_nonsense(board, edit @rng)
+    try babble.acceptable_nonsense(board, edit @rng)
   } else {
     try honest.next_draft(board, @rng.chance(0.05))
   }

@@ -185,13 +185,13 @@ fn Simulation.speak_honestly(edit self, id: BoardId) {
     message = @cluster.speak(id, is_overdue, edit events) else return
     @send(message, others_than(id))
     @notice(id, events)
-    if not @cluster.is_consistent(id) { panic("an honest board broke the rules") }
+    if not @cluster.accepts_own_messages(id) { panic("an honest board broke the rules") }
   }
 }
 
 // Once its own ledger won't accept what it has said, a liar has nothing to build on, and is silent.
 fn Simulation.speak_falsely(edit self, id: BoardId) {
-  while @cluster.is_consistent(id) {
+  while @cluster.accepts_own_messages(id) {
     is_overdue = @is_overdue(id)
     proper = honest.next_draft(@cluster.boards[id], is_overdue)
     edit liar = @liar else panic("only a liar speaks falsely")
