@@ -56,7 +56,7 @@ fn perform(play: Play, given: Schedule?, options: Options) -> Report {
     has_only_levels: options.levels,
   }
 
-  report.of(play, plan, simulation.run(plan, records_accepts: options.verbose), style)
+  report.of(play, simulation.run(plan, records_accepts: options.verbose), style)
 }
 
 fn main() -> u8 {

@@ -125,9 +125,7 @@ fn main_with_a_stall() -> u8 {
   var broken = copy sound
   broken.conditions.outages = [a, b].map(one => Outage { one, other: c, from: 0, until: 1_000_000 })
   publish(
-    [sound, broken, sound].map(
-      plan => report.of(:honest, plan, simulation.run_until_lie(plan, 1000))
-    )
+    [sound, broken, sound].map(plan => report.of(:honest, simulation.run_until_lie(plan, 1000)))
   )
 }
 

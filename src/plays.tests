@@ -39,7 +39,7 @@ fn heading_is_true(play: Play, liar: BoardId, outcome: Outcome) -> Bool {
     :honest => false
     :silence => leader_of(said.last()?.view else 0) == liar
       and said.last()?.act != :join
-      and said.last()?.ballot()?.position != outcome.asked.size - 1
+      and said.last()?.ballot()?.position != outcome.requests.size - 1
     :equivocate => sent is [.., one, other]
       and are_rivals(one.message.statement, other.message.statement)
       and one.to.size == 1
@@ -52,7 +52,7 @@ fn heading_is_true(play: Play, liar: BoardId, outcome: Outcome) -> Bool {
       and buried.to.is_empty()
       and not next.to.is_empty()
     :invent =>
-      said.last()?.act is some(:propose(ballot, _)) and not outcome.asked.has(ballot.setting)
+      said.last()?.act is some(:propose(ballot, _)) and not outcome.asked().has(ballot.setting)
     :replay => said.last()?.act is some(:propose(ballot, _))
       and ledger.committed[..ballot.position].has(ballot.setting)
     :misvote => said is [.., vote]
@@ -78,7 +78,7 @@ fn heading_is_true(play: Play, liar: BoardId, outcome: Outcome) -> Bool {
         vote => vote.ballot()?.position == ballot.position and vote.ballot() != ballot
       )
     :reorder => said.last()?.act is some(:propose(ballot, _))
-      and outcome.asked.first_where(setting => {
+      and outcome.asked().first_where(setting => {
         setting.output == ballot.setting.output
           and not ledger.committed[..ballot.position].has(setting)
       }) is some(earliest)
@@ -114,7 +114,7 @@ fn is_fitting_charge(play: Play, charge: Offense?) -> Bool {
 
 fn is_true_report(play: Play, plan: Plan) -> Bool {
   outcome = simulation.run(plan)
-  text = report.of(play, plan, outcome).text
+  text = report.of(play, outcome).text
   liar = plan.liar?.id else return text.starts_with("== honest: every board follows the rules ==\n")
   name = ["A", "B", "C"][liar]
   if not text.starts_with("== {play.name}: {name} {play.summary} ==\n") { return false }
@@ -161,7 +161,7 @@ test "no two settings in a story look alike, whether asked for or made up by the
   outcome = simulation.run(
     staging.rehearsed_plan(each(Play.all), schedule.made_up(each(Size(120), 1000)), 1)
   )
-  var settings = Set.of(outcome.asked)
+  var settings = Set.of(outcome.asked())
   for entry in outcome.trace {
     if entry.happening is :sends(message, _) and message.statement.ballot() is some(ballot) {
       settings.add(ballot.setting)
@@ -200,7 +200,7 @@ test "every coup that the command stages has a commit to undo" {
 // What an exposed board says after its offense needs no explaining.
 fn explains_what_is_left(play: Play, plan: Plan) -> Bool {
   outcome = simulation.run(plan)
-  text = report.of(play, plan, outcome).text
+  text = report.of(play, outcome).text
   for id in outcome.honest_boards() {
     board = outcome.cluster.boards[id]
     for entry in outcome.trace {

@@ -3,7 +3,7 @@ import ./board { Board }
 import ./plays { Play }
 import ./protocol { BoardId, Message, Output, Percent, Setting, Tick, all_boards, board_count }
 import ./requests { Request }
-import ./simulation { Entry, Outcome, Plan }
+import ./simulation { Entry, Outcome }
 import ./wording
 
 pub type Finding = agreed | split | stalled | disordered
@@ -29,7 +29,7 @@ pub data Style {
   has_only_levels: Bool = false,  // This overrides the rest.
 }
 
-pub fn of(play: Play, plan: Plan, outcome: Outcome, style: Style = Style {}) -> Report {
+pub fn of(play: Play, outcome: Outcome, style: Style = Style {}) -> Report {
   honest_boards = outcome.honest_boards()
   commits = honest_boards.map(id => copy outcome.cluster.boards[id].ledger.committed)
   var lines: List<Text> = ["== {play.name}: {plot(play, outcome.liar?.id)} =="]
@@ -38,7 +38,7 @@ pub fn of(play: Play, plan: Plan, outcome: Outcome, style: Style = Style {}) -> 
       lines.push("{output}: {levels.map(level => "{level}").join(", ")}")
     }
   } else {
-    lines.append(story_of(plan, outcome, commits, style))
+    lines.append(story_of(outcome, commits, style))
   }
 
   if outcome.liar is some(culprit) and not culprit.has_lied() {
@@ -46,11 +46,11 @@ pub fn of(play: Play, plan: Plan, outcome: Outcome, style: Style = Style {}) -> 
   }
 
   if style.shows_schedule and not style.has_only_levels {
-    lines.append(schedule_summary(commits[0], waits_in(plan.requests, outcome)))
+    lines.append(schedule_summary(commits[0], waits_in(outcome)))
   }
 
-  finding = finding_for(outcome.asked, commits)
-  lines.push(verdict_line(finding, honest_boards, outcome.asked.size))
+  finding = finding_for(outcome.asked(), commits)
+  lines.push(verdict_line(finding, honest_boards, outcome.requests.size))
   Report { text: lines.join("\n") + "\n", finding }
 }
 
@@ -76,7 +76,7 @@ fn schedule_summary(committed: [Setting], waits: [Wait]) -> List<Text> {
 data Wait { setting: Setting, ticks: Int }
 
 // Returns the waits in the order asked.
-fn waits_in(requests: [Request], outcome: Outcome) -> List<Wait> {
+fn waits_in(outcome: Outcome) -> List<Wait> {
   var committed_at = Map<Setting, Tick>()
   for entry in outcome.trace {
     if entry.board != outcome.liar?.id
@@ -86,7 +86,7 @@ fn waits_in(requests: [Request], outcome: Outcome) -> List<Wait> {
     }
   }
 
-  requests.filter_map(request => {
+  outcome.requests.filter_map(request => {
     tick = try committed_at.get(request.setting)  // The verdict reports a stall.
     Wait { setting: request.setting, ticks: tick - request.tick }
   })
@@ -98,16 +98,16 @@ fn longest_wait(waits: [Wait]) -> Text? {
   "{longest.ticks} ticks, for {wording.of_setting(longest.setting)}"
 }
 
-fn story_of(plan: Plan, outcome: Outcome, commits: [List<Setting>], style: Style) -> List<Text> {
+fn story_of(outcome: Outcome, commits: [List<Setting>], style: Style) -> List<Text> {
   liar = outcome.liar?.id
   var lines = List<Text>()
-  for outage in plan.conditions.outages {
+  for outage in outcome.outages {
     ends = wording.names([outage.one, outage.other].sorted())
     lines.push("The link between {ends} is down from tick {outage.from} until tick {outage.until}.")
   }
 
   lines.push("tick")
-  var untold = if style.shows_schedule { plan.requests[..] } else { plan.requests[..0] }
+  var untold = if style.shows_schedule { outcome.requests[..] } else { outcome.requests[..0] }
   for entry in outcome.trace {
     while untold.first() is some(request) and request.tick <= entry.tick {
       lines.push(request_line(request))

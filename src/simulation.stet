@@ -3,7 +3,7 @@ import ./board { Event }
 import ./cluster { Cluster }
 import ./honest { Timer }
 import ./liar { Liar, Move }
-import ./network { Conditions, Network, Packet }
+import ./network { Conditions, Network, Outage, Packet }
 import ./protocol {
   BoardId, Draft, Message, Setting, Statement, Tick, all_boards, board_count, others_than,
   third_board,
@@ -33,12 +33,22 @@ pub type Happening =
 
 pub data Entry { tick: Tick, board: BoardId, happening: Happening }
 
-pub data Outcome { asked: List<Setting>, cluster: Cluster, liar: Liar?, trace: List<Entry> }
+// All that a report needs to know of a run.
+pub data Outcome {
+  requests: List<Request>,  // In the order asked.
+  outages: List<Outage>,
+  cluster: Cluster,
+  liar: Liar?,
+  trace: List<Entry>,
+}
+
+pub fn Outcome.asked(self) -> List<Setting> { @requests.map(request => request.setting) }
 
 pub fn Outcome.honest_boards(self) -> List<BoardId> { all_boards.filter(id => @liar?.id != id) }
 
 type Simulation {
   requests: List<Request>,
+  outages: List<Outage>,
   asked_count: Size = 0,
   cluster: Cluster = Cluster.new(),
   network: Network,
@@ -75,6 +85,7 @@ fn Simulation.new(plan: Plan) -> Simulation {
   last_repair = plan.conditions.outages.map(outage => outage.until).max() else 0
   var simulation = Simulation {
     requests: plan.requests,
+    outages: plan.conditions.outages,
     network: Network.new(plan.conditions, Stream.network.rng(plan.seed)),
     liar: plan.liar,
     timers: [Timer.new(start); board_count],
@@ -87,8 +98,13 @@ fn Simulation.new(plan: Plan) -> Simulation {
 }
 
 fn Simulation.into_outcome(take self) -> Outcome {
-  asked = @requests.map(request => request.setting)
-  Outcome { asked, cluster: take @cluster, liar: @liar, trace: take @trace }
+  Outcome {
+    requests: take @requests,
+    outages: take @outages,
+    cluster: take @cluster,
+    liar: @liar,
+    trace: take @trace,
+  }
 }
 
 fn Simulation.is_liar(self, id: BoardId) -> Bool { @liar?.id == id }

@@ -1,7 +1,7 @@
 import random
 import tasks
 import ./board { Board }
-import ./network { Delay, Outage }
+import ./network { Delay }
 import ./plays { Play }
 import ./protocol { Statement }
 import ./rogue { Rogue }
@@ -30,7 +30,7 @@ fn expect_rules_kept(outcome: Outcome) {
   first = outcome.cluster.boards[honest_boards[0]]
   agreed = first.ledger.committed
   expect agreed.group_by(setting => setting.output)
-    == outcome.asked.group_by(setting => setting.output)
+    == outcome.asked().group_by(setting => setting.output)
   for id in honest_boards {
     expect outcome.cluster.boards[id].ledger.committed == agreed
 
