@@ -1,9 +1,8 @@
 import cli
 import io
 import ./plays { Play }
-import ./report { Report, Style }
+import ./report { Detail, Report }
 import ./schedule { InvalidLine, Schedule }
-import ./simulation
 import ./staging
 
 const usual_setting_count = 3
@@ -50,13 +49,8 @@ fn perform(play: Play, given: Schedule?, options: Options) -> Report {
     staging.rehearsed_plan(play, job, options.seed)
   }
 
-  style = Style {
-    is_verbose: options.verbose,
-    shows_schedule: given is not none,
-    has_only_levels: options.levels,
-  }
-
-  report.of(play, simulation.run(plan, records_accepts: options.verbose), style)
+  detail = Detail { is_verbose: options.verbose, shows_schedule: given is not none }
+  report.of_plan(play, plan, if options.levels { :levels } else { :story(detail) })
 }
 
 fn main() -> u8 {

@@ -2,6 +2,7 @@
 import server/scenarios { CommandResult, run_command, start_command, write_file }
 import ./network { Outage }
 import ./samples { a, b, c }
+import ./simulation
 
 fn with_tool(scene: fn()) { scenarios.run(main, autostart: false, scene) }
 

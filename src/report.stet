@@ -3,7 +3,7 @@ import ./board { Board }
 import ./plays { Play }
 import ./protocol { BoardId, Message, Output, Percent, Setting, Tick, all_boards, board_count }
 import ./requests { Request }
-import ./simulation { Entry, Outcome }
+import ./simulation { Entry, Outcome, Plan }
 import ./wording
 
 pub type Finding = agreed | split | stalled | disordered
@@ -23,35 +23,47 @@ fn by_output(settings: [Setting]) -> Map<Output, List<Setting>> {
 
 pub data Report { text: Text, finding: Finding }
 
-pub data Style {
-  is_verbose: Bool = false,
-  shows_schedule: Bool = false,   // Each request, the final levels and the longest waits.
-  has_only_levels: Bool = false,  // This overrides the rest.
+pub type Style = levels | story(Detail)
+
+// What a story tells besides the lie and the commits.
+pub data Detail {
+  is_verbose: Bool = false,      // Every message that's sent, held or accepted.
+  shows_schedule: Bool = false,  // Each request, the final levels and the longest waits.
 }
 
-pub fn of(play: Play, outcome: Outcome, style: Style = Style {}) -> Report {
+// Runs the plan, recording as much as the style will print.
+pub fn of_plan(play: Play, plan: Plan, style: Style) -> Report {
+  records_accepts = style is :story(detail) and detail.is_verbose
+  of(play, simulation.run(plan, records_accepts), style)
+}
+
+pub fn of(play: Play, outcome: Outcome, style: Style = :story(Detail {})) -> Report {
   honest_boards = outcome.honest_boards()
   commits = honest_boards.map(id => copy outcome.cluster.boards[id].ledger.committed)
   var lines: List<Text> = ["== {play.name}: {plot(play, outcome.liar?.id)} =="]
-  if style.has_only_levels {
-    for (output, levels) in levels_in(commits[0]) {
-      lines.push("{output}: {levels.map(level => "{level}").join(", ")}")
-    }
-  } else {
-    lines.append(story_of(outcome, commits, style))
-  }
-
-  if outcome.liar is some(culprit) and not culprit.has_lied() {
-    lines.push("{wording.name(culprit.id)} found no chance to tell this lie.")
-  }
-
-  if style.shows_schedule and not style.has_only_levels {
-    lines.append(schedule_summary(commits[0], waits_in(outcome)))
-  }
+  lines.append(match style {
+    :levels => level_lines(commits[0]) + missed_chance(outcome)
+    :story(detail) => story_of(outcome, commits, detail)
+  })
 
   finding = finding_for(outcome.asked(), commits)
   lines.push(verdict_line(finding, honest_boards, outcome.requests.size))
   Report { text: lines.join("\n") + "\n", finding }
+}
+
+// In every style, a lie that wasn't told mustn't pass for one that was survived.
+fn missed_chance(outcome: Outcome) -> List<Text> {
+  liar = outcome.liar else return []
+  if liar.has_lied() {
+    []
+  } else {
+    ["{wording.name(liar.id)} found no chance to tell this lie."]
+  }
+}
+
+fn level_lines(committed: [Setting]) -> List<Text> {
+  levels_in(committed)
+    .map(((output, levels)) => "{output}: {levels.map(level => "{level}").join(", ")}")
 }
 
 // Each output's name, in alphabetical order, with its levels in the order committed.
@@ -98,7 +110,7 @@ fn longest_wait(waits: [Wait]) -> Text? {
   "{longest.ticks} ticks, for {wording.of_setting(longest.setting)}"
 }
 
-fn story_of(outcome: Outcome, commits: [List<Setting>], style: Style) -> List<Text> {
+fn story_of(outcome: Outcome, commits: [List<Setting>], detail: Detail) -> List<Text> {
   liar = outcome.liar?.id
   var lines = List<Text>()
   for outage in outcome.outages {
@@ -107,7 +119,7 @@ fn story_of(outcome: Outcome, commits: [List<Setting>], style: Style) -> List<Te
   }
 
   lines.push("tick")
-  var untold = if style.shows_schedule { outcome.requests[..] } else { outcome.requests[..0] }
+  var untold = if detail.shows_schedule { outcome.requests[..] } else { outcome.requests[..0] }
   for entry in outcome.trace {
     while untold.first() is some(request) and request.tick <= entry.tick {
       lines.push(request_line(request))
@@ -116,7 +128,7 @@ fn story_of(outcome: Outcome, commits: [List<Setting>], style: Style) -> List<Te
 
     // What the liar makes of its own lies isn't part of the story.
     if entry.board == liar and entry.happening is :notices(_) { continue }
-    if style.is_verbose or is_notable(entry, liar) { lines.push(entry_line(entry)) }
+    if detail.is_verbose or is_notable(entry, liar) { lines.push(entry_line(entry)) }
   }
 
   honest_boards = outcome.honest_boards()
@@ -126,6 +138,11 @@ fn story_of(outcome: Outcome, commits: [List<Setting>], style: Style) -> List<Te
 
   lines.append(exposures(outcome.trace, honest_boards))
   for id in honest_boards { lines.append(lasting_holds(outcome.cluster.boards[id])) }
+  lines.append(missed_chance(outcome))
+  if detail.shows_schedule {
+    lines.append(schedule_summary(commits[0], waits_in(outcome)))
+  }
+
   lines
 }
 

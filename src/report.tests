@@ -45,7 +45,7 @@ fn summary_of(text: Str, liar: Liar? = none) -> Text {
   job = schedule.parse(text)
   conditions = Conditions { max_delay: 1, outages: job.outages }
   plan = Plan { seed: 1, requests: job.requests, conditions, liar }
-  story = of(:honest, simulation.run(plan), Style { shows_schedule: true }).text
+  story = of_plan(:honest, plan, :story(Detail { shows_schedule: true })).text
   lines = story.lines()
   first =
     lines.find_where(line => line.starts_with("Final levels: ")) else panic("it has a summary")
