@@ -1,5 +1,5 @@
 #!/bin/sh
-# Runs the built program, $PROGRAM, in an empty folder.
+# Runs the built program, $PROGRAM, in an empty folder. Its speed is left to test/speed_*.sh.
 set -eu
 
 expect_text() {

@@ -1,13 +1,9 @@
 #!/bin/sh
 # A schedule of 100,000 requests takes seconds, whatever its shape.
 set -eu
+. "$(dirname "$0")/speed_helpers.sh"
 
 ulimit -t 20
-
-# Asks for one output 100,000 times, this many ticks apart.
-fan_every() {
-  awk -v gap="$1" 'BEGIN { for (i = 0; i < 100000; i++) print i * gap, "fan=" i % 101 }'
-}
 
 cut_off() {
   for other in A B C; do
@@ -15,22 +11,13 @@ cut_off() {
   done
 }
 
-perform() {
-  job=$1
-  shift
-  for play in "$@"; do
-    "$PROGRAM" "$play" --schedule "$job" > out || { echo "$job: $play failed or was slow"; exit 1; }
-    tail -n 1 out | grep -q 'agree on 100,000 settings\.$'
-  done
-}
-
-fan_every 0 > burst
+fans 100000 0 > burst
 perform burst honest babble reorder
 grep -q '^Exposed by B and C: A#[0-9]* overtakes fan=' out
 grep -qx 'Final levels: fan=9\.' out
 
 # The liar never has two requests waiting, so every rehearsal fails.
-fan_every 10 > spaced
+fans 100000 10 > spaced
 perform spaced equivocate
 grep -q 'no chance' out
 
