@@ -36,24 +36,15 @@ test "a wrong option exits with 2" with scenarios {
   })
 }
 
-const hidden_vote: [u8] = embed "../test/hide.out"
-
 test "the story of a hidden vote" with scenarios {
-  with_tool(() => {
-    expect run_command("hide -n 1") == CommandResult { stdout: hidden_vote.utf8_lossy() }
-  })
+  with_tool(() => expect_story("hide", "hide -n 1"))
 }
-
-const every_play: [u8] = embed "../test/all.out"
-const in_chaos: [u8] = embed "../test/chaos.out"
-const in_detail: [u8] = embed "../test/verbose.out"
 
 test "the whole story of every play, of one in chaos, and of one in detail" with scenarios {
   with_tool(() => {
-    expect run_command("") == CommandResult { stdout: every_play.utf8_lossy() }
-    expect run_command("equivocate --chaos -s 2 -n 2")
-      == CommandResult { stdout: in_chaos.utf8_lossy() }
-    expect run_command("forge -n 2 -v") == CommandResult { stdout: in_detail.utf8_lossy() }
+    expect_story("all", "")
+    expect_story("chaos", "equivocate --chaos -s 2 -n 2")
+    expect_story("verbose", "forge -n 2 -v")
   })
 }
 
@@ -256,10 +247,7 @@ test "a schedule's levels come in the order asked, whatever the play" with scena
 test "a wrong line, an unreadable schedule or one with -n exits with 2" with scenarios {
   with_tool(() => {
     expect run_job("", "# Too hot.\n0 fan=40\n5 heater=101\n9 down A A until 20\n")
-      == CommandResult {
-        exit_code: 2,
-        stderr: "boards: line 3 of the schedule isn't a valid request or outage\n",
-      }
+      == refusing_line(3)
 
     for run in [run_job("honest -n 3", "0 fan=40\n"), run_command("--schedule missing.txt")] {
       expect run.exit_code == 2 and run.stdout == "" and run.stderr != ""
@@ -271,13 +259,9 @@ test "a schedule with no requests has no final levels and no longest wait" with 
   with_tool(() => { expect run_job("", "# Nothing.\n") == run_command("-n 0") })
 }
 
-const kiln_job: [u8] = embed "../test/kiln.txt"
-const kiln_story: [u8] = embed "../test/kiln.out"
-
 test "the story of a schedule" with scenarios {
   with_tool(() => {
-    expect run_job("reorder", kiln_job.utf8_lossy())
-      == CommandResult { stdout: kiln_story.utf8_lossy() }
+    expect_story("kiln", "reorder --schedule test/kiln.txt")
     expect run_job("reorder", "7 pump=1\n7 fan=2").stdout
       .contains("A found no chance to tell this lie.\nFinal levels: fan=2, pump=1.\nLongest wait: ")
   })
@@ -296,21 +280,13 @@ test "a misspelled or misplaced mark makes a wrong line" with scenarios {
       ("0 fan=40 urgent\n# A fault.\n5 down A B until 9 urgent\n", 3),
       ("0 fan=40 urgent\n1 pump=5\n2 valve=1 urgent\n3 heater=0 urgent urgent\n", 4),
     ] {
-      expect run_job("honest", job) == CommandResult {
-        exit_code: 2,
-        stderr: "boards: line {line} of the schedule isn't a valid request or outage\n",
-      }
+      expect run_job("honest", job) == refusing_line(line)
     }
   })
 }
 
-const urgent_repeat: [u8] = embed "../test/urgent_repeat.out"
-
 test "a story says which requests are urgent, and gives their longest wait" with scenarios {
-  with_tool(() => {
-    expect run_job("honest", "0 fan=40\n100 fan=40 urgent\n")
-      == CommandResult { stdout: urgent_repeat.utf8_lossy() }
-  })
+  with_tool(() => expect_story("urgent_repeat", "honest --schedule test/urgent_repeat.txt"))
 }
 
 test "--levels says nothing of urgency" with scenarios {
@@ -326,18 +302,12 @@ test "--levels says nothing of urgency" with scenarios {
   })
 }
 
-const urgent_story: [u8] = embed "../test/urgent.out"
-const urgent_silence: [u8] = embed "../test/urgent_silence.out"
-
 test "an urgent request jumps the queue, under the first leader or a new one" with scenarios {
   with_tool(() => {
-    cut_off = "0 fan=40\n0 down A B until 10\n0 down A C until 10\n"
-      + "4 pump=10\n4 pump=20\n4 pump=30\n7 heater=0 urgent\n"
-    expect run_job("honest", cut_off) == CommandResult { stdout: urgent_story.utf8_lossy() }
+    expect_story("urgent", "honest --schedule test/urgent.txt")
 
-    two_urgent =
-      "0 pump=10\r\n0 pump=20\r\n5 valve=0\turgent\r\n10 heater=0  urgent \r\n12 valve=30\r\n"
-    expect run_job("silence", two_urgent) == CommandResult { stdout: urgent_silence.utf8_lossy() }
+    // This schedule also has CR LF, a tab and extra blanks.
+    expect_story("urgent_silence", "silence --schedule test/urgent_silence.txt")
   })
 }
 

@@ -1,0 +1,2 @@
+0 fan=40
+100 fan=40 urgent
