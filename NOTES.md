@@ -33,7 +33,7 @@ None.
 - LF CR is two line endings.
 
 ### The operator and the network
-- The operator is honest, and asks all three boards. A request that's heard again has no effect.
+- A request that's heard again has no effect.
 - A request that reaches a board ahead of an earlier one for its output is set aside until that one
   arrives. Only then does it count as having reached the board, even for its place in the queue.
 - A packet takes 1 to 3 ticks, or up to 8 with `--chaos`, and may arrive twice. One that's sent
@@ -72,7 +72,6 @@ None.
   committed on its vote before it claims to lead.
 
 ### What's printed
-- Message numbers, views and positions count from 0.
 - Ticks and waits are printed without commas.
 - The outages of a play, of `--chaos` and of a redraw count from the first request. The schedule's
   are printed after them, in the order of their lines.
