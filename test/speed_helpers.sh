@@ -10,8 +10,8 @@ fans() {
   lines "$1" "$2 * (i - 1), \"fan=\" (i - 1) % 101"
 }
 
-# `perform SCHEDULE PLAY...` expects each play to agree on 100,000 settings. It leaves the last story
-# in the file `out`.
+# `perform SCHEDULE PLAY...` expects each play to agree on 100,000 settings. It leaves the last
+# story in the file `out`.
 perform() {
   job=$1
   shift
